@@ -1,0 +1,20 @@
+# Notes
+
+## Open questions about the spec
+- **What is "certainty"?** We measure it by the Gini coefficient, which adds up the differences
+  between pairs of members. A class's uncertainty is how much that sum can vary among its own
+  members, and a join loses the joined class's uncertainty less that of the two that went in. If no
+  classes overlap, that is exactly how much the join widens the Gini bounds. If some do, it is an
+  estimate, which can affect how wide the bounds are but never whether they hold.
+- **May classes overlap?** We say yes. Two summaries rarely cut their classes at the same amounts,
+  so joining all that overlap would collapse a merged summary into a few wide classes.
+- **What is a share of nothing?** We say there is none. While the total is 0 there are no shares,
+  curves or Gini coefficient, and it takes 0 members to make up half.
+
+## Rules that must always hold
+1. The member count and the grand total are exact, after any adds and merges.
+2. What any top group really holds lies within the reported bounds, and so between the two curves.
+3. The real Gini coefficient, and the real number of members who make up half, lie within theirs.
+4. When every class holds a single distinct amount, the bounds meet.
+5. A summary never keeps more classes than I allowed, and makes room by the joins that lose least.
+6. An amount or a merge that is refused leaves my summary as it was.
