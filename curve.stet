@@ -1,0 +1,73 @@
+// A population whose amounts are all known, ranked from the largest amount to the smallest.
+
+pub type Amount = Int where it >= 0
+pub type Count = Int where it >= 0
+
+// Some members who each have the same amount. There may be none.
+pub data Run { amount: Amount, count: Count }
+
+// A corner of a curve, which says that the top `members` hold `held` between them.
+pub data Point { members: Count, held: Amount }
+
+// How much the top members hold, for every number of them.
+pub type Curve { runs: List<Run>, pub readonly count: Count, pub readonly total: Amount }
+
+// The runs may be in any order. Their count and their total each have to fit in an Int.
+internal fn Curve.of(take runs: List<Run>) -> Curve {
+  runs.retain(run => run.count > 0)
+  runs.sort_by_int(run => -run.amount)
+  count = runs.sum(run => run.count)
+  total = runs.sum(run => run.count * run.amount)
+  Curve { runs, count, total }
+}
+
+// Returns what the top `members` hold, which is the total if there aren't that many.
+pub fn Curve.held_by_top(self, members: Count) -> Amount {
+  var left = members, held = 0
+  for run in @runs {
+    taken = min(left, run.count)
+    held += taken * run.amount
+    left -= taken
+  }
+
+  held
+}
+
+// Returns the curve's corners, from nobody to everybody. It's straight between them.
+pub fn Curve.points(self) -> List<Point> {
+  var points: List<Point> = [Point { members: 0, held: 0 }], members = 0, held = 0
+  for at, run in @runs {
+    members += run.count
+    held += run.count * run.amount
+    if @runs.get(at + 1)?.amount != run.amount { points.push(Point { members, held }) }
+  }
+
+  points
+}
+
+// Returns the fewest members who hold at least half of the total.
+internal fn Curve.fewest_for_half(self) -> Count {
+  var members = 0, missing = @total - @total / 2
+  if missing == 0 { return 0 }
+  for run in @runs {
+    held = run.count * run.amount
+    if held >= missing { return members + (missing - 1) / run.amount + 1 }
+    members += run.count
+    missing -= held
+  }
+
+  panic("the runs add up to the total")
+}
+
+// Adds up the difference between the amounts of every two members. Divided by the count and by the
+// total, that's the Gini coefficient.
+internal fn Curve.pair_differences(self) -> i128 {
+  var differences: i128 = 0, members_above = 0, held_above = 0
+  for run in @runs {
+    differences += i128(run.count) * (held_above - members_above * run.amount)
+    members_above += run.count
+    held_above += run.count * run.amount
+  }
+
+  differences
+}

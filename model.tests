@@ -1,0 +1,21 @@
+// The slow and obvious way to measure a population, from all of its amounts. It calls nothing of
+// the package's, so that it shares no mistakes with it.
+
+pub fn held_by_top(amounts: [Int], members: Int) -> Int {
+  amounts.sorted().reversed().first_items(members).sum()
+}
+
+pub fn fewest_for_half(amounts: [Int]) -> Int {
+  var members = 0
+  while 2 * i128(held_by_top(amounts, members)) < amounts.sum() { members += 1 }
+  members
+}
+
+pub fn pair_differences(amounts: [Int]) -> i128 {
+  var differences: i128 = 0
+  for at, first in amounts {
+    for second in amounts[..at] { differences += (first - second).abs() }
+  }
+
+  differences
+}
