@@ -1,0 +1,80 @@
+// A size class: some members of whom only the count, the sum and the extremes are remembered.
+//
+// Of all the ways in which its members could share that sum, one is the most even and one the most
+// uneven. Every bound in this package is a measure of one or the other.
+import ./curve { Amount, Count, Run }
+
+pub type SizeClass {
+  pub readonly count: Count,
+  pub readonly sum: Amount,
+  pub readonly smallest: Amount,
+  pub readonly largest: Amount,
+}
+  claim @count >= 1 and @smallest <= @largest
+
+  // One member has the smallest amount, one has the largest, and the rest are between them.
+  claim @sum >= @largest + (@count - 1) * @smallest
+  claim @sum <= @smallest + (@count - 1) * @largest
+
+internal fn SizeClass.of_one(amount: Amount) -> SizeClass {
+  SizeClass { count: 1, sum: amount, smallest: amount, largest: amount }
+}
+
+// The two counts, and the two sums, have to fit in an Int together.
+internal fn SizeClass.joined(self, other: SizeClass) -> SizeClass {
+  SizeClass {
+    count: @count + other.count,
+    sum: @sum + other.sum,
+    smallest: min(@smallest, other.smallest),
+    largest: max(@largest, other.largest),
+  }
+}
+
+pub fn SizeClass.has_one_amount(self) -> Bool { @smallest == @largest }
+
+// One member is at each extreme, and those between them are as equal as whole amounts can be.
+internal fn SizeClass.most_even(self) -> List<Run> {
+  if @has_one_amount() { return [Run { amount: @smallest, count: @count }] }
+  var runs: List<Run> = [Run { amount: @smallest, count: 1 }, Run { amount: @largest, count: 1 }]
+  between = @count - 2
+  if between > 0 {
+    rest = @sum - @smallest - @largest
+    runs.push(Run { amount: rest / between, count: between - rest % between })
+    runs.push(Run { amount: rest / between + 1, count: rest % between })
+  }
+
+  runs
+}
+
+// As many members as possible have the largest amount, one gets what's left over, and the others
+// have the smallest.
+internal fn SizeClass.most_uneven(self) -> List<Run> {
+  if @has_one_amount() { return [Run { amount: @smallest, count: @count }] }
+  width = @largest - @smallest
+  spare = @sum - @count * @smallest
+  [
+    Run { amount: @largest, count: spare / width },
+    Run { amount: @smallest + spare % width, count: 1 },
+    Run { amount: @smallest, count: @count - spare / width - 1 },
+  ]
+}
+
+// How much more the differences between every two members add up to in `most_uneven` than in
+// `most_even`. It's worked out directly, since this is where making room spends its time.
+internal fn SizeClass.uncertainty(self) -> i128 {
+  // The sum and the extremes give away up to three amounts.
+  if @count <= 3 or @has_one_amount() { return 0 }
+  width = @largest - @smallest
+
+  spare = @sum - @count * @smallest
+  at_top = i128(spare / width)
+  at_bottom = @count - at_top - 1
+  left_over = spare % width
+  uneven = at_top * at_bottom * width + at_bottom * left_over + at_top * (width - left_over)
+
+  between = @count - 2
+  rounded_up = i128((@sum - @smallest - @largest) % between)
+  even = i128(@count - 1) * width + rounded_up * (between - rounded_up)
+
+  uneven - even
+}
