@@ -1,0 +1,79 @@
+// Makes room among size classes, by joining the neighbors that lose the least certainty.
+import ./size_class { SizeClass }
+
+// A join of the class at `left` with the next one, as it would have gone when it was proposed.
+type Proposal { loss: i128, width: Int, left: Size, count: Int }
+
+// Where a class's neighbors are, now that some of the places between may be empty.
+type Links { previous: Size?, next: Size? }
+
+// The classes in order of size. A join leaves its result in the left place and empties the right.
+type Row { places: List<SizeClass?>, links: List<Links>, proposals: Heap<Proposal> }
+
+// Joins classes until at most `target` are left. Their counts, and their sums, have to fit in an
+// Int together.
+internal fn join_down_to(take classes: List<SizeClass>, target: Int) -> List<SizeClass> {
+  require target >= 1
+
+  sort_by_size(edit classes)
+  var row = Row.of(classes)
+  for _ in target..classes.size { row.join_cheapest() }
+  row.places.filter_map(place => place)
+}
+
+internal fn sort_by_size(edit classes: [SizeClass]) {
+  classes.sort_by(class => (class.smallest, class.largest))
+}
+
+// Small classes often join at no loss. The narrowest goes first then, as it'll lose least later.
+fn is_cheaper(a: Proposal, b: Proposal) -> Bool {
+  (a.loss, a.width, a.left) < (b.loss, b.width, b.left)
+}
+
+fn Row.of(classes: [SizeClass]) -> Row {
+  links = List.filled_by(classes.size, at => Links {
+    previous: Size.of(at - 1),
+    next: if at + 1 < classes.size { at + 1 } else { none },
+  })
+
+  var row = Row { places: classes.map(class => some(class)), links, proposals: Heap() }
+  for left in 0..classes.size { row.propose(left) }
+  row
+}
+
+fn Row.propose(edit self, left: Size) {
+  (first, second) = @pair_at(left) else return
+  joined = first.joined(second)
+  loss = joined.uncertainty() - first.uncertainty() - second.uncertainty()
+  width = joined.largest - joined.smallest
+  @proposals.push(Proposal { loss, width, left, count: joined.count }, is_cheaper)
+}
+
+fn Row.pair_at(self, left: Size) -> (SizeClass, SizeClass)? {
+  (try @places[left], try @places[try @links[left].next])
+}
+
+// Returns the left place of the cheapest pair, and drops the proposals that are out of date. A
+// join always raises a count, so a pair whose count hasn't changed is the one that was proposed.
+fn Row.pop_cheapest(edit self) -> Size {
+  loop {
+    decreases @proposals.size
+
+    proposal = @proposals.pop(is_cheaper) else panic("every two neighbors have a proposal")
+    (first, second) = @pair_at(proposal.left) else continue
+    if first.count + second.count == proposal.count { return proposal.left }
+  }
+}
+
+fn Row.join_cheapest(edit self) {
+  left = @pop_cheapest()
+  right = @links[left].next else panic("a pair has a right place")
+  second = @places[right].take() else panic("a pair has two classes")
+  first = @places[left] else panic("a pair has two classes")
+  @places[left] = first.joined(second)
+
+  @links[left].next = @links[right].next
+  if @links[left].next is some(next) { @links[next].previous = left }
+  if @links[left].previous is some(previous) { @propose(previous) }
+  @propose(left)
+}
