@@ -1,0 +1,97 @@
+fn summary_of(amounts: [Int], max_classes: ClassLimit = 256) -> Summary {
+  var summary = Summary.new(max_classes)
+  for amount in amounts { summary.add(amount) }
+  summary
+}
+
+// Each class's count, sum, smallest amount and largest amount.
+fn rows(summary: Summary) -> List<(Int, Int, Int, Int)> {
+  summary.classes().map(class => (class.count, class.sum, class.smallest, class.largest))
+}
+
+// A summary of 2^doublings members who each have the amount.
+fn crowd(amount: Int, doublings: Int) -> Summary {
+  var summary = summary_of([amount])
+  for _ in 0..doublings { summary.merge(copy summary) }
+  summary
+}
+
+test "equal amounts share a class, whether they're added or merged" {
+  var summary = summary_of([7, 0, 7, 3, 0, 7], max_classes: 3)
+  summary.merge(summary_of([3, 7]))
+  expect rows(summary) == [(2, 0, 0, 0), (2, 6, 3, 3), (4, 28, 7, 7)]
+}
+
+test "one class too many makes room by halving them" {
+  var summary = summary_of([1, 2, 3, 900], max_classes: 4)
+  expect summary.classes().size == 4
+  summary.add(901)
+  expect rows(summary) == [(3, 6, 1, 3), (2, 1801, 900, 901)]
+}
+
+test "an amount finds its class after room has been made" {
+  summary = summary_of([900, 900, 1, 2, 3, 900], max_classes: 3)
+  expect rows(summary) == [(3, 6, 1, 3), (3, 2700, 900, 900)]
+}
+
+test "a refused amount changes nothing" {
+  var summary = summary_of([Int.max_value() - 1])
+  before = copy summary
+  expect summary.add(-1) fails :negative_amount(-1)
+  expect summary.add(2) fails :total_too_large
+  expect summary.merge(summary_of([1, 1])) fails :total_too_large
+  expect summary == before
+  summary.add(1)
+  expect summary.total == Int.max_value()
+}
+
+test "the count can reach the largest Int, and no further" {
+  var summary = Summary.new()
+  for doublings in 0..63 { summary.merge(crowd(0, doublings)) }
+  expect summary.count == Int.max_value()
+  before = copy summary
+  expect summary.add(0) fails :too_many_members
+  expect summary.merge(before) fails :too_many_members
+  expect summary == before
+}
+
+test "a refusal says what's wrong" {
+  expect "{Refusal.negative_amount(-4)}" == "the amount -4 is negative"
+  expect "{Refusal.total_too_large}" == "the total would be more than 9223372036854775807"
+  expect "{Refusal.too_many_members}" == "there would be more than 9223372036854775807 members"
+}
+
+type SmallLimit = Int where 1 <= it <= 9
+type Step = add(u8) | add_large(u32) | merge(List<u8>, SmallLimit)
+
+// Takes the steps, and returns the summary with all the amounts that went into it.
+fn after_steps(steps: [Step], max_classes: SmallLimit) -> (Summary, List<Int>) {
+  var summary = Summary.new(max_classes), amounts = List<Int>()
+  for step in steps {
+    added: List<Int> = match step {
+      :add(amount) => [amount]
+      :add_large(amount) => [amount]
+      :merge(shard, _) => shard.map(amount => Int(amount))
+    }
+
+    if step is :merge(_, limit) {
+      summary.merge(summary_of(added, limit))
+    } else {
+      summary.add(added[0])
+    }
+
+    amounts.append(added)
+    expect summary.classes().size <= max_classes
+  }
+
+  (summary, amounts)
+}
+
+test "the count, the total and the extremes are exact" (steps: List<Step>, limit: SmallLimit) {
+  (summary, amounts) = after_steps(steps, limit)
+  classes = summary.classes()
+  expect summary.count == amounts.size and classes.sum(class => class.count) == amounts.size
+  expect summary.total == amounts.sum() and classes.sum(class => class.sum) == amounts.sum()
+  expect classes.map(class => Int(class.smallest)).min() == amounts.min()
+  expect classes.map(class => Int(class.largest)).max() == amounts.max()
+}
