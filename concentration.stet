@@ -5,14 +5,21 @@
 
 pub module
 
+import ./bounds
 import ./class_set { ClassSet }
 import ./curve
 import ./joining
 import ./size_class
 
+pub type Places = bounds.Places
+
 pub type Amount = curve.Amount
 pub type Count = curve.Count
 pub type SizeClass = size_class.SizeClass
+pub type Curve = curve.Curve
+pub type Point = curve.Point
+pub type Bounds = bounds.Bounds
+pub type RatioBounds = bounds.RatioBounds
 pub type ClassLimit = Int where it >= 1
 
 pub type Refusal = negative_amount(Int) | total_too_large | too_many_members
@@ -66,4 +73,27 @@ pub fn Summary.classes(self) -> List<SizeClass> {
   var classes = copy @set.items
   joining.sort_by_size(edit classes)
   classes
+}
+
+// The least that each top group can hold, which it does if every class is as even as it can be.
+pub fn Summary.lower_curve(self) -> Curve {
+  Curve.of(@set.items.flat_map(class => class.most_even()))
+}
+
+// The most that each top group can hold, which it does if every class is as uneven as it can be.
+pub fn Summary.upper_curve(self) -> Curve {
+  Curve.of(@set.items.flat_map(class => class.most_uneven()))
+}
+
+// Bounds what the top `members` hold, which is the total if there aren't that many. This builds
+// both curves, so to ask about many groups, build them once and ask them.
+pub fn Summary.held_by_top(self, members: Count) -> Bounds {
+  Bounds { low: @lower_curve().held_by_top(members), high: @upper_curve().held_by_top(members) }
+}
+
+// Bounds the share of the total that the top `members` hold. Returns none if the total is 0.
+pub fn Summary.share_of_top(self, members: Count) -> RatioBounds? {
+  if @total == 0 { return none }
+  held = @held_by_top(members)
+  RatioBounds { low_numerator: held.low, high_numerator: held.high, denominator: @total }
 }

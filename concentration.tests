@@ -1,3 +1,5 @@
+import ./model
+
 fn summary_of(amounts: [Int], max_classes: ClassLimit = 256) -> Summary {
   var summary = Summary.new(max_classes)
   for amount in amounts { summary.add(amount) }
@@ -94,4 +96,41 @@ test "the count, the total and the extremes are exact" (steps: List<Step>, limit
   expect summary.total == amounts.sum() and classes.sum(class => class.sum) == amounts.sum()
   expect classes.map(class => Int(class.smallest)).min() == amounts.min()
   expect classes.map(class => Int(class.largest)).max() == amounts.max()
+}
+
+test "one class bounds the top two, and its curves say so" {
+  // The class could be 10 14 14 14 20, or 10 10 12 20 20.
+  summary = summary_of([12, 20, 10, 11, 19], max_classes: 1)
+  expect summary.held_by_top(2) == Bounds { low: 34, high: 40 }
+  expect summary.share_of_top(2)?.percent() == "47.2% to 55.6%"
+  expect summary.lower_curve().points().map(point => Int(point.held)) == [0, 20, 62, 72]
+  expect summary.upper_curve().points().map(point => Int(point.held)) == [0, 40, 52, 72]
+}
+
+test "a curve's shares run from nothing to everything" {
+  shares = summary_of([1, 5, 1, 1]).upper_curve().shares()
+  expect shares is some(corners) and corners == [(0.0, 0.0), (0.25, 0.625), (1.0, 1.0)]
+}
+
+test "there are no shares of nothing" {
+  summary = summary_of(List.filled(each(0, 3), 0))
+  expect summary.held_by_top(1) == Bounds { low: 0, high: 0 }
+  expect summary.share_of_top(1) is none and summary.lower_curve().shares() is none
+}
+
+test "every top group's holding is within its bounds" (steps: List<Step>, limit: SmallLimit) {
+  (summary, amounts) = after_steps(steps, limit)
+  lower = summary.lower_curve()
+  upper = summary.upper_curve()
+  var held = 0
+  for above, amount in amounts.sorted().reversed() {
+    held += amount
+    expect lower.held_by_top(above + 1) <= held <= upper.held_by_top(above + 1)
+  }
+
+  for members in [0, 1, amounts.size / 5, amounts.size + 1] {
+    share = summary.share_of_top(members) else continue
+    expect share.low_numerator <= model.held_by_top(amounts, members) <= share.high_numerator
+    expect share.denominator == amounts.sum()
+  }
 }

@@ -45,6 +45,13 @@ pub fn Curve.points(self) -> List<Point> {
   points
 }
 
+// Returns the corners as (share of the members, share of the total), from (0, 0) to (1, 1). There
+// are no shares of a total of 0.
+pub fn Curve.shares(self) -> List<(F64, F64)>? {
+  if @total == 0 { return none }
+  @points().map(point => (F64(point.members) / F64(@count), F64(point.held) / F64(@total)))
+}
+
 // Returns the fewest members who hold at least half of the total.
 internal fn Curve.fewest_for_half(self) -> Count {
   var members = 0, missing = @total - @total / 2
