@@ -97,3 +97,19 @@ pub fn Summary.share_of_top(self, members: Count) -> RatioBounds? {
   held = @held_by_top(members)
   RatioBounds { low_numerator: held.low, high_numerator: held.high, denominator: @total }
 }
+
+// Bounds the fewest members who hold at least half of the total. That's 0 if the total is.
+pub fn Summary.fewest_for_half(self) -> Bounds {
+  Bounds { low: @upper_curve().fewest_for_half(), high: @lower_curve().fewest_for_half() }
+}
+
+// Bounds the Gini coefficient, which is 0 if all the amounts are equal, and 1 - 1/count if one
+// member has everything. Returns none if the total is 0.
+pub fn Summary.gini(self) -> RatioBounds? {
+  if @total == 0 { return none }
+  RatioBounds {
+    low_numerator: @lower_curve().pair_differences(),
+    high_numerator: @upper_curve().pair_differences(),
+    denominator: i128(@count) * @total,
+  }
+}

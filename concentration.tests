@@ -1,3 +1,4 @@
+import random
 import ./model
 
 fn summary_of(amounts: [Int], max_classes: ClassLimit = 256) -> Summary {
@@ -133,4 +134,79 @@ test "every top group's holding is within its bounds" (steps: List<Step>, limit:
     expect share.low_numerator <= model.held_by_top(amounts, members) <= share.high_numerator
     expect share.denominator == amounts.sum()
   }
+}
+
+test "the Gini coefficient runs from equality to total concentration" {
+  expect summary_of([9]).gini()?.decimal(2) == "0.00"
+  expect summary_of([9, 9, 9, 9]).gini()?.decimal(2) == "0.00"
+  expect summary_of([1, 2, 3, 4]).gini()?.decimal(2) == "0.25"
+  expect summary_of([0, 0, 0, 9]).gini()?.decimal(2) == "0.75"
+}
+
+test "a total of 0 has no Gini coefficient, and nobody is needed for half of it" {
+  summary = summary_of(List.filled(each(0, 3), 0))
+  expect summary.gini() is none and summary.fewest_for_half() == Bounds { low: 0, high: 0 }
+}
+
+fn expect_truth_within_bounds(summary: Summary, amounts: [Int]) {
+  half = summary.fewest_for_half()
+  expect half.low <= model.fewest_for_half(amounts) <= half.high
+  gini = summary.gini() else return
+  expect gini.low_numerator <= model.pair_differences(amounts) <= gini.high_numerator
+  expect gini.denominator == i128(amounts.size) * amounts.sum()
+}
+
+// The model looks at every two members, so it can't take many.
+type FewSteps = List<Step> where it.size <= 32
+
+test "the Gini and the half are within their bounds" (steps: FewSteps, limit: SmallLimit) {
+  (summary, amounts) = after_steps(steps, limit)
+  expect_truth_within_bounds(summary, amounts)
+}
+
+test "the bounds hold for merged summaries whose classes overlap" (seed: u32, limit: SmallLimit) {
+  var rng = random.new(seed), summary = Summary.new(4 * limit), amounts = List<Int>()
+  for _ in 0..5 {
+    shard = List.filled_by(30, _ => rng.below(1 << rng.below(12)))
+    summary.merge(summary_of(shard, 3 * limit))
+    amounts.append(shard)
+  }
+
+  expect_truth_within_bounds(summary, amounts)
+}
+
+type Pick = Int where 0 <= it < 5
+
+test "the bounds meet while each distinct amount has a class" (
+  left: List<Pick>,
+  right: List<Pick>,
+) {
+  prices = [0, 1, 2, 499, 1_000_000]
+  var summary = summary_of(left.map(pick => prices[pick]), max_classes: 5)
+  summary.merge(summary_of(right.map(pick => prices[pick]), max_classes: 5))
+  expect summary.classes().all(class => class.has_one_amount())
+  expect summary.lower_curve().points() == summary.upper_curve().points()
+  expect summary.fewest_for_half().is_exact()
+  expect summary.held_by_top(left.size).is_exact()
+  if summary.gini() is some(gini) { expect gini.is_exact() }
+}
+
+test "the largest summaries can be joined and measured" {
+  var summary = Summary.new(each(1, 2, 3, 8))
+  summary.merge(crowd(0, 62))
+  summary.merge(crowd(1, 61))
+  summary.merge(crowd(2, 60))
+  summary.add((1 << 62) - 1)
+  expect summary.total == Int.max_value()
+
+  // Each 1 is above the 0s, each 2 is above both, and the last member is above everyone.
+  ones = i128(1) << 61
+  twos = i128(1) << 60
+  zeros = i128(1) << 62
+  top = zeros - 1
+  differences = ones * zeros + twos * (2 * zeros + ones) + top * (zeros + ones + twos) - (1 << 62)
+  gini = summary.gini() else panic("the total isn't 0")
+  expect gini.low_numerator <= differences <= gini.high_numerator
+  expect summary.fewest_for_half() == Bounds { low: 2, high: 2 }
+  expect summary.held_by_top(1) == Bounds { low: (1 << 62) - 1, high: (1 << 62) - 1 }
 }
