@@ -5,6 +5,8 @@
 
 pub module
 
+import bytes { Bytes }
+import json { Json }
 import ./bounds
 import ./class_set { ClassSet }
 import ./curve
@@ -111,5 +113,28 @@ pub fn Summary.gini(self) -> RatioBounds? {
     low_numerator: @lower_curve().pair_differences(),
     high_numerator: @upper_curve().pair_differences(),
     denominator: i128(@count) * @total,
+  }
+}
+
+// How a summary is written, so that it can be merged in another process or on another day.
+pub data SavedSummary { max_classes: ClassLimit, classes: List<SizeClass> }
+  where classes.size <= max_classes
+
+pub SavedSummary is Json, Bytes
+
+pub Summary is StandIn {
+  fn stand_in(self) -> SavedSummary {
+    SavedSummary { max_classes: @max_classes, classes: @set.items }
+  }
+
+  rejection = "must have a count and a total that fit in 63 bits"
+
+  fn from_stand_in(take saved: SavedSummary) -> Summary? {
+    var summary = Summary.new(saved.max_classes)
+    for class in saved.classes {
+      summary.add_classes([class], class.count, class.sum) catch _ { return none }
+    }
+
+    summary
   }
 }

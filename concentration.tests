@@ -210,3 +210,48 @@ test "the largest summaries can be joined and measured" {
   expect summary.fewest_for_half() == Bounds { low: 2, high: 2 }
   expect summary.held_by_top(1) == Bounds { low: (1 << 62) - 1, high: (1 << 62) - 1 }
 }
+
+test "a summary is written as its limit and its classes" {
+  expect json.encode(summary_of([1, 2, 6], max_classes: 2))
+    == `{"max_classes":2,"classes":[{"count":3,"sum":9,"smallest":1,"largest":6}]}`
+}
+
+test "a summary reads back as it was written" (steps: FewSteps, limit: SmallLimit) {
+  (summary, _) = after_steps(steps, limit)
+  expect json.try_decode<Summary>(json.encode(summary)) == summary
+  expect bytes.try_decode<Summary>(bytes.encode(summary)) == summary
+}
+
+fn class_json(count: Int, sum: Int, smallest: Int, largest: Int) -> Text {
+  "\{\"count\":{count},\"sum\":{sum},\"smallest\":{smallest},\"largest\":{largest}}"
+}
+
+fn read_summary(max_classes: Int, classes: [Text]) -> Summary? {
+  json.try_decode<Summary>("\{\"max_classes\":{max_classes},\"classes\":[{classes.join(",")}]}")
+}
+
+test "a class that no members could make isn't read" {
+  most = Int.max_value()
+  expect read_summary(1, [class_json(3, 8, 1, 6)])?.total == 8
+  expect read_summary(1, [class_json(3, 13, 1, 6)])?.total == 13
+  (count, sum, smallest, largest) = each(
+    (3, 7, 1, 6),
+    (3, 14, 1, 6),
+    (0, 0, 0, 0),
+    (1, 5, 4, 5),
+    (2, 7, 6, 1),
+    (2, 0, -1, 1),
+    (most, most, most, most),
+  )
+
+  expect read_summary(1, [class_json(count, sum, smallest, largest)]) is none
+}
+
+test "a summary that's over a limit isn't read" {
+  most = Int.max_value()
+  one = class_json(1, 1, 1, 1)
+  expect read_summary(0, []) is none
+  expect read_summary(1, [one, class_json(1, 2, 2, 2)]) is none
+  expect read_summary(2, [one, class_json(1, most, most, most)]) is none
+  expect read_summary(2, [one, class_json(most, 0, 0, 0)]) is none
+}

@@ -2,6 +2,8 @@
 //
 // Of all the ways in which its members could share that sum, one is the most even and one the most
 // uneven. Every bound in this package is a measure of one or the other.
+import bytes { Bytes }
+import json { Json }
 import ./curve { Amount, Count, Run }
 
 pub type SizeClass {
@@ -15,6 +17,8 @@ pub type SizeClass {
   // One member has the smallest amount, one has the largest, and the rest are between them.
   claim @sum >= @largest + (@count - 1) * @smallest
   claim @sum <= @smallest + (@count - 1) * @largest
+
+pub SizeClass is Json, Bytes
 
 internal fn SizeClass.of_one(amount: Amount) -> SizeClass {
   SizeClass { count: 1, sum: amount, smallest: amount, largest: amount }
