@@ -1,11 +1,11 @@
 # Notes
 
 ## Open questions about the spec
-- **What is "certainty"?** We measure it by the Gini coefficient, which adds up the differences
-  between pairs of members. A class's uncertainty is how much that sum can vary among its own
-  members, and a join loses the joined class's uncertainty less that of the two that went in. If no
-  classes overlap, that is exactly how much the join widens the Gini bounds. If some do, it is an
-  estimate, which can affect how wide the bounds are but never whether they hold.
+- **What is "certainty"?** We measure it by the curves. A class's uncertainty is the square of the
+  most that its own two curves differ by, and a join loses the joined class's uncertainty less that
+  of the two that went in. Only neighbors in order of size are compared. Measuring it by the Gini
+  coefficient was tried, and left the share of the top few uncertain by 10 to 20 points on skewed
+  amounts. The choice affects how wide the bounds are, but never whether they hold.
 - **May classes overlap?** We say yes. Two summaries rarely cut their classes at the same amounts,
   so joining all that overlap would collapse a merged summary into a few wide classes.
 - **What is a share of nothing?** We say there is none. While the total is 0 there are no shares,

@@ -70,7 +70,7 @@ fn Summary.add_classes(edit self, classes: [SizeClass], count: Count, total: Amo
   @total = new_total
 }
 
-// Returns the classes, in order of their smallest amounts. Their ranges may overlap.
+// Returns the classes, in order of their largest amounts. Their ranges may overlap.
 pub fn Summary.classes(self) -> List<SizeClass> {
   var classes = copy @set.items
   joining.sort_by_size(edit classes)

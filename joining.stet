@@ -21,8 +21,16 @@ internal fn join_down_to(take classes: List<SizeClass>, target: Int) -> List<Siz
   row.places.filter_map(place => place)
 }
 
+// Where amounts thin out toward the top, as they usually do, a class's largest says most about its
+// width. Sorting by the smallest would put wide classes beside crowded ones.
 internal fn sort_by_size(edit classes: [SizeClass]) {
-  classes.sort_by(class => (class.smallest, class.largest))
+  classes.sort_by(class => (class.largest, class.smallest))
+}
+
+// It's squared so that one wide gap counts for more than several narrow ones.
+fn uncertainty(class: SizeClass) -> i128 {
+  gap = i128(class.widest_gap())
+  gap * gap
 }
 
 // Small classes often join at no loss. The narrowest goes first then, as it'll lose least later.
@@ -44,7 +52,7 @@ fn Row.of(classes: [SizeClass]) -> Row {
 fn Row.propose(edit self, left: Size) {
   (first, second) = @pair_at(left) else return
   joined = first.joined(second)
-  loss = joined.uncertainty() - first.uncertainty() - second.uncertainty()
+  loss = uncertainty(joined) - uncertainty(first) - uncertainty(second)
   width = joined.largest - joined.smallest
   @proposals.push(Proposal { loss, width, left, count: joined.count }, is_cheaper)
 }

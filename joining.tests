@@ -10,10 +10,12 @@ fn extremes(classes: [SizeClass]) -> List<(Int, Int)> {
   classes.map(class => (Int(class.smallest), Int(class.largest)))
 }
 
-// How far apart the Gini bounds are, times the count and the total.
-fn gini_gap(classes: [SizeClass]) -> i128 {
-  Curve.of(classes.flat_map(class => class.most_uneven())).pair_differences()
-    - Curve.of(classes.flat_map(class => class.most_even())).pair_differences()
+// The square of the most that the two curves differ by.
+fn squared_gap(classes: [SizeClass]) -> Int {
+  lower = Curve.of(classes.flat_map(class => class.most_even()))
+  upper = Curve.of(classes.flat_map(class => class.most_uneven()))
+  gaps = List.filled_by(lower.count + 1, top => upper.held_by_top(top) - lower.held_by_top(top))
+  gaps.sorted()[lower.count].pow(2)
 }
 
 fn with_join_at(classes: [SizeClass], at: Int) -> List<SizeClass> {
@@ -22,11 +24,11 @@ fn with_join_at(classes: [SizeClass], at: Int) -> List<SizeClass> {
 
 // The plain version, which tries every two neighbors again for each join.
 fn plain_join_down_to(classes: [SizeClass], target: Int) -> List<SizeClass> {
-  var row = classes.sorted_by(class => (class.smallest, class.largest))
+  var row = classes.sorted_by(class => (class.largest, class.smallest))
   while row.size > target {
     costs = List.filled_by(row.size - 1, at => {
       joined = row[at].joined(row[at + 1])
-      loss = gini_gap([joined]) - gini_gap([row[at]]) - gini_gap([row[at + 1]])
+      loss = squared_gap([joined]) - squared_gap([row[at]]) - squared_gap([row[at + 1]])
       (loss, joined.largest - joined.smallest, at)
     })
 
@@ -38,8 +40,10 @@ fn plain_join_down_to(classes: [SizeClass], target: Int) -> List<SizeClass> {
 
 test "a crowd stays apart from its close neighbor, while a few distant members are joined" {
   crowds = [class_of(List.filled(500, 10)), class_of(List.filled(500, 12))]
-  few = [class_of([900, 900, 900]), class_of([100, 100, 100])]
-  expect extremes(join_down_to(few[..] + crowds, 3)) == [(10, 10), (12, 12), (100, 900)]
+  few = [class_of([900, 900, 900]), class_of([700, 700, 700])]
+
+  // The three joins would open gaps of 499, 1,370 and 200.
+  expect extremes(join_down_to(few[..] + crowds, 3)) == [(10, 10), (12, 12), (700, 900)]
 }
 
 test "of the joins that lose nothing, the narrowest is made" {
@@ -54,12 +58,11 @@ test "it makes the plain version's joins" (groups: List<(u8, List<u8>)>, target:
   expect join_down_to(classes, target) == plain_join_down_to(classes, target)
 }
 
-test "where no classes overlap, no other join leaves tighter Gini bounds" (groups: List<List<u8>>) {
-  classes = List.filled_by(groups.size, at => {
-    class_of([300 * at] + groups[at].map(offset => 300 * at + offset))
-  })
+type Counts = List<u8> where it.size <= 20
 
+test "among single amounts, no other join leaves the curves closer" (counts: Counts) {
+  classes = List.filled_by(counts.size, at => class_of(List.filled(counts[at] % 9 + 1, at * at)))
   if classes.size < 2 { return }
-  gap = gini_gap(join_down_to(classes, classes.size - 1))
-  for at in 0..classes.size - 1 { expect gap <= gini_gap(with_join_at(classes, at)) }
+  gap = squared_gap(join_down_to(classes, classes.size - 1))
+  for at in 0..classes.size - 1 { expect gap <= squared_gap(with_join_at(classes, at)) }
 }

@@ -63,22 +63,21 @@ internal fn SizeClass.most_uneven(self) -> List<Run> {
   ]
 }
 
-// How much more the differences between every two members add up to in `most_uneven` than in
-// `most_even`. It's worked out directly, since this is where making room spends its time.
-internal fn SizeClass.uncertainty(self) -> i128 {
+// The most that any top group holds in `most_uneven` beyond what it holds in `most_even`. It's
+// worked out directly, since this is where making room spends its time.
+internal fn SizeClass.widest_gap(self) -> Int {
   // The sum and the extremes give away up to three amounts.
   if @count <= 3 or @has_one_amount() { return 0 }
+
+  // From here on, amounts are measured from the smallest.
   width = @largest - @smallest
-
   spare = @sum - @count * @smallest
-  at_top = i128(spare / width)
-  at_bottom = @count - at_top - 1
-  left_over = spare % width
-  uneven = at_top * at_bottom * width + at_bottom * left_over + at_top * (width - left_over)
+  at_top = spare / width
+  even = (spare - width) / (@count - 2)
+  rounded_up = (spare - width) % (@count - 2)
 
-  between = @count - 2
-  rounded_up = i128((@sum - @smallest - @largest) % between)
-  even = i128(@count - 1) * width + rounded_up * (between - rounded_up)
-
-  uneven - even
+  // The gap grows until the uneven members leave the top, and perhaps for one member more.
+  gap = (at_top - 1) * (width - even) - min(at_top - 1, rounded_up)
+  next_even = if at_top <= rounded_up { even + 1 } else { even }
+  gap + max(spare % width - next_even, 0)
 }

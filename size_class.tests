@@ -17,11 +17,15 @@ fn expect_extremes_enclose(amounts: [Int]) {
 
   // Either could be the truth, so no tighter bounds would be safe.
   expect class_of(even) == class and class_of(uneven) == class
-  expect class.uncertainty() == model.pair_differences(uneven) - model.pair_differences(even)
+  var widest_gap = 0
   for members in 0..=amounts.size {
     held = model.held_by_top(amounts, members)
     expect model.held_by_top(even, members) <= held <= model.held_by_top(uneven, members)
+    gap = model.held_by_top(uneven, members) - model.held_by_top(even, members)
+    widest_gap = max(widest_gap, gap)
   }
+
+  expect class.widest_gap() == widest_gap
 }
 
 test "a class keeps the count, the sum and the extremes" {
@@ -47,6 +51,5 @@ test "the largest classes don't overflow" {
   most = Int.max_value()
   expect_extremes_enclose([0, 0, 0, most])
   expect_extremes_enclose([0, 1, most / 3, most / 3, most / 3])
-  expect SizeClass { count: most, sum: most, smallest: 0, largest: 2 }.uncertainty()
-    == (i128(most) - 3) * (most - 1) / 2
+  expect SizeClass { count: most, sum: most, smallest: 0, largest: 2 }.widest_gap() == most / 2 - 1
 }

@@ -5,6 +5,12 @@ import random
 
 const members = 1_000_000
 
+// How far apart the bounds may be.
+data Widths { gini: F64, share: F64 }
+
+const when_added = Widths { gini: 0.0005, share: 0.002 }
+const when_merged = Widths { gini: 0.005, share: 0.05 }
+
 data Miss { what: Text }
 
 Miss is Shown {
@@ -35,7 +41,7 @@ fn merged_in_pairs(amounts: [Int]) -> Summary {
 fn check(
   name: Str,
   ranked: [Int],
-  widest_gini: F64,
+  loosest: Widths,
   summarize: fn() -> Summary fails concentration.Refusal,
 ) {
   start = Clock.monotonic()
@@ -66,17 +72,18 @@ fn check(
   }
 
   Console.print("{name}: Gini {gini}, shares within {widest_share.to_fixed(4)}, in {elapsed}")
-  if gini.high() - gini.low() > widest_gini { fail Miss { what: "{name}: loose Gini bounds" } }
+  if gini.high() - gini.low() > loosest.gini { fail Miss { what: "{name}: loose Gini bounds" } }
+  if widest_share > loosest.share { fail Miss { what: "{name}: loose share bounds" } }
 }
 
 fn check_population(name: Str, amounts: [Int]) {
   rising = amounts.sorted()
   ranked = rising.reversed()
-  check("{name}, as they come", ranked, 0.0005, () => summary_of(amounts))
-  check("{name}, rising", ranked, 0.0005, () => summary_of(rising))
-  check("{name}, falling", ranked, 0.0005, () => summary_of(ranked))
-  check("{name}, merged in turn", ranked, 0.005, () => merged_in_turn(amounts))
-  check("{name}, merged in pairs", ranked, 0.005, () => merged_in_pairs(amounts))
+  check("{name}, as they come", ranked, when_added, () => summary_of(amounts))
+  check("{name}, rising", ranked, when_added, () => summary_of(rising))
+  check("{name}, falling", ranked, when_added, () => summary_of(ranked))
+  check("{name}, merged in turn", ranked, when_merged, () => merged_in_turn(amounts))
+  check("{name}, merged in pairs", ranked, when_merged, () => merged_in_pairs(amounts))
 }
 
 fn main() {
