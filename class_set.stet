@@ -1,6 +1,6 @@
 // The classes of a summary. Members who have the same amount share a class, at no loss.
 import ./joining
-import ./size_class { SizeClass }
+import ./size_class { SizeClass, covers }
 
 pub type ClassSet {
   pub readonly items: List<SizeClass> = [],  // These are in no particular order.
@@ -10,7 +10,19 @@ pub type ClassSet {
 internal fn ClassSet.new() -> ClassSet { ClassSet {} }
 
 // All the counts, and all the sums, have to fit in an Int together.
-internal fn ClassSet.insert(edit self, class: SizeClass) {
+internal fn ClassSet.insert_all(edit self, classes: [SizeClass]) {
+  claim covers(@items, old @items + classes) and @items.size <= old @items.size + classes.size
+
+  for at, class in classes {
+    invariant covers(@items, old @items + classes[..at]) and @items.size <= old @items.size + at
+
+    @insert(class)
+  }
+}
+
+fn ClassSet.insert(edit self, class: SizeClass) {
+  claim covers(@items, old @items + [class]) and @items.size <= old @items.size + 1
+
   if class.has_one_amount() {
     at = @place_of_amount.get_or_insert(class.smallest, @items.size)
     if at < @items.size {
@@ -26,9 +38,10 @@ internal fn ClassSet.insert(edit self, class: SizeClass) {
 // would mean ranking the joins again for each new amount.
 internal fn ClassSet.make_room(edit self, max_classes: Int) {
   require max_classes >= 1
+  claim covers(@items, old @items) and @items.size <= max_classes
 
   if @items.size <= max_classes { return }
   kept = joining.join_down_to(replace(edit @items, []), max_classes.ceil_div(2))
   @place_of_amount.clear()
-  for class in kept { @insert(class) }
+  @insert_all(kept)
 }

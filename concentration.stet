@@ -11,7 +11,7 @@ import ./bounds
 import ./class_set { ClassSet }
 import ./curve
 import ./joining
-import ./size_class
+import ./size_class { count_of, covers, sum_of }
 
 pub type Places = bounds.Places
 
@@ -42,15 +42,24 @@ pub type Summary {
   pub readonly total: Amount,
   set: ClassSet,
 }
+  claim @count == count_of(@set.items) and @total == sum_of(@set.items)
+  claim @set.items.size <= @max_classes
+  claim every method { @max_classes == old @max_classes }
 
 // More classes give tighter bounds. They meet for as long as there are no more than `max_classes`
 // distinct amounts.
 pub fn Summary.new(max_classes: ClassLimit = 256) -> Summary {
+  claim result.count == 0 and result.total == 0 and result.max_classes == max_classes
+
   Summary { max_classes, count: 0, total: 0, set: ClassSet.new() }
 }
 
 // Adds one member. Pass all that the member has, since a second call adds a second member.
 pub fn Summary.add(edit self, amount: Int) fails Refusal {
+  claim succeeds == (amount >= 0 and (old self).has_room_for(1, amount))
+  claim if fails { identical(self, old self) }
+  claim if succeeds { @count == old @count + 1 and @total == old @total + amount }
+
   if amount < 0 { fail :negative_amount(amount) }
   @add_classes([SizeClass.of_one(amount)], 1, amount)
 }
@@ -58,13 +67,22 @@ pub fn Summary.add(edit self, amount: Int) fails Refusal {
 // Adds all of another summary's members, as different people from this one's. The two may have
 // different limits, and this one keeps its own.
 pub fn Summary.merge(edit self, other: Summary) fails Refusal {
+  claim succeeds == (old self).has_room_for(other.count, other.total)
+  claim if fails { identical(self, old self) }
+  claim if succeeds {
+    @count == old @count + other.count and @total == old @total + other.total
+  }
+
   @add_classes(other.set.items, other.count, other.total)
 }
 
 fn Summary.add_classes(edit self, classes: [SizeClass], count: Count, total: Amount) fails Refusal {
+  proved require count == count_of(classes) and total == sum_of(classes)
+  claim if succeeds { covers(@set.items, old @set.items + classes) }
+
   new_count = @count.checked_add(count) else fail :too_many_members
   new_total = @total.checked_add(total) else fail :total_too_large
-  for class in classes { @set.insert(class) }
+  @set.insert_all(classes)
   @set.make_room(@max_classes)
   @count = new_count
   @total = new_total
@@ -72,6 +90,8 @@ fn Summary.add_classes(edit self, classes: [SizeClass], count: Count, total: Amo
 
 // Returns the classes, in order of their largest amounts. Their ranges may overlap.
 pub fn Summary.classes(self) -> List<SizeClass> {
+  claim result.size <= @max_classes and covers(result, @set.items)
+
   var classes = copy @set.items
   joining.sort_by_size(edit classes)
   classes
@@ -137,4 +157,10 @@ pub Summary is StandIn {
 
     summary
   }
+}
+
+// The claims above are written in terms of these definitions, which are never compiled.
+
+pub spec fn Summary.has_room_for(self, count: Int, total: Int) -> Bool {
+  @count + count <= Int.max_value() and @total + total <= Int.max_value()
 }

@@ -1,5 +1,5 @@
 // Makes room among size classes, by joining the neighbors that lose the least certainty.
-import ./size_class { SizeClass }
+import ./size_class { SizeClass, covers }
 
 // A join of the class at `left` with the next one, as it would have gone when it was proposed.
 type Proposal { loss: i128, width: Int, left: Size, count: Int }
@@ -14,10 +14,18 @@ type Row { places: List<SizeClass?>, links: List<Links>, proposals: Heap<Proposa
 // Int together.
 internal fn join_down_to(take classes: List<SizeClass>, target: Int) -> List<SizeClass> {
   require target >= 1
+  claim result.size == min((old classes).size, target)
+  claim covers(result, old classes)
 
   sort_by_size(edit classes)
   var row = Row.of(classes)
-  for _ in target..classes.size { row.join_cheapest() }
+  for joins in 0..classes.size - target {
+    invariant classes_in(row.places).size == classes.size - joins
+      and covers(classes_in(row.places), classes)
+
+    row.join_cheapest()
+  }
+
   row.places.filter_map(place => place)
 }
 
@@ -39,6 +47,8 @@ fn is_cheaper(a: Proposal, b: Proposal) -> Bool {
 }
 
 fn Row.of(classes: [SizeClass]) -> Row {
+  claim classes_in(result.places) == classes
+
   links = List.filled_by(classes.size, at => Links {
     previous: Size.of(at - 1),
     next: if at + 1 < classes.size { at + 1 } else { none },
@@ -64,6 +74,8 @@ fn Row.pair_at(self, left: Size) -> (SizeClass, SizeClass)? {
 // Returns the left place of the cheapest pair, and drops the proposals that are out of date. A
 // join always raises a count, so a pair whose count hasn't changed is the one that was proposed.
 fn Row.pop_cheapest(edit self) -> Size {
+  claim @places == old @places
+
   loop {
     decreases @proposals.size
 
@@ -74,14 +86,46 @@ fn Row.pop_cheapest(edit self) -> Size {
 }
 
 fn Row.join_cheapest(edit self) {
+  claim classes_in(@places).size == classes_in(old @places).size - 1
+  claim covers(classes_in(@places), classes_in(old @places))
+
   left = @pop_cheapest()
   right = @links[left].next else panic("a pair has a right place")
-  second = @places[right].take() else panic("a pair has two classes")
-  first = @places[left] else panic("a pair has two classes")
-  @places[left] = first.joined(second)
+  join_places(edit @places, left, right)
 
   @links[left].next = @links[right].next
   if @links[left].next is some(next) { @links[next].previous = left }
   if @links[left].previous is some(previous) { @propose(previous) }
   @propose(left)
+}
+
+fn join_places(edit places: [SizeClass?], left: Size, right: Size) {
+  claim classes_in(places).size == classes_in(old places).size - 1
+  claim covers(classes_in(places), classes_in(old places))
+
+  proof emptying_removes_one(places, right)
+  second = places[right].take() else panic("a pair has two classes")
+  proof emptying_removes_one(places, left)
+  first = places[left].take() else panic("a pair has two classes")
+  spec emptied = places
+  places[left] = first.joined(second)
+  proof emptying_removes_one(places, left)
+  prove places.with_item_at(left, none) == emptied
+}
+
+spec fn classes_in(places: [SizeClass?]) -> [SizeClass] { places.filter_map(place => place) }
+
+proof fn emptying_removes_one(places: [SizeClass?], at: Int) {
+  claim if places.get(at) is some(some(class)) {
+    is_permutation(classes_in(places), classes_in(places.with_item_at(at, none)) + [class])
+  }
+
+  if places.get(at) is some(some(class)) {
+    before = places[..at]
+    after = places[at + 1..]
+    prove places == before + [some(class)] + after
+    prove places.with_item_at(at, none) == before + [none] + after
+    prove classes_in(places) == classes_in(before) + [class] + classes_in(after)
+    prove classes_in(places.with_item_at(at, none)) == classes_in(before) + classes_in(after)
+  }
 }

@@ -81,3 +81,13 @@ internal fn SizeClass.widest_gap(self) -> Int {
   next_even = if at_top <= rounded_up { even + 1 } else { even }
   gap + max(spare % width - next_even, 0)
 }
+
+// The claims are written in terms of these definitions, which are never compiled.
+
+internal spec fn count_of(classes: [SizeClass]) -> Int { classes.sum(class => class.count) }
+internal spec fn sum_of(classes: [SizeClass]) -> Int { classes.sum(class => class.sum) }
+
+// Whether `after` could be what's left of `before`, once some of its classes have been joined.
+internal spec fn covers(after: [SizeClass], before: [SizeClass]) -> Bool {
+  count_of(after) == count_of(before) and sum_of(after) == sum_of(before)
+}
