@@ -11,7 +11,8 @@ import ./bounds
 import ./class_set { ClassSet }
 import ./curve
 import ./joining
-import ./size_class { count_of, covers, sum_of }
+import ./population { are_amounts, excess }
+import ./size_class { count_of, covers, least_excess_of, most_excess_of, sum_of }
 
 pub type Places = bounds.Places
 
@@ -50,6 +51,7 @@ pub type Summary {
 // distinct amounts.
 pub fn Summary.new(max_classes: ClassLimit = 256) -> Summary {
   claim result.count == 0 and result.total == 0 and result.max_classes == max_classes
+  claim result.describes([])
 
   Summary { max_classes, count: 0, total: 0, set: ClassSet.new() }
 }
@@ -59,6 +61,9 @@ pub fn Summary.add(edit self, amount: Int) fails Refusal {
   claim succeeds == (amount >= 0 and (old self).has_room_for(1, amount))
   claim if fails { identical(self, old self) }
   claim if succeeds { @count == old @count + 1 and @total == old @total + amount }
+  claim every amounts: List<Int> {
+    if succeeds and (old self).describes(amounts) { @describes(amounts + [amount]) }
+  }
 
   if amount < 0 { fail :negative_amount(amount) }
   @add_classes([SizeClass.of_one(amount)], 1, amount)
@@ -71,6 +76,14 @@ pub fn Summary.merge(edit self, other: Summary) fails Refusal {
   claim if fails { identical(self, old self) }
   claim if succeeds {
     @count == old @count + other.count and @total == old @total + other.total
+  }
+
+  claim every ours: List<Int> {
+    every theirs: List<Int> {
+      if succeeds and (old self).describes(ours) and other.describes(theirs) {
+        @describes(ours + theirs)
+      }
+    }
   }
 
   @add_classes(other.set.items, other.count, other.total)
@@ -163,4 +176,17 @@ pub Summary is StandIn {
 
 pub spec fn Summary.has_room_for(self, count: Int, total: Int) -> Bool {
   @count + count <= Int.max_value() and @total + total <= Int.max_value()
+}
+
+// Whether the summary allows for these being its members' amounts, in any order. `new`, `add` and
+// `merge` keep that true of the amounts that really went in.
+pub spec fn Summary.describes(self, amounts: [Int]) -> Bool {
+  are_amounts(amounts)
+    and amounts.size == @count
+    and amounts.sum() == @total
+    and every threshold: Int {
+      least_excess_of(@set.items, threshold)
+        <= excess(amounts, threshold)
+        <= most_excess_of(@set.items, threshold)
+    }
 }

@@ -6,6 +6,8 @@ import bytes { Bytes }
 import json { Json }
 import ./curve { Amount, Count, Run }
 
+part proofs/size_class
+
 pub type SizeClass {
   pub readonly count: Count,
   pub readonly sum: Amount,
@@ -21,11 +23,25 @@ pub type SizeClass {
 pub SizeClass is Json, Bytes
 
 internal fn SizeClass.of_one(amount: Amount) -> SizeClass {
+  claim result.count == 1 and result.sum == amount
+  claim every threshold: Int {
+    result.least_excess(threshold) == max(amount - threshold, 0)
+      and result.most_excess(threshold) == max(amount - threshold, 0)
+  }
+
   SizeClass { count: 1, sum: amount, smallest: amount, largest: amount }
 }
 
 // The two counts, and the two sums, have to fit in an Int together.
 internal fn SizeClass.joined(self, other: SizeClass) -> SizeClass {
+  claim is_join(result, self, other)
+  claim every threshold: Int {
+    result.least_excess(threshold) <= @least_excess(threshold) + other.least_excess(threshold)
+      and result.most_excess(threshold) >= @most_excess(threshold) + other.most_excess(threshold)
+  } by {
+    joining_widens(self, other, result, threshold)
+  }
+
   SizeClass {
     count: @count + other.count,
     sum: @sum + other.sum,
@@ -87,7 +103,52 @@ internal fn SizeClass.widest_gap(self) -> Int {
 internal spec fn count_of(classes: [SizeClass]) -> Int { classes.sum(class => class.count) }
 internal spec fn sum_of(classes: [SizeClass]) -> Int { classes.sum(class => class.sum) }
 
-// Whether `after` could be what's left of `before`, once some of its classes have been joined.
+internal spec fn least_excess_of(classes: [SizeClass], threshold: Int) -> Int {
+  classes.sum(class => class.least_excess(threshold))
+}
+
+internal spec fn most_excess_of(classes: [SizeClass], threshold: Int) -> Int {
+  classes.sum(class => class.most_excess(threshold))
+}
+
+// Whether `after` has the same totals as `before`, and allows for all that `before` does.
 internal spec fn covers(after: [SizeClass], before: [SizeClass]) -> Bool {
-  count_of(after) == count_of(before) and sum_of(after) == sum_of(before)
+  count_of(after) == count_of(before) and sum_of(after) == sum_of(before) and every threshold: Int {
+    least_excess_of(after, threshold) <= least_excess_of(before, threshold)
+      and most_excess_of(after, threshold) >= most_excess_of(before, threshold)
+  }
+}
+
+// The excess of the most even members over a threshold.
+internal spec fn SizeClass.least_excess(self, threshold: Int) -> Int {
+  opaque
+
+  if @count == 1 { return max(@sum - threshold, 0) }
+  max(@smallest - threshold, 0)
+    + max(@largest - threshold, 0)
+    + max(@sum - @smallest - @largest - (@count - 2) * threshold, 0)
+}
+
+// The excess of the most uneven members over a threshold.
+internal spec fn SizeClass.most_excess(self, threshold: Int) -> Int {
+  opaque
+
+  if threshold >= @largest { return 0 }
+  if threshold <= @smallest { return @sum - @count * threshold }
+  @at_top() * (@largest - threshold) + max(@smallest + @left_over() - threshold, 0)
+}
+
+spec fn SizeClass.at_top(self) -> Int {
+  if @smallest == @largest { 0 } else { (@sum - @count * @smallest) / (@largest - @smallest) }
+}
+
+spec fn SizeClass.left_over(self) -> Int {
+  if @smallest == @largest { 0 } else { (@sum - @count * @smallest) % (@largest - @smallest) }
+}
+
+spec fn is_join(joined: SizeClass, a: SizeClass, b: SizeClass) -> Bool {
+  joined.count == a.count + b.count
+    and joined.sum == a.sum + b.sum
+    and joined.smallest == min(a.smallest, b.smallest)
+    and joined.largest == max(a.largest, b.largest)
 }
