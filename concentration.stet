@@ -11,7 +11,7 @@ import ./bounds
 import ./class_set { ClassSet }
 import ./curve
 import ./joining
-import ./population { are_amounts, excess }
+import ./population { are_amounts, excess, is_as_even, is_ranked, top }
 import ./size_class { count_of, covers, least_excess_of, most_excess_of, sum_of }
 
 pub type Places = bounds.Places
@@ -112,22 +112,52 @@ pub fn Summary.classes(self) -> List<SizeClass> {
 
 // The least that each top group can hold, which it does if every class is as even as it can be.
 pub fn Summary.lower_curve(self) -> Curve {
-  Curve.of(@set.items.flat_map(class => class.most_even()))
+  claim result.count == @count and result.total == @total
+  claim every amounts: List<Int> {
+    if @describes(amounts) { is_as_even(result.amounts(), amounts) }
+  }
+
+  size_class.most_even_curve(@set.items)
 }
 
 // The most that each top group can hold, which it does if every class is as uneven as it can be.
 pub fn Summary.upper_curve(self) -> Curve {
-  Curve.of(@set.items.flat_map(class => class.most_uneven()))
+  claim result.count == @count and result.total == @total
+  claim every amounts: List<Int> {
+    if @describes(amounts) { is_as_even(amounts, result.amounts()) }
+  }
+
+  size_class.most_uneven_curve(@set.items)
 }
 
 // Bounds what the top `members` hold, which is the total if there aren't that many. This builds
 // both curves, so to ask about many groups, build them once and ask them.
 pub fn Summary.held_by_top(self, members: Count) -> Bounds {
+  claim every ranked: List<Int> {
+    if @describes(ranked) and is_ranked(ranked) {
+      result.low <= top(ranked, members) <= result.high
+    }
+  } by {
+    if @describes(ranked) and is_ranked(ranked) {
+      population.more_even_top_holds_less(@lower_curve().amounts(), ranked, members)
+      population.more_even_top_holds_less(ranked, @upper_curve().amounts(), members)
+    }
+  }
+
   Bounds { low: @lower_curve().held_by_top(members), high: @upper_curve().held_by_top(members) }
 }
 
 // Bounds the share of the total that the top `members` hold. Returns none if the total is 0.
 pub fn Summary.share_of_top(self, members: Count) -> RatioBounds? {
+  claim (result is none) == (@total == 0)
+  claim if result is some(share) {
+    share.denominator == @total and every ranked: List<Int> {
+      if @describes(ranked) and is_ranked(ranked) {
+        share.low_numerator <= top(ranked, members) <= share.high_numerator
+      }
+    }
+  }
+
   if @total == 0 { return none }
   held = @held_by_top(members)
   RatioBounds { low_numerator: held.low, high_numerator: held.high, denominator: @total }

@@ -1,4 +1,7 @@
 // A population whose amounts are all known, ranked from the largest amount to the smallest.
+import ./population { are_amounts, excess, is_ranked, top }
+
+part proofs/curve
 
 pub type Amount = Int where it >= 0
 pub type Count = Int where it >= 0
@@ -11,11 +14,21 @@ pub data Point { members: Count, held: Amount }
 
 // How much the top members hold, for every number of them.
 pub type Curve { runs: List<Run>, pub readonly count: Count, pub readonly total: Amount }
+  claim @count == count_in(@runs) and @total == total_in(@runs)
+  claim is_ranked(amounts_in(@runs))
 
 // The runs may be in any order. Their count and their total each have to fit in an Int.
 internal fn Curve.of(take runs: List<Run>) -> Curve {
+  claim result.count == count_in(old runs) and result.total == total_in(old runs)
+  claim every threshold: Int {
+    excess(result.amounts(), threshold) == excess_in(old runs, threshold)
+  } by {
+    runs_give_excess(result.runs, threshold)
+  }
+
   runs.retain(run => run.count > 0)
   runs.sort_by_int(run => -run.amount)
+  proof runs_are_ranked(runs, 0)
   count = runs.sum(run => run.count)
   total = runs.sum(run => run.count * run.amount)
   Curve { runs, count, total }
@@ -23,9 +36,16 @@ internal fn Curve.of(take runs: List<Run>) -> Curve {
 
 // Returns what the top `members` hold, which is the total if there aren't that many.
 pub fn Curve.held_by_top(self, members: Count) -> Amount {
+  claim result == top(@amounts(), members)
+
   var left = members, held = 0
-  for run in @runs {
+  for at, run in @runs {
+    invariant left == max(members - count_in(@runs[..at]), 0)
+    invariant held == top(@amounts(), members - left)
+    invariant left == 0 or held == total_in(@runs[..at])
+
     taken = min(left, run.count)
+    proof top_within_run(@runs, at, taken)
     held += taken * run.amount
     left -= taken
   }
@@ -77,4 +97,35 @@ internal fn Curve.pair_differences(self) -> i128 {
   }
 
   differences
+}
+
+// The claims are written in terms of these definitions, which are never compiled.
+
+// Every member's amount, largest first.
+pub spec fn Curve.amounts(self) -> [Int] {
+  claim is_ranked(result) and are_amounts(result)
+  claim result.size == @count and result.sum() == @total
+
+  amounts_in(@runs)
+}
+
+internal spec fn count_in(runs: [Run]) -> Int { runs.sum(run => run.count) }
+internal spec fn total_in(runs: [Run]) -> Int { runs.sum(run => run.count * run.amount) }
+
+internal spec fn excess_in(runs: [Run], threshold: Int) -> Int {
+  runs.sum(run => run.count * max(run.amount - threshold, 0))
+}
+
+spec fn amounts_in(runs: [Run]) -> [Int] {
+  claim result.size == count_in(runs) and result.sum() == total_in(runs) and are_amounts(result)
+
+  last = runs.last() else return []
+  amounts_in(runs[..runs.size - 1]) + repeated(last.amount, last.count)
+}
+
+spec fn repeated(amount: Int, count: Int) -> [Int] {
+  claim result.size == max(count, 0) and result.sum() == result.size * amount
+  claim every item in result { item == amount }
+
+  if count <= 0 { [] } else { repeated(amount, count - 1) + [amount] }
 }

@@ -4,7 +4,8 @@
 // uneven. Every bound in this package is a measure of one or the other.
 import bytes { Bytes }
 import json { Json }
-import ./curve { Amount, Count, Run }
+import ./curve { Amount, Count, Curve, Run, count_in, excess_in, total_in }
+import ./population { excess }
 
 part proofs/size_class
 
@@ -54,6 +55,9 @@ pub fn SizeClass.has_one_amount(self) -> Bool { @smallest == @largest }
 
 // One member is at each extreme, and those between them are as equal as whole amounts can be.
 internal fn SizeClass.most_even(self) -> List<Run> {
+  claim count_in(result) == @count and total_in(result) == @sum
+  claim every threshold: Int { excess_in(result, threshold) == @least_excess(threshold) }
+
   if @has_one_amount() { return [Run { amount: @smallest, count: @count }] }
   var runs: List<Run> = [Run { amount: @smallest, count: 1 }, Run { amount: @largest, count: 1 }]
   between = @count - 2
@@ -69,6 +73,9 @@ internal fn SizeClass.most_even(self) -> List<Run> {
 // As many members as possible have the largest amount, one gets what's left over, and the others
 // have the smallest.
 internal fn SizeClass.most_uneven(self) -> List<Run> {
+  claim count_in(result) == @count and total_in(result) == @sum
+  claim every threshold: Int { excess_in(result, threshold) == @most_excess(threshold) }
+
   if @has_one_amount() { return [Run { amount: @smallest, count: @count }] }
   width = @largest - @smallest
   spare = @sum - @count * @smallest
@@ -77,6 +84,44 @@ internal fn SizeClass.most_uneven(self) -> List<Run> {
     Run { amount: @smallest + spare % width, count: 1 },
     Run { amount: @smallest, count: @count - spare / width - 1 },
   ]
+}
+
+internal fn most_even_curve(classes: [SizeClass]) -> Curve {
+  claim result.count == count_of(classes) and result.total == sum_of(classes)
+  claim every threshold: Int {
+    excess(result.amounts(), threshold) == least_excess_of(classes, threshold)
+  }
+
+  var runs = List<Run>()
+  for at, class in classes {
+    invariant count_in(runs) == count_of(classes[..at]) and total_in(runs) == sum_of(classes[..at])
+    invariant every threshold: Int {
+      excess_in(runs, threshold) == least_excess_of(classes[..at], threshold)
+    }
+
+    runs.append(class.most_even())
+  }
+
+  Curve.of(runs)
+}
+
+internal fn most_uneven_curve(classes: [SizeClass]) -> Curve {
+  claim result.count == count_of(classes) and result.total == sum_of(classes)
+  claim every threshold: Int {
+    excess(result.amounts(), threshold) == most_excess_of(classes, threshold)
+  }
+
+  var runs = List<Run>()
+  for at, class in classes {
+    invariant count_in(runs) == count_of(classes[..at]) and total_in(runs) == sum_of(classes[..at])
+    invariant every threshold: Int {
+      excess_in(runs, threshold) == most_excess_of(classes[..at], threshold)
+    }
+
+    runs.append(class.most_uneven())
+  }
+
+  Curve.of(runs)
 }
 
 // The most that any top group holds in `most_uneven` beyond what it holds in `most_even`. It's
