@@ -11,7 +11,9 @@ import ./bounds
 import ./class_set { ClassSet }
 import ./curve
 import ./joining
-import ./population { are_amounts, excess, is_as_even, is_ranked, top }
+import ./population {
+  are_amounts, excess, is_as_even, is_fewest_for_half, is_ranked, pair_differences, top,
+}
 import ./size_class { count_of, covers, least_excess_of, most_excess_of, sum_of }
 
 pub type Places = bounds.Places
@@ -165,12 +167,46 @@ pub fn Summary.share_of_top(self, members: Count) -> RatioBounds? {
 
 // Bounds the fewest members who hold at least half of the total. That's 0 if the total is.
 pub fn Summary.fewest_for_half(self) -> Bounds {
+  claim every ranked: List<Int> {
+    every members: Int {
+      if @describes(ranked) and is_ranked(ranked) and is_fewest_for_half(ranked, members) {
+        result.low <= members <= result.high
+      }
+    }
+  } by {
+    if @describes(ranked) and is_ranked(ranked) and is_fewest_for_half(ranked, members) {
+      population.more_even_needs_more_for_half(
+        @lower_curve().amounts(),
+        ranked,
+        result.high,
+        members,
+      )
+      population.more_even_needs_more_for_half(
+        ranked,
+        @upper_curve().amounts(),
+        members,
+        result.low,
+      )
+    }
+  }
+
   Bounds { low: @upper_curve().fewest_for_half(), high: @lower_curve().fewest_for_half() }
 }
 
 // Bounds the Gini coefficient, which is 0 if all the amounts are equal, and 1 - 1/count if one
 // member has everything. Returns none if the total is 0.
 pub fn Summary.gini(self) -> RatioBounds? {
+  claim (result is none) == (@total == 0)
+  claim if result is some(gini) { gini.denominator == @count * @total }
+  claim every ranked: List<Int> {
+    if result is some(gini) and @describes(ranked) and is_ranked(ranked) {
+      gini.low_numerator <= pair_differences(ranked) <= gini.high_numerator
+    }
+  } by {
+    population.more_even_differs_less(@lower_curve().amounts(), ranked)
+    population.more_even_differs_less(ranked, @upper_curve().amounts())
+  }
+
   if @total == 0 { return none }
   RatioBounds {
     low_numerator: @lower_curve().pair_differences(),

@@ -1,5 +1,5 @@
 // A population whose amounts are all known, ranked from the largest amount to the smallest.
-import ./population { are_amounts, excess, is_ranked, top }
+import ./population { are_amounts, excess, is_fewest_for_half, is_ranked, pair_differences, top }
 
 part proofs/curve
 
@@ -15,7 +15,7 @@ pub data Point { members: Count, held: Amount }
 // How much the top members hold, for every number of them.
 pub type Curve { runs: List<Run>, pub readonly count: Count, pub readonly total: Amount }
   claim @count == count_in(@runs) and @total == total_in(@runs)
-  claim is_ranked(amounts_in(@runs))
+  claim are_sorted(@runs) and is_ranked(amounts_in(@runs))
 
 // The runs may be in any order. Their count and their total each have to fit in an Int.
 internal fn Curve.of(take runs: List<Run>) -> Curve {
@@ -74,11 +74,21 @@ pub fn Curve.shares(self) -> List<(F64, F64)>? {
 
 // Returns the fewest members who hold at least half of the total.
 internal fn Curve.fewest_for_half(self) -> Count {
+  claim is_fewest_for_half(@amounts(), result)
+
   var members = 0, missing = @total - @total / 2
   if missing == 0 { return 0 }
-  for run in @runs {
+  for at, run in @runs {
+    invariant members == count_in(@runs[..at])
+    invariant missing == @total - @total / 2 - total_in(@runs[..at]) and missing > 0
+
     held = run.count * run.amount
-    if held >= missing { return members + (missing - 1) / run.amount + 1 }
+    if held >= missing {
+      taken = (missing - 1) / run.amount + 1
+      proof half_within_run(@runs, at, taken)
+      return members + taken
+    }
+
     members += run.count
     missing -= held
   }
@@ -89,8 +99,14 @@ internal fn Curve.fewest_for_half(self) -> Count {
 // Adds up the difference between the amounts of every two members. Divided by the count and by the
 // total, that's the Gini coefficient.
 internal fn Curve.pair_differences(self) -> i128 {
+  claim result == pair_differences(@amounts())
+
   var differences: i128 = 0, members_above = 0, held_above = 0
-  for run in @runs {
+  for at, run in @runs {
+    invariant members_above == count_in(@runs[..at]) and held_above == total_in(@runs[..at])
+    invariant differences == pair_differences(amounts_in(@runs[..at]))
+
+    proof differences_through_run(@runs, at)
     differences += i128(run.count) * (held_above - members_above * run.amount)
     members_above += run.count
     held_above += run.count * run.amount
@@ -114,6 +130,12 @@ internal spec fn total_in(runs: [Run]) -> Int { runs.sum(run => run.count * run.
 
 internal spec fn excess_in(runs: [Run], threshold: Int) -> Int {
   runs.sum(run => run.count * max(run.amount - threshold, 0))
+}
+
+spec fn are_sorted(runs: [Run]) -> Bool {
+  every i in 0..runs.size {
+    every j in 0..i { runs[j].amount >= runs[i].amount }
+  }
 }
 
 spec fn amounts_in(runs: [Run]) -> [Int] {

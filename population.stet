@@ -4,6 +4,8 @@
 // The proofs go by the excess over a threshold. Unlike a top group's holding, it adds up over
 // classes even if they overlap, and yet knowing it for every threshold settles the whole curve.
 
+part proofs/population
+
 // What the members have beyond the threshold, all together.
 pub spec fn excess(amounts: [Int], threshold: Int) -> Int {
   amounts.sum(amount => max(amount - threshold, 0))
@@ -34,35 +36,16 @@ pub spec fn is_as_even(even: [Int], uneven: [Int]) -> Bool {
     and every threshold: Int { excess(even, threshold) <= excess(uneven, threshold) }
 }
 
-// The threshold that settles it is the amount of the last member in the uneven top group.
-pub proof fn more_even_top_holds_less(even: [Int], uneven: [Int], members: Int) {
-  require is_as_even(even, uneven), is_ranked(uneven)
-  claim top(even, members) <= top(uneven, members)
-
-  if 0 < members < even.size {
-    threshold = uneven[members - 1]
-    excess_of_parts(even, members, threshold)
-    excess_of_parts(uneven, members, threshold)
-    excess_limits(even[..members], threshold)
-    excess_limits(even[members..], threshold)
-    excess_limits(uneven[..members], threshold)
-    excess_limits(uneven[members..], threshold)
-    prove excess(even, threshold) <= excess(uneven, threshold)
-  }
+// The differences between every two members' amounts, added up.
+pub spec fn pair_differences(amounts: [Int]) -> Int {
+  last = amounts.last() else return 0
+  others = amounts[..amounts.size - 1]
+  pair_differences(others) + others.sum(other => max(other - last, last - other))
 }
 
-proof fn excess_of_parts(amounts: [Int], at: Int, threshold: Int) {
-  require 0 <= at <= amounts.size
-  claim excess(amounts, threshold)
-    == excess(amounts[..at], threshold) + excess(amounts[at..], threshold)
-}
-
-pub proof fn excess_limits(amounts: [Int], threshold: Int) {
-  claim excess(amounts, threshold) >= max(amounts.sum() - amounts.size * threshold, 0)
-  claim if every amount in amounts { amount <= threshold } { excess(amounts, threshold) == 0 }
-  claim if every amount in amounts { amount >= threshold } {
-    excess(amounts, threshold) == amounts.sum() - amounts.size * threshold
-  }
-
-  if amounts.size > 0 { excess_limits(amounts[..amounts.size - 1], threshold) }
+// Whether `members` is the size of the smallest top group that holds at least half.
+pub spec fn is_fewest_for_half(ranked: [Int], members: Int) -> Bool {
+  members >= 0
+    and 2 * top(ranked, members) >= ranked.sum()
+    and every fewer in 0..members { 2 * top(ranked, fewer) < ranked.sum() }
 }

@@ -18,10 +18,7 @@ proof fn runs_give_excess(runs: [Run], threshold: Int) {
 }
 
 proof fn runs_are_ranked(runs: [Run], floor: Int) {
-  require every i in 0..runs.size {
-    every j in 0..i { runs[j].amount >= runs[i].amount }
-  }
-
+  require are_sorted(runs)
   require every run in runs { run.amount >= floor }
   claim is_ranked(amounts_in(runs))
   claim every amount in amounts_in(runs) { amount >= floor }
@@ -51,4 +48,46 @@ proof fn top_within_run(runs: [Run], at: Int, taken: Int) {
   prove runs[..at + 1][..at] == runs[..at]
   prove amounts_in(runs[..at + 1]) == above + repeated(runs[at].amount, runs[at].count)
   prove amounts_in(runs)[..above.size + taken] == above + repeated(runs[at].amount, taken)
+}
+
+proof fn differences_with_run(above: [Int], amount: Int, count: Int) {
+  require count >= 0, every other in above { other >= amount }
+  claim pair_differences(above + repeated(amount, count))
+    == pair_differences(above) + count * (above.sum() - above.size * amount)
+
+  if count > 0 {
+    others = above + repeated(amount, count - 1)
+    differences_with_run(above, amount, count - 1)
+    population.differences_with_smallest(others, amount)
+    prove above + repeated(amount, count) == others + [amount]
+    prove others.sum() - others.size * amount == above.sum() - above.size * amount
+  } else {
+    prove above + repeated(amount, count) == above
+  }
+}
+
+proof fn differences_through_run(runs: [Run], at: Int) {
+  require 0 <= at < runs.size, are_sorted(runs)
+  claim pair_differences(amounts_in(runs[..at + 1]))
+    == pair_differences(amounts_in(runs[..at]))
+      + runs[at].count * (total_in(runs[..at]) - count_in(runs[..at]) * runs[at].amount)
+
+  runs_are_ranked(runs[..at], runs[at].amount)
+  differences_with_run(amounts_in(runs[..at]), runs[at].amount, runs[at].count)
+  prove runs[..at + 1][..at] == runs[..at]
+}
+
+// Half is reached `taken` members into a run, if it isn't reached one member sooner.
+proof fn half_within_run(runs: [Run], at: Int, taken: Int) {
+  require 0 <= at < runs.size, 1 <= taken <= runs[at].count
+  require 2 * (total_in(runs[..at]) + taken * runs[at].amount) >= total_in(runs)
+  require 2 * (total_in(runs[..at]) + (taken - 1) * runs[at].amount) < total_in(runs)
+  claim is_fewest_for_half(amounts_in(runs), count_in(runs[..at]) + taken)
+
+  members = count_in(runs[..at]) + taken
+  top_within_run(runs, at, taken)
+  top_within_run(runs, at, taken - 1)
+  prove every fewer in 0..members { 2 * top(amounts_in(runs), fewer) < total_in(runs) } by {
+    population.smaller_top_holds_less(amounts_in(runs), fewer, members - 1)
+  }
 }

@@ -1,0 +1,103 @@
+// Why a more even population has smaller top groups and a smaller Gini coefficient, and needs more
+// members to make up half.
+part of population
+
+// The threshold that settles it is the amount of the last member in the uneven top group.
+pub proof fn more_even_top_holds_less(even: [Int], uneven: [Int], members: Int) {
+  require is_as_even(even, uneven), is_ranked(uneven)
+  claim top(even, members) <= top(uneven, members)
+
+  if 0 < members < even.size {
+    threshold = uneven[members - 1]
+    excess_of_parts(even, members, threshold)
+    excess_of_parts(uneven, members, threshold)
+    excess_limits(even[..members], threshold)
+    excess_limits(even[members..], threshold)
+    excess_limits(uneven[..members], threshold)
+    excess_limits(uneven[members..], threshold)
+    prove excess(even, threshold) <= excess(uneven, threshold)
+  }
+}
+
+proof fn excess_of_parts(amounts: [Int], at: Int, threshold: Int) {
+  require 0 <= at <= amounts.size
+  claim excess(amounts, threshold)
+    == excess(amounts[..at], threshold) + excess(amounts[at..], threshold)
+}
+
+pub proof fn excess_limits(amounts: [Int], threshold: Int) {
+  claim excess(amounts, threshold) >= max(amounts.sum() - amounts.size * threshold, 0)
+  claim if every amount in amounts { amount <= threshold } { excess(amounts, threshold) == 0 }
+  claim if every amount in amounts { amount >= threshold } {
+    excess(amounts, threshold) == amounts.sum() - amounts.size * threshold
+  }
+
+  if amounts.size > 0 { excess_limits(amounts[..amounts.size - 1], threshold) }
+}
+
+pub proof fn more_even_needs_more_for_half(
+  even: [Int],
+  uneven: [Int],
+  for_even: Int,
+  for_uneven: Int,
+) {
+  require is_as_even(even, uneven), is_ranked(uneven)
+  require is_fewest_for_half(even, for_even), is_fewest_for_half(uneven, for_uneven)
+  claim for_uneven <= for_even
+
+  more_even_top_holds_less(even, uneven, for_even)
+}
+
+pub proof fn smaller_top_holds_less(ranked: [Int], fewer: Int, members: Int) {
+  require are_amounts(ranked), fewer <= members
+  claim 0 <= top(ranked, fewer) <= top(ranked, members) <= ranked.sum()
+}
+
+// The pair differences go by the area under the curve, and the more even curve is the lower.
+pub proof fn more_even_differs_less(even: [Int], uneven: [Int]) {
+  require is_as_even(even, uneven), is_ranked(even), is_ranked(uneven)
+  claim pair_differences(even) <= pair_differences(uneven)
+
+  differences_by_area(even)
+  differences_by_area(uneven)
+  more_even_has_less_area(even, uneven, even.size)
+}
+
+spec fn area(ranked: [Int]) -> Int {
+  if ranked.size == 0 { 0 } else { area(ranked[..ranked.size - 1]) + ranked.sum() }
+}
+
+proof fn more_even_has_less_area(even: [Int], uneven: [Int], members: Int) {
+  require is_as_even(even, uneven), is_ranked(uneven), 0 <= members <= even.size
+  claim area(even[..members]) <= area(uneven[..members])
+
+  if members > 0 {
+    more_even_has_less_area(even, uneven, members - 1)
+    more_even_top_holds_less(even, uneven, members)
+    prove even[..members][..members - 1] == even[..members - 1]
+    prove uneven[..members][..members - 1] == uneven[..members - 1]
+  }
+}
+
+proof fn differences_by_area(ranked: [Int]) {
+  require is_ranked(ranked)
+  claim pair_differences(ranked) == 2 * area(ranked) - (ranked.size + 1) * ranked.sum()
+
+  if ranked.last() is some(last) {
+    others = ranked[..ranked.size - 1]
+    differences_by_area(others)
+    differences_with_smallest(others, last)
+    prove ranked == others + [last]
+    prove ranked.sum() == others.sum() + last
+  }
+}
+
+pub proof fn differences_with_smallest(others: [Int], last: Int) {
+  require every other in others { other >= last }
+  claim pair_differences(others + [last])
+    == pair_differences(others) + others.sum() - others.size * last
+
+  excess_limits(others, last)
+  prove others.sum(other => max(other - last, last - other)) == excess(others, last)
+  prove (others + [last])[..others.size] == others
+}
