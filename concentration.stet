@@ -112,6 +112,13 @@ pub fn Summary.classes(self) -> List<SizeClass> {
   classes
 }
 
+// Whether every class holds a single distinct amount, so that all the bounds meet.
+pub fn Summary.is_exact(self) -> Bool {
+  claim result == every class in @set.items { class.smallest == class.largest }
+
+  @set.items.all(class => class.has_one_amount())
+}
+
 // The least that each top group can hold, which it does if every class is as even as it can be.
 pub fn Summary.lower_curve(self) -> Curve {
   claim result.count == @count and result.total == @total
@@ -135,6 +142,12 @@ pub fn Summary.upper_curve(self) -> Curve {
 // Bounds what the top `members` hold, which is the total if there aren't that many. This builds
 // both curves, so to ask about many groups, build them once and ask them.
 pub fn Summary.held_by_top(self, members: Count) -> Bounds {
+  claim if @is_exact() { result.low == result.high } by {
+    exact_curves_meet(self)
+    population.more_even_top_holds_less(@lower_curve().amounts(), @upper_curve().amounts(), members)
+    population.more_even_top_holds_less(@upper_curve().amounts(), @lower_curve().amounts(), members)
+  }
+
   claim every ranked: List<Int> {
     if @describes(ranked) and is_ranked(ranked) {
       result.low <= top(ranked, members) <= result.high
@@ -152,6 +165,7 @@ pub fn Summary.held_by_top(self, members: Count) -> Bounds {
 // Bounds the share of the total that the top `members` hold. Returns none if the total is 0.
 pub fn Summary.share_of_top(self, members: Count) -> RatioBounds? {
   claim (result is none) == (@total == 0)
+  claim if @is_exact() and result is some(share) { share.low_numerator == share.high_numerator }
   claim if result is some(share) {
     share.denominator == @total and every ranked: List<Int> {
       if @describes(ranked) and is_ranked(ranked) {
@@ -167,6 +181,14 @@ pub fn Summary.share_of_top(self, members: Count) -> RatioBounds? {
 
 // Bounds the fewest members who hold at least half of the total. That's 0 if the total is.
 pub fn Summary.fewest_for_half(self) -> Bounds {
+  claim if @is_exact() { result.low == result.high } by {
+    exact_curves_meet(self)
+    spec lower = @lower_curve().amounts()
+    spec upper = @upper_curve().amounts()
+    population.more_even_needs_more_for_half(lower, upper, result.high, result.low)
+    population.more_even_needs_more_for_half(upper, lower, result.low, result.high)
+  }
+
   claim every ranked: List<Int> {
     every members: Int {
       if @describes(ranked) and is_ranked(ranked) and is_fewest_for_half(ranked, members) {
@@ -198,6 +220,12 @@ pub fn Summary.fewest_for_half(self) -> Bounds {
 pub fn Summary.gini(self) -> RatioBounds? {
   claim (result is none) == (@total == 0)
   claim if result is some(gini) { gini.denominator == @count * @total }
+  claim if @is_exact() and result is some(gini) { gini.low_numerator == gini.high_numerator } by {
+    exact_curves_meet(self)
+    population.more_even_differs_less(@lower_curve().amounts(), @upper_curve().amounts())
+    population.more_even_differs_less(@upper_curve().amounts(), @lower_curve().amounts())
+  }
+
   claim every ranked: List<Int> {
     if result is some(gini) and @describes(ranked) and is_ranked(ranked) {
       gini.low_numerator <= pair_differences(ranked) <= gini.high_numerator
@@ -255,4 +283,16 @@ pub spec fn Summary.describes(self, amounts: [Int]) -> Bool {
         <= excess(amounts, threshold)
         <= most_excess_of(@set.items, threshold)
     }
+}
+
+proof fn exact_curves_meet(summary: Summary) {
+  require summary.is_exact()
+  claim is_as_even(summary.lower_curve().amounts(), summary.upper_curve().amounts())
+  claim is_as_even(summary.upper_curve().amounts(), summary.lower_curve().amounts())
+
+  prove every threshold: Int {
+    least_excess_of(summary.set.items, threshold) == most_excess_of(summary.set.items, threshold)
+  } by {
+    size_class.single_amounts_leave_no_gap(summary.set.items, threshold)
+  }
 }

@@ -102,6 +102,7 @@ test "the count, the total and the extremes are exact" (steps: List<Step>, limit
 test "one class bounds the top two, and its curves say so" {
   // The class could be 10 14 14 14 20, or 10 10 12 20 20.
   summary = summary_of([12, 20, 10, 11, 19], max_classes: 1)
+  expect not summary.is_exact()
   expect summary.held_by_top(2) == Bounds { low: 34, high: 40 }
   expect summary.share_of_top(2)?.percent() == "47.2% to 55.6%"
   expect summary.lower_curve().points().map(point => Int(point.held)) == [0, 20, 62, 72]
@@ -184,7 +185,7 @@ test "the bounds meet while each distinct amount has a class" (
   prices = [0, 1, 2, 499, 1_000_000]
   var summary = summary_of(left.map(pick => prices[pick]), max_classes: 5)
   summary.merge(summary_of(right.map(pick => prices[pick]), max_classes: 5))
-  expect summary.classes().all(class => class.has_one_amount())
+  expect summary.classes().all(class => class.has_one_amount()) and summary.is_exact()
   expect summary.lower_curve().points() == summary.upper_curve().points()
   expect summary.fewest_for_half().is_exact()
   expect summary.held_by_top(left.size).is_exact()

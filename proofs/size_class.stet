@@ -79,3 +79,14 @@ proof fn no_group_has_more_excess(class: SizeClass, threshold: Int, members: Int
       >= (class.at_top() + 1) * (threshold - class.smallest)
   }
 }
+
+internal proof fn single_amounts_leave_no_gap(classes: [SizeClass], threshold: Int) {
+  require every class in classes { class.smallest == class.largest }
+  claim least_excess_of(classes, threshold) == most_excess_of(classes, threshold)
+
+  if classes.last() is some(last) {
+    single_amounts_leave_no_gap(classes[..classes.size - 1], threshold)
+    prove last.sum == last.count * last.smallest
+    prove last.least_excess(threshold) == last.most_excess(threshold)
+  }
+}
