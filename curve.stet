@@ -55,8 +55,14 @@ pub fn Curve.held_by_top(self, members: Count) -> Amount {
 
 // Returns the curve's corners, from nobody to everybody. It's straight between them.
 pub fn Curve.points(self) -> List<Point> {
+  claim every point in result { point.held == top(@amounts(), point.members) }
+
   var points: List<Point> = [Point { members: 0, held: 0 }], members = 0, held = 0
   for at, run in @runs {
+    invariant members == count_in(@runs[..at]) and held == total_in(@runs[..at])
+    invariant every point in points { point.held == top(@amounts(), point.members) }
+
+    proof top_within_run(@runs, at, run.count)
     members += run.count
     held += run.count * run.amount
     if @runs.get(at + 1)?.amount != run.amount { points.push(Point { members, held }) }

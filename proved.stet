@@ -1,0 +1,93 @@
+// Laws about several calls, from the amounts that go in to the answers that come out. This file is
+// only here for its proofs, and the package's users can't import it.
+import ./concentration { Bounds, ClassLimit, Count, RatioBounds, Summary }
+import ./population { excess, is_fewest_for_half, is_ranked, pair_differences, top }
+
+// Summarizes each shard by itself, and merges the results.
+pub fn summarize(shards: [List<Int>], max_classes: ClassLimit) -> Summary {
+  claim if succeeds { result.describes(everyone(shards)) }
+
+  var whole = Summary.new(max_classes)
+  for done, shard in shards {
+    invariant whole.describes(everyone(shards[..done]))
+
+    var part = Summary.new(max_classes)
+    for at, amount in shard {
+      invariant part.describes(shard[..at])
+
+      part.add(amount)
+    }
+
+    whole.merge(part)
+  }
+
+  whole
+}
+
+pub fn top_share_holds_the_truth(
+  shards: [List<Int>],
+  ranked: [Int],
+  max_classes: ClassLimit,
+  members: Count,
+) -> RatioBounds? {
+  proved require ranks(ranked, shards)
+  claim if succeeds and result is some(share) {
+    share.low_numerator <= top(ranked, members) <= share.high_numerator
+      and share.denominator == everyone(shards).sum()
+  }
+
+  summary = summarize(shards, max_classes)
+  proof order_is_ignored(summary, everyone(shards), ranked)
+  summary.share_of_top(members)
+}
+
+pub fn gini_holds_the_truth(
+  shards: [List<Int>],
+  ranked: [Int],
+  max_classes: ClassLimit,
+) -> RatioBounds? {
+  proved require ranks(ranked, shards)
+  claim if succeeds and result is some(gini) {
+    gini.low_numerator <= pair_differences(ranked) <= gini.high_numerator
+      and gini.denominator == everyone(shards).size * everyone(shards).sum()
+  }
+
+  summary = summarize(shards, max_classes)
+  proof order_is_ignored(summary, everyone(shards), ranked)
+  summary.gini()
+}
+
+pub fn half_holds_the_truth(shards: [List<Int>], ranked: [Int], max_classes: ClassLimit) -> Bounds {
+  proved require ranks(ranked, shards)
+  claim every members: Int {
+    if succeeds and is_fewest_for_half(ranked, members) { result.low <= members <= result.high }
+  }
+
+  summary = summarize(shards, max_classes)
+  proof order_is_ignored(summary, everyone(shards), ranked)
+  summary.fewest_for_half()
+}
+
+// The harm that must never happen, with no ranking in it: however a group is picked from the
+// members, it doesn't hold more than the summary says that any group of its size can.
+pub proof fn no_group_beats_the_upper_curve(summary: Summary, group: List<Int>, others: List<Int>) {
+  require summary.describes(group + others)
+  claim group.sum() <= summary.upper_curve().held_by_top(group.size)
+
+  population.more_even_top_holds_less(group + others, summary.upper_curve().amounts(), group.size)
+  prove (group + others)[..group.size] == group
+}
+
+proof fn order_is_ignored(summary: Summary, amounts: [Int], reordered: [Int]) {
+  require summary.describes(amounts), is_permutation(amounts, reordered)
+  claim summary.describes(reordered)
+
+  prove every threshold: Int { excess(amounts, threshold) == excess(reordered, threshold) }
+}
+
+spec fn everyone(shards: [List<Int>]) -> [Int] { shards.flat_map(shard => shard) }
+
+// Whether `ranked` is what sorting everyone would give.
+spec fn ranks(ranked: [Int], shards: [List<Int>]) -> Bool {
+  is_ranked(ranked) and is_permutation(everyone(shards), ranked)
+}
