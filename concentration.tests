@@ -256,3 +256,27 @@ test "a summary that's over a limit isn't read" {
   expect read_summary(2, [one, class_json(1, most, most, most)]) is none
   expect read_summary(2, [one, class_json(most, 0, 0, 0)]) is none
 }
+
+type Shift = Int where 0 <= it <= 48
+type Sample = List<u8> where 1 <= it.size <= 12
+
+// Doubling a population leaves its Gini coefficient alone, so the model can judge a huge one.
+test "the bounds hold right up to a refusal" (sample: Sample, shift: Shift, limit: SmallLimit) {
+  amounts = sample.map(amount => Int(amount) << shift)
+  var summary = summary_of(amounts, limit), copies = 1
+  loop {
+    summary.merge(copy summary) catch _ { break }
+    copies *= 2
+  }
+
+  expect max(summary.count, summary.total) > Int.max_value() / 2
+  held = summary.held_by_top(copies)
+  expect held.low <= copies * model.held_by_top(amounts, 1) <= held.high
+  half = summary.fewest_for_half()
+  expect half.low <= copies * model.fewest_for_half(amounts)
+  expect half.high > copies * (model.fewest_for_half(amounts) - 1)
+  gini = summary.gini() else return
+  expect gini.low_numerator
+    <= model.pair_differences(amounts) * copies * copies
+    <= gini.high_numerator
+}
