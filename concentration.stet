@@ -16,8 +16,6 @@ import ./population {
 }
 import ./size_class { count_of, covers, least_excess_of, most_excess_of, sum_of }
 
-pub type Places = bounds.Places
-
 pub type Amount = curve.Amount
 pub type Count = curve.Count
 pub type SizeClass = size_class.SizeClass
@@ -25,6 +23,7 @@ pub type Curve = curve.Curve
 pub type Point = curve.Point
 pub type Bounds = bounds.Bounds
 pub type RatioBounds = bounds.RatioBounds
+pub type Places = bounds.Places
 pub type ClassLimit = Int where it >= 1
 
 pub type Refusal = negative_amount(Int) | total_too_large | too_many_members
@@ -145,7 +144,6 @@ pub fn Summary.held_by_top(self, members: Count) -> Bounds {
   claim if @is_exact() { result.low == result.high } by {
     exact_curves_meet(self)
     population.more_even_top_holds_less(@lower_curve().amounts(), @upper_curve().amounts(), members)
-    population.more_even_top_holds_less(@upper_curve().amounts(), @lower_curve().amounts(), members)
   }
 
   claim every ranked: List<Int> {
@@ -153,10 +151,9 @@ pub fn Summary.held_by_top(self, members: Count) -> Bounds {
       result.low <= top(ranked, members) <= result.high
     }
   } by {
-    if @describes(ranked) and is_ranked(ranked) {
-      population.more_even_top_holds_less(@lower_curve().amounts(), ranked, members)
-      population.more_even_top_holds_less(ranked, @upper_curve().amounts(), members)
-    }
+    // The truth is no more even than the lower curve, and no less even than the upper.
+    population.more_even_top_holds_less(@lower_curve().amounts(), ranked, members)
+    population.more_even_top_holds_less(ranked, @upper_curve().amounts(), members)
   }
 
   Bounds { low: @lower_curve().held_by_top(members), high: @upper_curve().held_by_top(members) }
@@ -195,21 +192,6 @@ pub fn Summary.fewest_for_half(self) -> Bounds {
         result.low <= members <= result.high
       }
     }
-  } by {
-    if @describes(ranked) and is_ranked(ranked) and is_fewest_for_half(ranked, members) {
-      population.more_even_needs_more_for_half(
-        @lower_curve().amounts(),
-        ranked,
-        result.high,
-        members,
-      )
-      population.more_even_needs_more_for_half(
-        ranked,
-        @upper_curve().amounts(),
-        members,
-        result.low,
-      )
-    }
   }
 
   Bounds { low: @upper_curve().fewest_for_half(), high: @lower_curve().fewest_for_half() }
@@ -222,7 +204,6 @@ pub fn Summary.gini(self) -> RatioBounds? {
   claim if result is some(gini) { gini.denominator == @count * @total }
   claim if @is_exact() and result is some(gini) { gini.low_numerator == gini.high_numerator } by {
     exact_curves_meet(self)
-    population.more_even_differs_less(@lower_curve().amounts(), @upper_curve().amounts())
     population.more_even_differs_less(@upper_curve().amounts(), @lower_curve().amounts())
   }
 
@@ -231,6 +212,7 @@ pub fn Summary.gini(self) -> RatioBounds? {
       gini.low_numerator <= pair_differences(ranked) <= gini.high_numerator
     }
   } by {
+    // The curves that bound every top group bound the Gini coefficient too.
     population.more_even_differs_less(@lower_curve().amounts(), ranked)
     population.more_even_differs_less(ranked, @upper_curve().amounts())
   }

@@ -60,7 +60,6 @@ pub fn Curve.points(self) -> List<Point> {
   var points: List<Point> = [Point { members: 0, held: 0 }], members = 0, held = 0
   for at, run in @runs {
     invariant members == count_in(@runs[..at]) and held == total_in(@runs[..at])
-    invariant every point in points { point.held == top(@amounts(), point.members) }
 
     proof top_within_run(@runs, at, run.count)
     members += run.count
@@ -86,7 +85,6 @@ internal fn Curve.fewest_for_half(self) -> Count {
   if missing == 0 { return 0 }
   for at, run in @runs {
     invariant members == count_in(@runs[..at])
-    invariant missing == @total - @total / 2 - total_in(@runs[..at]) and missing > 0
 
     held = run.count * run.amount
     if held >= missing {
@@ -110,7 +108,6 @@ internal fn Curve.pair_differences(self) -> i128 {
   var differences: i128 = 0, members_above = 0, held_above = 0
   for at, run in @runs {
     invariant members_above == count_in(@runs[..at]) and held_above == total_in(@runs[..at])
-    invariant differences == pair_differences(amounts_in(@runs[..at]))
 
     proof differences_through_run(@runs, at)
     differences += i128(run.count) * (held_above - members_above * run.amount)

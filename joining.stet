@@ -123,7 +123,6 @@ proof fn emptying_removes_one(places: [SizeClass?], at: Int) {
   if places.get(at) is some(some(class)) {
     before = places[..at]
     after = places[at + 1..]
-    prove places == before + [some(class)] + after
     prove places.with_item_at(at, none) == before + [none] + after
     prove classes_in(places) == classes_in(before) + [class] + classes_in(after)
     prove classes_in(places.with_item_at(at, none)) == classes_in(before) + classes_in(after)

@@ -37,7 +37,6 @@ pub fn top_share_holds_the_truth(
   }
 
   summary = summarize(shards, max_classes)
-  proof order_is_ignored(summary, everyone(shards), ranked)
   summary.share_of_top(members)
 }
 
@@ -53,7 +52,6 @@ pub fn gini_holds_the_truth(
   }
 
   summary = summarize(shards, max_classes)
-  proof order_is_ignored(summary, everyone(shards), ranked)
   summary.gini()
 }
 
@@ -64,7 +62,6 @@ pub fn half_holds_the_truth(shards: [List<Int>], ranked: [Int], max_classes: Cla
   }
 
   summary = summarize(shards, max_classes)
-  proof order_is_ignored(summary, everyone(shards), ranked)
   summary.fewest_for_half()
 }
 
@@ -75,14 +72,6 @@ pub proof fn no_group_beats_the_upper_curve(summary: Summary, group: List<Int>, 
   claim group.sum() <= summary.upper_curve().held_by_top(group.size)
 
   population.more_even_top_holds_less(group + others, summary.upper_curve().amounts(), group.size)
-  prove (group + others)[..group.size] == group
-}
-
-proof fn order_is_ignored(summary: Summary, amounts: [Int], reordered: [Int]) {
-  require summary.describes(amounts), is_permutation(amounts, reordered)
-  claim summary.describes(reordered)
-
-  prove every threshold: Int { excess(amounts, threshold) == excess(reordered, threshold) }
 }
 
 spec fn everyone(shards: [List<Int>]) -> [Int] { shards.flat_map(shard => shard) }

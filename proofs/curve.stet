@@ -31,10 +31,7 @@ proof fn first_runs_lead(runs: [Run], size: Int) {
   require 0 <= size <= runs.size
   claim amounts_in(runs[..size]).is_prefix_of(amounts_in(runs))
 
-  if size < runs.size {
-    first_runs_lead(runs[..runs.size - 1], size)
-    prove runs[..runs.size - 1][..size] == runs[..size]
-  }
+  if size < runs.size { first_runs_lead(runs[..runs.size - 1], size) }
 }
 
 // What a top group holds, if it ends `taken` members into a run.
@@ -59,10 +56,6 @@ proof fn differences_with_run(above: [Int], amount: Int, count: Int) {
     others = above + repeated(amount, count - 1)
     differences_with_run(above, amount, count - 1)
     population.differences_with_smallest(others, amount)
-    prove above + repeated(amount, count) == others + [amount]
-    prove others.sum() - others.size * amount == above.sum() - above.size * amount
-  } else {
-    prove above + repeated(amount, count) == above
   }
 }
 
@@ -74,7 +67,6 @@ proof fn differences_through_run(runs: [Run], at: Int) {
 
   runs_are_ranked(runs[..at], runs[at].amount)
   differences_with_run(amounts_in(runs[..at]), runs[at].amount, runs[at].count)
-  prove runs[..at + 1][..at] == runs[..at]
 }
 
 // Half is reached `taken` members into a run, if it isn't reached one member sooner.
@@ -84,10 +76,6 @@ proof fn half_within_run(runs: [Run], at: Int, taken: Int) {
   require 2 * (total_in(runs[..at]) + (taken - 1) * runs[at].amount) < total_in(runs)
   claim is_fewest_for_half(amounts_in(runs), count_in(runs[..at]) + taken)
 
-  members = count_in(runs[..at]) + taken
   top_within_run(runs, at, taken)
   top_within_run(runs, at, taken - 1)
-  prove every fewer in 0..members { 2 * top(amounts_in(runs), fewer) < total_in(runs) } by {
-    population.smaller_top_holds_less(amounts_in(runs), fewer, members - 1)
-  }
 }

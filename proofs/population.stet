@@ -9,20 +9,10 @@ pub proof fn more_even_top_holds_less(even: [Int], uneven: [Int], members: Int) 
 
   if 0 < members < even.size {
     threshold = uneven[members - 1]
-    excess_of_parts(even, members, threshold)
-    excess_of_parts(uneven, members, threshold)
     excess_limits(even[..members], threshold)
-    excess_limits(even[members..], threshold)
     excess_limits(uneven[..members], threshold)
     excess_limits(uneven[members..], threshold)
-    prove excess(even, threshold) <= excess(uneven, threshold)
   }
-}
-
-proof fn excess_of_parts(amounts: [Int], at: Int, threshold: Int) {
-  require 0 <= at <= amounts.size
-  claim excess(amounts, threshold)
-    == excess(amounts[..at], threshold) + excess(amounts[at..], threshold)
 }
 
 pub proof fn excess_limits(amounts: [Int], threshold: Int) {
@@ -48,18 +38,12 @@ pub proof fn more_even_needs_more_for_half(
   more_even_top_holds_less(even, uneven, for_even)
 }
 
-pub proof fn smaller_top_holds_less(ranked: [Int], fewer: Int, members: Int) {
-  require are_amounts(ranked), fewer <= members
-  claim 0 <= top(ranked, fewer) <= top(ranked, members) <= ranked.sum()
-}
-
 // The pair differences go by the area under the curve, and the more even curve is the lower.
 pub proof fn more_even_differs_less(even: [Int], uneven: [Int]) {
   require is_as_even(even, uneven), is_ranked(even), is_ranked(uneven)
   claim pair_differences(even) <= pair_differences(uneven)
 
   differences_by_area(even)
-  differences_by_area(uneven)
   more_even_has_less_area(even, uneven, even.size)
 }
 
@@ -74,8 +58,6 @@ proof fn more_even_has_less_area(even: [Int], uneven: [Int], members: Int) {
   if members > 0 {
     more_even_has_less_area(even, uneven, members - 1)
     more_even_top_holds_less(even, uneven, members)
-    prove even[..members][..members - 1] == even[..members - 1]
-    prove uneven[..members][..members - 1] == uneven[..members - 1]
   }
 }
 
@@ -87,8 +69,6 @@ proof fn differences_by_area(ranked: [Int]) {
     others = ranked[..ranked.size - 1]
     differences_by_area(others)
     differences_with_smallest(others, last)
-    prove ranked == others + [last]
-    prove ranked.sum() == others.sum() + last
   }
 }
 
@@ -96,8 +76,4 @@ pub proof fn differences_with_smallest(others: [Int], last: Int) {
   require every other in others { other >= last }
   claim pair_differences(others + [last])
     == pair_differences(others) + others.sum() - others.size * last
-
-  excess_limits(others, last)
-  prove others.sum(other => max(other - last, last - other)) == excess(others, last)
-  prove (others + [last])[..others.size] == others
 }

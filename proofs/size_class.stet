@@ -15,6 +15,8 @@ proof fn joining_widens(a: SizeClass, b: SizeClass, joined: SizeClass, threshold
   held_b = b.most_excess(threshold) + from_b * threshold
   most_excess_is_reached(a, threshold)
   most_excess_is_reached(b, threshold)
+
+  // Wider extremes allow whatever narrower ones do.
   prove from_a * a.largest <= from_a * joined.largest
   prove from_b * b.largest <= from_b * joined.largest
   prove (a.count - from_a) * a.smallest >= (a.count - from_a) * joined.smallest
@@ -25,9 +27,6 @@ proof fn joining_widens(a: SizeClass, b: SizeClass, joined: SizeClass, threshold
 proof fn joining_lowers_least(a: SizeClass, b: SizeClass, joined: SizeClass, threshold: Int) {
   require is_join(joined, a, b)
   claim joined.least_excess(threshold) <= a.least_excess(threshold) + b.least_excess(threshold)
-
-  prove (joined.count - 2) * threshold
-    == (a.count - 2) * threshold + (b.count - 2) * threshold + 2 * threshold
 }
 
 // Whether the extremes allow so many of the members to hold so much.
@@ -44,40 +43,16 @@ spec fn SizeClass.most_above(self, threshold: Int) -> Int {
   if @smallest + @left_over() > threshold { @at_top() + 1 } else { @at_top() }
 }
 
-proof fn uneven_split(class: SizeClass) {
-  require class.smallest < class.largest
-  claim 0 <= class.at_top() < class.count
-  claim 0 <= class.left_over() < class.largest - class.smallest
-  claim class.sum
-    == class.count * class.smallest
-      + class.at_top() * (class.largest - class.smallest)
-      + class.left_over()
-}
-
 proof fn most_excess_is_reached(class: SizeClass, threshold: Int) {
   claim class.allows(
     class.most_above(threshold),
     class.most_excess(threshold) + class.most_above(threshold) * threshold,
   )
-
-  if class.smallest < class.largest { uneven_split(class) }
 }
 
 proof fn no_group_has_more_excess(class: SizeClass, threshold: Int, members: Int, held: Int) {
   require class.allows(members, held)
   claim held - members * threshold <= class.most_excess(threshold)
-
-  if class.smallest < class.largest { uneven_split(class) }
-  if threshold >= class.largest {
-    prove members * class.largest <= members * threshold
-  } else if threshold <= class.smallest {
-    prove (class.count - members) * class.smallest >= (class.count - members) * threshold
-  } else if members <= class.at_top() {
-    prove members * (class.largest - threshold) <= class.at_top() * (class.largest - threshold)
-  } else {
-    prove members * (threshold - class.smallest)
-      >= (class.at_top() + 1) * (threshold - class.smallest)
-  }
 }
 
 internal proof fn single_amounts_leave_no_gap(classes: [SizeClass], threshold: Int) {
@@ -86,7 +61,5 @@ internal proof fn single_amounts_leave_no_gap(classes: [SizeClass], threshold: I
 
   if classes.last() is some(last) {
     single_amounts_leave_no_gap(classes[..classes.size - 1], threshold)
-    prove last.sum == last.count * last.smallest
-    prove last.least_excess(threshold) == last.most_excess(threshold)
   }
 }
