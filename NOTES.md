@@ -18,3 +18,11 @@
 4. When every class holds a single distinct amount, the bounds meet.
 5. A summary never keeps more classes than I allowed, and makes room by the joins that lose least.
 6. An amount or a merge that is refused leaves my summary as it was.
+
+## Other rules
+- A top group that's larger than the count is everybody.
+- A summary stays exact until it has more distinct amounts than `max_classes`, unless an inexact one
+  is merged into it.
+- A merge keeps the receiving summary's `max_classes`.
+- Of joins that lose the same, the one with the narrowest range is made, and then the lowest.
+- Adding or merging in another order can give other bounds, though they all hold the truth.
