@@ -22,27 +22,132 @@ pub fn RatioBounds.low(self) -> F64 { F64(@low_numerator) / F64(@denominator) }
 pub fn RatioBounds.high(self) -> F64 { F64(@high_numerator) / F64(@denominator) }
 
 // Returns text such as "0.4120 to 0.4153". It's rounded outward, so it still holds the truth.
-pub fn RatioBounds.decimal(self, places: Places = 4) -> Text { @written(1, places, "") }
+pub fn RatioBounds.decimal(self, places: Places = 4) -> Text {
+  claim @is_rounded_outward_in(result, 1, places, "")
+
+  @written(1, places, "")
+}
 
 // Returns text such as "41.2% to 41.6%", which is rounded outward too.
-pub fn RatioBounds.percent(self, places: Places = 1) -> Text { @written(100, places, "%") }
+pub fn RatioBounds.percent(self, places: Places = 1) -> Text {
+  claim @is_rounded_outward_in(result, 100, places, "%")
+
+  @written(100, places, "%")
+}
 
 pub RatioBounds is Shown {
-  fn text(self) -> Text { @decimal() }
+  fn text(self) -> Text {
+    claim @is_rounded_outward_in(result, 1, 4, "")
+
+    @decimal()
+  }
 }
 
 fn RatioBounds.written(self, scale: Int, places: Places, suffix: Str) -> Text {
-  units = scale * 10.pow(places)
-  low = @low_numerator.mul_div(units, @denominator, :floor) else panic("it's from 0 to 1")
-  high = @high_numerator.mul_div(units, @denominator, :ceiling) else panic("it's from 0 to 1")
-  span(with_point(Int(low), places) + suffix, with_point(Int(high), places) + suffix)
+  require 1 <= scale <= 100
+  claim never panics
+  claim @is_rounded_outward_in(result, scale, places, suffix)
+
+  units = @rounded_outward(scale * units_in_one(places))
+  range_text(units.low, units.high, places, suffix)
+}
+
+// Returns the bounds in whole units, of which `one` make 1.
+fn RatioBounds.rounded_outward(self, one: Int) -> Bounds {
+  require one >= 1
+  claim never panics
+  claim 0 <= result.low <= one and 0 <= result.high <= one
+  claim result.low == @low_numerator * one / @denominator
+  claim result.high == (@high_numerator * one + @denominator - 1) / @denominator
+
+  prove @low_numerator * one <= @high_numerator * one <= @denominator * one
+  low = @low_numerator.mul_div(one, @denominator, :floor) else panic("it's from 0 to 1")
+  high = @high_numerator.mul_div(one, @denominator, :ceiling) else panic("it's from 0 to 1")
+  Bounds { low: Int(low), high: Int(high) }
+}
+
+fn range_text(low: Int, high: Int, places: Places, suffix: Str) -> Text {
+  require low >= 0, high >= 0
+  claim is_range(result, low, high, places, suffix)
+
+  low_text = with_point(low, places) + suffix
+  high_text = with_point(high, places) + suffix
+  proof span_is_range(low_text, high_text, low, high, places, suffix)
+  span(low_text, high_text)
+}
+
+fn units_in_one(places: Places) -> Int {
+  claim result == 10.power(places) and 1 <= result <= 10_000_000_000_000_000
+
+  prove 10.power(places) <= 10_000_000_000_000_000 by { cases places }
+  10.pow(places)
 }
 
 fn with_point(units: Int, places: Places) -> Text {
-  one = 10.pow(places)
+  require units >= 0
+  claim is_numeral(result, units, places)
+
+  one = units_in_one(places)
   if places == 0 { "{units}" } else { "{units / one}.{(units % one).zero_pad(places)}" }
 }
 
 fn span(low: Str, high: Str) -> Text {
   if low == high { low } else { "{low} to {high}" }
+}
+
+// The claims are written in terms of these definitions, which are never compiled. They read the
+// text as a user would, and measure numbers in units of the last decimal place.
+
+// Whether the text has the nearest numbers that enclose these bounds, when 1 is written as `scale`.
+pub spec fn RatioBounds.is_rounded_outward_in(
+  self,
+  text: [u8],
+  scale: Int,
+  places: Int,
+  suffix: [u8],
+) -> Bool {
+  one = scale * 10.power(places)
+  low = @low_numerator * one / @denominator
+  high = (@high_numerator * one + @denominator - 1) / @denominator
+  is_range(text, low, high, places, suffix)
+    and low * @denominator <= @low_numerator * one < (low + 1) * @denominator
+    and (high - 1) * @denominator < @high_numerator * one <= high * @denominator
+}
+
+// Whether the text is "LOW to HIGH", or just one number if they're equal.
+spec fn is_range(text: [u8], low: Int, high: Int, places: Int, suffix: [u8]) -> Bool {
+  if low == high { return is_quantity(text, low, places, suffix) }
+  any at in 0..text.size - 3 {
+    is_quantity(text[..at], low, places, suffix)
+      and text[at..at + 4] == " to "
+      and is_quantity(text[at + 4..], high, places, suffix)
+  }
+}
+
+spec fn is_quantity(text: [u8], units: Int, places: Int, suffix: [u8]) -> Bool {
+  end = text.size - suffix.size
+  end >= 0 and is_numeral(text[..end], units, places) and text[end..] == suffix
+}
+
+spec fn is_numeral(text: [u8], units: Int, places: Int) -> Bool {
+  opaque
+
+  if places <= 0 { return parsed_int(text) == units }
+  point = text.size - places - 1
+  point >= 0
+    and text[point] == '.'
+    and parsed_int(text[..point]) is some(whole)
+    and parsed_int(text[point + 1..]) is some(fraction)
+    and fraction >= 0
+    and whole * 10.power(places) + fraction == units
+}
+
+proof fn span_is_range(first: [u8], second: [u8], low: Int, high: Int, places: Int, suffix: [u8]) {
+  require is_quantity(first, low, places, suffix), is_quantity(second, high, places, suffix)
+  claim first != second or low == high
+  claim low == high or is_range(first + " to " + second, low, high, places, suffix)
+
+  text = first + " to " + second
+  prove text[..first.size] == first and text[first.size + 4..] == second
+  prove text[first.size..first.size + 4] == " to "
 }

@@ -23,3 +23,54 @@ test "the largest ratio can be written with the most places" {
 test "a ratio converts to floats" {
   expect ratio(1, 3, 4).low() == 0.25 and ratio(1, 3, 4).high() == 0.75
 }
+
+// Reads a number such as "41.2%" as a count of its last decimal place, which is 412.
+fn read_units(text: Str, places: Places, suffix: Str) -> i128 {
+  expect text.ends_with(suffix)
+  (whole, fraction) = text.trim_suffix(suffix).cut('.')
+  expect (fraction is none) == (places == 0) and (fraction else "").size == places
+  expect whole == "0" or whole.get(0) is some('1'..='9')
+  digits = whole + (fraction else "")
+  digits.to_u64() else panic("{text} isn't a number")
+}
+
+// The text has to hold the bounds, and no nearer numbers could.
+fn expect_rounded_outward(text: Str, bounds: RatioBounds, scale: Int, places: Places, suffix: Str) {
+  (first, second) = text.cut_text(" to ")
+  low = read_units(first, places, suffix)
+  high = read_units(second else first, places, suffix)
+  expect (second is none) == (low == high)
+  one = scale * 10.pow(places)
+  denominator = bounds.denominator
+  expect low * denominator <= bounds.low_numerator * one < (low + 1) * denominator
+  expect (high - 1) * denominator < bounds.high_numerator * one <= high * denominator
+}
+
+test "every small ratio's text is rounded outward" {
+  places = each(0..=16)
+  for denominator in 1..=12 {
+    for high in 0..=denominator {
+      for low in 0..=high {
+        bounds = ratio(low, high, denominator)
+        expect_rounded_outward(bounds.decimal(places), bounds, 1, places, "")
+        expect_rounded_outward(bounds.percent(places), bounds, 100, places, "%")
+      }
+    }
+  }
+}
+
+test "any ratio's text is rounded outward, in whatever terms" (terms: [u64; 3], places: Places) {
+  [low, high, denominator] = terms.map(term => i128(term)).sorted() else panic("there are three")
+  if denominator == 0 { return }
+  bounds = ratio(low, high, denominator)
+  expect_rounded_outward(bounds.decimal(places), bounds, 1, places, "")
+  expect_rounded_outward(bounds.percent(places), bounds, 100, places, "%")
+
+  // A Gini coefficient's terms can take up nearly all of an i128.
+  factor = Int.max_value()
+  enlarged = ratio(low * factor, high * factor, denominator * factor)
+  expect enlarged.percent(places) == bounds.percent(places)
+  expect (enlarged.low() - F64(low) / F64(denominator)).abs() <= 1e-15
+  expect (enlarged.high() - F64(high) / F64(denominator)).abs() <= 1e-15
+  expect 0.0 <= enlarged.low() <= enlarged.high() <= 1.0
+}
