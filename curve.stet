@@ -1,5 +1,8 @@
 // A population whose amounts are all known, ranked from the largest amount to the smallest.
-import ./population { are_amounts, excess, is_fewest_for_half, is_ranked, pair_differences, top }
+import ./population {
+  all_have, are_amounts, excess, is_corner, is_level, is_fewest_for_half, is_ranked,
+  pair_differences, top,
+}
 
 part proofs/curve
 
@@ -16,6 +19,7 @@ pub data Point { members: Count, held: Amount }
 pub type Curve { runs: List<Run>, pub readonly count: Count, pub readonly total: Amount }
   claim @count == count_in(@runs) and @total == total_in(@runs)
   claim are_sorted(@runs) and is_ranked(amounts_in(@runs))
+  claim every run in @runs { run.count > 0 }
 
 // The runs may be in any order. Their count and their total each have to fit in an Int.
 internal fn Curve.of(take runs: List<Run>) -> Curve {
@@ -56,12 +60,36 @@ pub fn Curve.held_by_top(self, members: Count) -> Amount {
 // Returns the curve's corners, from nobody to everybody. It's straight between them.
 pub fn Curve.points(self) -> List<Point> {
   claim every point in result { point.held == top(@amounts(), point.members) }
+  claim result.first() == Point { members: 0, held: 0 }
+  claim result.last() == Point { members: @count, held: @total }
+
+  // No corner is left out, and every point between the ends is one.
+  claim every i in 1..result.size {
+    is_level(@amounts(), result[i - 1].members, result[i].members)
+  }
+
+  claim every point in result { is_corner(@amounts(), point.members) }
 
   var points: List<Point> = [Point { members: 0, held: 0 }], members = 0, held = 0
   for at, run in @runs {
     invariant members == count_in(@runs[..at]) and held == total_in(@runs[..at])
+    invariant points.size >= 1 and points[0] == Point { members: 0, held: 0 }
+    invariant every point in points { point.held == top(@amounts(), point.members) }
+    invariant every point in points { is_corner(@amounts(), point.members) }
+    invariant every i in 1..points.size {
+      is_level(@amounts(), points[i - 1].members, points[i].members)
+    }
+
+    invariant points[points.size - 1].members <= members
+    invariant if at < @runs.size {
+      all_have(@amounts(), points[points.size - 1].members, members, @runs[at].amount)
+    } else {
+      points[points.size - 1].members == members
+    }
 
     proof top_within_run(@runs, at, run.count)
+    proof members_of_run(@runs, at)
+    proof corner_after_run(@runs, at)
     members += run.count
     held += run.count * run.amount
     if @runs.get(at + 1)?.amount != run.amount { points.push(Point { members, held }) }
@@ -73,6 +101,15 @@ pub fn Curve.points(self) -> List<Point> {
 // Returns the corners as (share of the members, share of the total), from (0, 0) to (1, 1). There
 // are no shares of a total of 0.
 pub fn Curve.shares(self) -> List<(F64, F64)>? {
+  claim (result is none) == (@total == 0)
+  claim if result is some(shares) {
+    shares.size == @points().size and every i, point in @points() {
+      identical(shares[i], (F64(point.members) / F64(@count), F64(point.held) / F64(@total)))
+    }
+  }
+
+  claim if result is some(shares) { shares.first() == (0.0, 0.0) and shares.last() == (1.0, 1.0) }
+
   if @total == 0 { return none }
   @points().map(point => (F64(point.members) / F64(@count), F64(point.held) / F64(@total)))
 }

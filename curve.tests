@@ -41,3 +41,25 @@ test "the largest count and total don't overflow" {
   expect curve.pair_differences() == i128(most) * (most - 1)
   expect curve_of([(1, most)]).fewest_for_half() == 1 << 62
 }
+
+// With so few amounts, several runs often have the same one.
+test "the points and shares are all the corners, and nothing else" (runs: List<(Few, Few)>) {
+  curve = curve_of(runs.map(((amount, count)) => (Int(amount), Int(count))))
+  amounts = runs.flat_map(((amount, count)) => List.filled(count, Int(amount)))
+  corners = model.corners(amounts)
+  expect curve.points().map(point => (Int(point.members), Int(point.held))) == corners
+  expect (curve.shares() is none) == (amounts.sum() == 0)
+  shares = curve.shares() else return
+  expect shares == corners.map(
+    ((members, held)) => (F64(members) / F64(amounts.size), F64(held) / F64(amounts.sum()))
+  )
+}
+
+test "the shares rise from exactly 0 to exactly 1, even where floats round" {
+  most = Int.max_value()
+  shares = curve_of([(0, 2), (1, most - 3), (3, 1)]).shares() else panic("the total isn't 0")
+  expect shares.size == 4 and shares[0] == (0.0, 0.0) and shares[3] == (1.0, 1.0)
+  for i in 1..shares.size {
+    expect shares[i - 1].0 <= shares[i].0 and shares[i - 1].1 <= shares[i].1
+  }
+}

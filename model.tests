@@ -19,3 +19,14 @@ pub fn pair_differences(amounts: [Int]) -> i128 {
 
   differences
 }
+
+// The curve starts at nobody, and has a corner after the last member with each amount.
+pub fn corners(amounts: [Int]) -> List<(Int, Int)> {
+  var corners: List<(Int, Int)> = [(0, 0)]
+  for least in Set.of(amounts).keys().sorted().reversed() {
+    group = amounts.filter(amount => amount >= least)
+    corners.push((group.size, group.sum()))
+  }
+
+  corners
+}

@@ -49,3 +49,18 @@ pub spec fn is_fewest_for_half(ranked: [Int], members: Int) -> Bool {
     and 2 * top(ranked, members) >= ranked.sum()
     and every fewer in 0..members { 2 * top(ranked, fewer) < ranked.sum() }
 }
+
+// Whether the curve starts, ends or bends after this many members.
+pub spec fn is_corner(ranked: [Int], members: Int) -> Bool {
+  if 0 < members < ranked.size { return ranked[members - 1] != ranked[members] }
+  members == 0 or members == ranked.size
+}
+
+// Whether there are members from `start` up to `end`, and they all have the same amount.
+pub spec fn is_level(ranked: [Int], start: Int, end: Int) -> Bool {
+  0 <= start < end <= ranked.size and all_have(ranked, start, end, ranked[start])
+}
+
+pub spec fn all_have(ranked: [Int], start: Int, end: Int, amount: Int) -> Bool {
+  0 <= start <= end <= ranked.size and every i in start..end { ranked[i] == amount }
+}

@@ -1,6 +1,6 @@
 // Laws about several calls, from the amounts that go in to the answers that come out. This file is
 // only here for its proofs, and the package's users can't import it.
-import ./concentration { Bounds, ClassLimit, Count, RatioBounds, Summary }
+import ./concentration { Bounds, ClassLimit, Count, Curve, RatioBounds, Summary }
 import ./population { excess, is_fewest_for_half, is_ranked, pair_differences, top }
 
 // Summarizes each shard by itself, and merges the results.
@@ -72,6 +72,24 @@ pub proof fn no_group_beats_the_upper_curve(summary: Summary, group: List<Int>, 
   claim group.sum() <= summary.upper_curve().held_by_top(group.size)
 
   population.more_even_top_holds_less(group + others, summary.upper_curve().amounts(), group.size)
+}
+
+// A straight line that's drawn from one point to the next is right for every top group under it.
+pub proof fn joining_the_points_draws_the_curve(curve: Curve, at: Int, members: Count) {
+  claim if curve.points().get(at) is some(start)
+      and curve.points().get(at + 1) is some(end)
+      and start.members <= members <= end.members {
+    (curve.held_by_top(members) - start.held) * (end.members - start.members)
+      == (end.held - start.held) * (members - start.members)
+  }
+
+  points = curve.points()
+  if 0 <= at < points.size - 1 and points[at].members <= members <= points[at + 1].members {
+    start = points[at].members
+    amount = curve.amounts()[start]
+    population.top_rises_evenly(curve.amounts(), start, members, amount)
+    population.top_rises_evenly(curve.amounts(), start, points[at + 1].members, amount)
+  }
 }
 
 spec fn everyone(shards: [List<Int>]) -> [Int] { shards.flat_map(shard => shard) }

@@ -79,3 +79,28 @@ proof fn half_within_run(runs: [Run], at: Int, taken: Int) {
   top_within_run(runs, at, taken)
   top_within_run(runs, at, taken - 1)
 }
+
+proof fn members_of_run(runs: [Run], at: Int) {
+  require 0 <= at < runs.size
+  claim all_have(
+    amounts_in(runs),
+    count_in(runs[..at]),
+    count_in(runs[..at]) + runs[at].count,
+    runs[at].amount,
+  )
+
+  first_runs_lead(runs, at + 1)
+  prove runs[..at + 1][..at] == runs[..at]
+  prove amounts_in(runs[..at + 1])
+    == amounts_in(runs[..at]) + repeated(runs[at].amount, runs[at].count)
+}
+
+proof fn corner_after_run(runs: [Run], at: Int) {
+  require 0 <= at < runs.size, every run in runs { run.count > 0 }
+  claim if at + 1 == runs.size or runs[at + 1].amount != runs[at].amount {
+    is_corner(amounts_in(runs), count_in(runs[..at]) + runs[at].count)
+  }
+
+  members_of_run(runs, at)
+  if at + 1 < runs.size { members_of_run(runs, at + 1) }
+}

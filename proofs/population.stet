@@ -77,3 +77,10 @@ pub proof fn differences_with_smallest(others: [Int], last: Int) {
   claim pair_differences(others + [last])
     == pair_differences(others) + others.sum() - others.size * last
 }
+
+pub proof fn top_rises_evenly(ranked: [Int], start: Int, end: Int, amount: Int) {
+  require all_have(ranked, start, end, amount)
+  claim top(ranked, end) == top(ranked, start) + (end - start) * amount
+
+  if start < end { top_rises_evenly(ranked, start, end - 1, amount) }
+}
