@@ -14,7 +14,7 @@ import ./joining
 import ./population {
   are_amounts, excess, is_as_even, is_fewest_for_half, is_ranked, pair_differences, top,
 }
-import ./size_class { count_of, covers, least_excess_of, most_excess_of, sum_of }
+import ./size_class { can_be_dealt, count_of, covers, least_excess_of, most_excess_of, sum_of }
 
 pub type Amount = curve.Amount
 pub type Count = curve.Count
@@ -105,6 +105,7 @@ fn Summary.add_classes(edit self, classes: [SizeClass], count: Count, total: Amo
 // Returns the classes, in order of their largest amounts. Their ranges may overlap.
 pub fn Summary.classes(self) -> List<SizeClass> {
   claim result.size <= @max_classes and covers(result, @set.items)
+  claim is_permutation(result, @set.items)
 
   var classes = copy @set.items
   joining.sort_by_size(edit classes)
@@ -120,6 +121,7 @@ pub fn Summary.is_exact(self) -> Bool {
 
 // The least that each top group can hold, which it does if every class is as even as it can be.
 pub fn Summary.lower_curve(self) -> Curve {
+  claim @could_be(result.amounts())
   claim result.count == @count and result.total == @total
   claim every amounts: List<Int> {
     if @describes(amounts) { is_as_even(result.amounts(), amounts) }
@@ -130,6 +132,7 @@ pub fn Summary.lower_curve(self) -> Curve {
 
 // The most that each top group can hold, which it does if every class is as uneven as it can be.
 pub fn Summary.upper_curve(self) -> Curve {
+  claim @could_be(result.amounts())
   claim result.count == @count and result.total == @total
   claim every amounts: List<Int> {
     if @describes(amounts) { is_as_even(amounts, result.amounts()) }
@@ -156,6 +159,10 @@ pub fn Summary.held_by_top(self, members: Count) -> Bounds {
     population.more_even_top_holds_less(ranked, @upper_curve().amounts(), members)
   }
 
+  // Either curve could be the truth, so no tighter bounds would be safe. So too in the calls below.
+  claim result.low == top(@lower_curve().amounts(), members)
+  claim result.high == top(@upper_curve().amounts(), members)
+
   Bounds { low: @lower_curve().held_by_top(members), high: @upper_curve().held_by_top(members) }
 }
 
@@ -169,6 +176,11 @@ pub fn Summary.share_of_top(self, members: Count) -> RatioBounds? {
         share.low_numerator <= top(ranked, members) <= share.high_numerator
       }
     }
+  }
+
+  claim if result is some(share) {
+    share.low_numerator == top(@lower_curve().amounts(), members)
+      and share.high_numerator == top(@upper_curve().amounts(), members)
   }
 
   if @total == 0 { return none }
@@ -194,6 +206,9 @@ pub fn Summary.fewest_for_half(self) -> Bounds {
     }
   }
 
+  claim is_fewest_for_half(@upper_curve().amounts(), result.low)
+  claim is_fewest_for_half(@lower_curve().amounts(), result.high)
+
   Bounds { low: @upper_curve().fewest_for_half(), high: @lower_curve().fewest_for_half() }
 }
 
@@ -215,6 +230,11 @@ pub fn Summary.gini(self) -> RatioBounds? {
     // The curves that bound every top group bound the Gini coefficient too.
     population.more_even_differs_less(@lower_curve().amounts(), ranked)
     population.more_even_differs_less(ranked, @upper_curve().amounts())
+  }
+
+  claim if result is some(gini) {
+    gini.low_numerator == pair_differences(@lower_curve().amounts())
+      and gini.high_numerator == pair_differences(@upper_curve().amounts())
   }
 
   if @total == 0 { return none }
@@ -266,6 +286,9 @@ pub spec fn Summary.describes(self, amounts: [Int]) -> Bool {
         <= most_excess_of(@set.items, threshold)
     }
 }
+
+// Whether members with these amounts could be dealt into exactly the summary's classes.
+pub spec fn Summary.could_be(self, amounts: [Int]) -> Bool { can_be_dealt(amounts, @set.items) }
 
 proof fn exact_curves_meet(summary: Summary) {
   require summary.is_exact()

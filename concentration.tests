@@ -280,3 +280,40 @@ test "the bounds hold right up to a refusal" (sample: Sample, shift: Shift, limi
     <= model.pair_differences(amounts) * copies * copies
     <= gini.high_numerator
 }
+
+// Every population that could have made the summary's classes, found by trying them all.
+fn possible_populations(summary: Summary) -> List<List<Int>> {
+  var populations: List<List<Int>> = [[]]
+  for (count, sum, smallest, largest) in rows(summary) {
+    groups = model.groups_with(count, sum, smallest, largest)
+    populations = populations.flat_map(others => groups.map(group => others + group))
+  }
+
+  populations
+}
+
+fn range_of(values: [Int]) -> Bounds {
+  rising = values.sorted()
+  Bounds { low: rising[0], high: rising[rising.size - 1] }
+}
+
+test "the bounds are the least and the most that the classes allow" (seed: u32) {
+  var rng = random.new(seed), summary = Summary.new(1 + rng.below(4))
+  for _ in 0..2 {
+    summary.merge(summary_of(List.filled_by(5, _ => rng.below(7)), 1 + rng.below(3)))
+  }
+
+  possible = possible_populations(summary)
+  for members in 0..=11 {
+    held = range_of(possible.map(amounts => model.held_by_top(amounts, members)))
+    expect summary.held_by_top(members) == held
+    share = summary.share_of_top(members) else continue
+    expect share.low_numerator == held.low and share.high_numerator == held.high
+  }
+
+  expect summary.fewest_for_half()
+    == range_of(possible.map(amounts => model.fewest_for_half(amounts)))
+  gini = summary.gini() else return
+  differences = range_of(possible.map(amounts => Int(model.pair_differences(amounts))))
+  expect gini.low_numerator == differences.low and gini.high_numerator == differences.high
+}

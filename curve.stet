@@ -30,6 +30,10 @@ internal fn Curve.of(take runs: List<Run>) -> Curve {
     runs_give_excess(result.runs, threshold)
   }
 
+  claim is_permutation(result.amounts(), amounts_in(old runs)) by {
+    same_counts_give_same_amounts(result.runs, old runs)
+  }
+
   runs.retain(run => run.count > 0)
   runs.sort_by_int(run => -run.amount)
   proof runs_are_ranked(runs, 0)
@@ -178,7 +182,7 @@ spec fn are_sorted(runs: [Run]) -> Bool {
   }
 }
 
-spec fn amounts_in(runs: [Run]) -> [Int] {
+internal spec fn amounts_in(runs: [Run]) -> [Int] {
   claim result.size == count_in(runs) and result.sum() == total_in(runs) and are_amounts(result)
 
   last = runs.last() else return []

@@ -30,3 +30,18 @@ pub fn corners(amounts: [Int]) -> List<(Int, Int)> {
 
   corners
 }
+
+// Every group of members that has this count, sum and extremes, each in rising order.
+pub fn groups_with(count: Int, sum: Int, smallest: Int, largest: Int) -> List<List<Int>> {
+  var groups: List<List<Int>> = [[smallest]]
+  for size in 1..count {
+    var longer = List<List<Int>>()
+    for group in groups {
+      for amount in group[size - 1]..=largest { longer.push(group + [amount]) }
+    }
+
+    groups = longer
+  }
+
+  groups.filter(group => group.sum() == sum and group.last() == largest)
+}

@@ -4,10 +4,10 @@
 // uneven. Every bound in this package is a measure of one or the other.
 import bytes { Bytes }
 import json { Json }
-import ./curve { Amount, Count, Curve, Run, count_in, excess_in, total_in }
+import ./curve { Amount, Count, Curve, Run, amounts_in, count_in, excess_in, total_in }
 import ./population { excess }
 
-part proofs/size_class
+part proofs/size_class, proofs/dealing
 
 pub type SizeClass {
   pub readonly count: Count,
@@ -57,6 +57,7 @@ pub fn SizeClass.has_one_amount(self) -> Bool { @smallest == @largest }
 internal fn SizeClass.most_even(self) -> List<Run> {
   claim count_in(result) == @count and total_in(result) == @sum
   claim every threshold: Int { excess_in(result, threshold) == @least_excess(threshold) }
+  claim @could_be(amounts_in(result)) by { runs_could_be_class(result, self) }
 
   if @has_one_amount() { return [Run { amount: @smallest, count: @count }] }
   var runs: List<Run> = [Run { amount: @smallest, count: 1 }, Run { amount: @largest, count: 1 }]
@@ -75,6 +76,7 @@ internal fn SizeClass.most_even(self) -> List<Run> {
 internal fn SizeClass.most_uneven(self) -> List<Run> {
   claim count_in(result) == @count and total_in(result) == @sum
   claim every threshold: Int { excess_in(result, threshold) == @most_excess(threshold) }
+  claim @could_be(amounts_in(result)) by { runs_could_be_class(result, self) }
 
   if @has_one_amount() { return [Run { amount: @smallest, count: @count }] }
   width = @largest - @smallest
@@ -87,41 +89,55 @@ internal fn SizeClass.most_uneven(self) -> List<Run> {
 }
 
 internal fn most_even_curve(classes: [SizeClass]) -> Curve {
+  claim can_be_dealt(result.amounts(), classes)
   claim result.count == count_of(classes) and result.total == sum_of(classes)
   claim every threshold: Int {
     excess(result.amounts(), threshold) == least_excess_of(classes, threshold)
   }
 
   var runs = List<Run>()
+  proof dealing_nothing()
   for at, class in classes {
+    invariant can_be_dealt(amounts_in(runs), classes[..at])
     invariant count_in(runs) == count_of(classes[..at]) and total_in(runs) == sum_of(classes[..at])
     invariant every threshold: Int {
       excess_in(runs, threshold) == least_excess_of(classes[..at], threshold)
     }
 
+    proof dealing_more_runs(runs, classes[..at], class.most_even(), class)
     runs.append(class.most_even())
   }
 
-  Curve.of(runs)
+  spec dealt = amounts_in(runs)
+  ranked = Curve.of(runs)
+  proof dealing_ignores_order(dealt, ranked.amounts(), classes)
+  ranked
 }
 
 internal fn most_uneven_curve(classes: [SizeClass]) -> Curve {
+  claim can_be_dealt(result.amounts(), classes)
   claim result.count == count_of(classes) and result.total == sum_of(classes)
   claim every threshold: Int {
     excess(result.amounts(), threshold) == most_excess_of(classes, threshold)
   }
 
   var runs = List<Run>()
+  proof dealing_nothing()
   for at, class in classes {
+    invariant can_be_dealt(amounts_in(runs), classes[..at])
     invariant count_in(runs) == count_of(classes[..at]) and total_in(runs) == sum_of(classes[..at])
     invariant every threshold: Int {
       excess_in(runs, threshold) == most_excess_of(classes[..at], threshold)
     }
 
+    proof dealing_more_runs(runs, classes[..at], class.most_uneven(), class)
     runs.append(class.most_uneven())
   }
 
-  Curve.of(runs)
+  spec dealt = amounts_in(runs)
+  ranked = Curve.of(runs)
+  proof dealing_ignores_order(dealt, ranked.amounts(), classes)
+  ranked
 }
 
 // The most that any top group holds in `most_uneven` beyond what it holds in `most_even`. It's
@@ -162,6 +178,32 @@ internal spec fn covers(after: [SizeClass], before: [SizeClass]) -> Bool {
     least_excess_of(after, threshold) <= least_excess_of(before, threshold)
       and most_excess_of(after, threshold) >= most_excess_of(before, threshold)
   }
+}
+
+// Whether members with these amounts would make exactly this class.
+internal spec fn SizeClass.could_be(self, amounts: [Int]) -> Bool {
+  opaque
+
+  amounts.size == @count
+    and amounts.sum() == @sum
+    and amounts.has(@smallest)
+    and amounts.has(@largest)
+    and every amount in amounts { @smallest <= amount <= @largest }
+}
+
+// Whether the amounts can be dealt into groups that make exactly these classes.
+internal spec fn can_be_dealt(amounts: [Int], classes: [SizeClass]) -> Bool {
+  opaque
+
+  any deal: Deal { deal.is_of(amounts, classes) }
+}
+
+spec data Deal { groups: List<List<Int>> }
+
+spec fn Deal.is_of(self, amounts: [Int], classes: [SizeClass]) -> Bool {
+  is_permutation(@groups.flat_map(group => group), amounts)
+    and @groups.size == classes.size
+    and every at, class in classes { class.could_be(@groups[at]) }
 }
 
 // The excess of the most even members over a threshold.

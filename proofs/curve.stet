@@ -104,3 +104,38 @@ proof fn corner_after_run(runs: [Run], at: Int) {
   members_of_run(runs, at)
   if at + 1 < runs.size { members_of_run(runs, at + 1) }
 }
+
+internal spec fn count_with(runs: [Run], amount: Int) -> Int {
+  runs.sum(run => if run.amount == amount { run.count } else { 0 })
+}
+
+internal proof fn runs_give_counts(runs: [Run], amount: Int) {
+  claim amounts_in(runs).count_of(amount) == count_with(runs, amount)
+
+  if runs.size > 0 { runs_give_counts(runs[..runs.size - 1], amount) }
+}
+
+proof fn same_counts_give_same_amounts(a: [Run], b: [Run]) {
+  require every amount: Int { count_with(a, amount) == count_with(b, amount) }
+  claim is_permutation(amounts_in(a), amounts_in(b))
+
+  prove every amount in amounts_in(a) + amounts_in(b) {
+    amounts_in(a).count_of(amount) == amounts_in(b).count_of(amount)
+  } by {
+    runs_give_counts(a, amount)
+    runs_give_counts(b, amount)
+  }
+}
+
+internal proof fn runs_give_range(runs: [Run], smallest: Int, largest: Int) {
+  require every run in runs { run.count == 0 or smallest <= run.amount <= largest }
+  claim every amount in amounts_in(runs) { smallest <= amount <= largest }
+
+  if runs.size > 0 { runs_give_range(runs[..runs.size - 1], smallest, largest) }
+}
+
+internal proof fn amounts_follow_runs(a: [Run], b: [Run]) {
+  claim amounts_in(a + b) == amounts_in(a) + amounts_in(b)
+
+  if b.size > 0 { amounts_follow_runs(a, b[..b.size - 1]) }
+}
