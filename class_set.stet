@@ -1,20 +1,39 @@
 // The classes of a summary. Members who have the same amount share a class, at no loss.
 import ./joining
-import ./size_class { SizeClass, covers }
+import ./size_class { SizeClass, covers, have_only }
 
 pub type ClassSet {
   pub readonly items: List<SizeClass> = [],  // These are in no particular order.
   place_of_amount: Map<Int, Size> = Map(),   // This finds each class that has only one amount.
 }
+  claim every at, class in @items {
+    if class.smallest == class.largest { @place_of_amount.get(class.smallest) == at }
+  }
+
+  claim every amount, at in @place_of_amount {
+    at < @items.size and @items[at].smallest == amount and @items[at].largest == amount
+  }
 
 internal fn ClassSet.new() -> ClassSet { ClassSet {} }
 
 // All the counts, and all the sums, have to fit in an Int together.
 internal fn ClassSet.insert_all(edit self, classes: [SizeClass]) {
   claim covers(@items, old @items + classes) and @items.size <= old @items.size + classes.size
+  claim covers(old @items + classes, @items)  // No certainty is lost.
+  claim every distinct: List<Int> {
+    if have_only(old @items, distinct) and have_only(classes, distinct) {
+      have_only(@items, distinct)
+    }
+  }
 
   for at, class in classes {
     invariant covers(@items, old @items + classes[..at]) and @items.size <= old @items.size + at
+    invariant covers(old @items + classes[..at], @items)
+    invariant every distinct: List<Int> {
+      if have_only(old @items, distinct) and have_only(classes, distinct) {
+        have_only(@items, distinct)
+      }
+    }
 
     @insert(class)
   }
@@ -22,6 +41,12 @@ internal fn ClassSet.insert_all(edit self, classes: [SizeClass]) {
 
 fn ClassSet.insert(edit self, class: SizeClass) {
   claim covers(@items, old @items + [class]) and @items.size <= old @items.size + 1
+  claim covers(old @items + [class], @items)
+  claim every distinct: List<Int> {
+    if have_only(old @items, distinct) and have_only([class], distinct) {
+      have_only(@items, distinct)
+    }
+  }
 
   if class.has_one_amount() {
     at = @place_of_amount.get_or_insert(class.smallest, @items.size)
@@ -39,9 +64,24 @@ fn ClassSet.insert(edit self, class: SizeClass) {
 internal fn ClassSet.make_room(edit self, max_classes: Int) {
   require max_classes >= 1
   claim covers(@items, old @items) and @items.size <= max_classes
+  claim if old @items.size <= max_classes { identical(self, old self) }
+  claim every distinct: List<Int> {
+    if distinct.size <= max_classes and have_only(old @items, distinct) {
+      identical(self, old self)
+    }
+  } by {
+    each_amount_has_one_class(old self, distinct)
+  }
 
   if @items.size <= max_classes { return }
   kept = joining.join_down_to(replace(edit @items, []), max_classes.ceil_div(2))
   @place_of_amount.clear()
   @insert_all(kept)
+}
+
+proof fn each_amount_has_one_class(set: ClassSet, distinct: [Int]) {
+  require have_only(set.items, distinct)
+  claim set.items.size <= distinct.size
+
+  pigeonhole(set.items, class => Int(class.smallest), distinct)
 }

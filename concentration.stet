@@ -14,7 +14,9 @@ import ./joining
 import ./population {
   are_amounts, excess, is_as_even, is_fewest_for_half, is_ranked, pair_differences, top,
 }
-import ./size_class { can_be_dealt, count_of, covers, least_excess_of, most_excess_of, sum_of }
+import ./size_class {
+  can_be_dealt, count_of, covers, have_only, least_excess_of, most_excess_of, sum_of,
+}
 
 pub type Amount = curve.Amount
 pub type Count = curve.Count
@@ -53,6 +55,7 @@ pub type Summary {
 pub fn Summary.new(max_classes: ClassLimit = 256) -> Summary {
   claim result.count == 0 and result.total == 0 and result.max_classes == max_classes
   claim result.describes([])
+  claim every distinct: List<Int> { result.is_exact_among(distinct) }
 
   Summary { max_classes, count: 0, total: 0, set: ClassSet.new() }
 }
@@ -64,6 +67,19 @@ pub fn Summary.add(edit self, amount: Int) fails Refusal {
   claim if succeeds { @count == old @count + 1 and @total == old @total + amount }
   claim every amounts: List<Int> {
     if succeeds and (old self).describes(amounts) { @describes(amounts + [amount]) }
+  }
+
+  // Certainty is only given up when room is needed.
+  claim every distinct: List<Int> {
+    if distinct.size <= @max_classes
+        and (old self).is_exact_among(distinct)
+        and distinct.has(amount) {
+      @is_exact_among(distinct)
+    }
+  }
+
+  claim if succeeds and old @set.items.size < @max_classes {
+    covers(old @set.items + [SizeClass.of_one(amount)], @set.items)
   }
 
   if amount < 0 { fail :negative_amount(amount) }
@@ -85,6 +101,19 @@ pub fn Summary.merge(edit self, other: Summary) fails Refusal {
         @describes(ours + theirs)
       }
     }
+  }
+
+  // Certainty is only given up when room is needed.
+  claim every distinct: List<Int> {
+    if distinct.size <= @max_classes
+        and (old self).is_exact_among(distinct)
+        and other.is_exact_among(distinct) {
+      @is_exact_among(distinct)
+    }
+  }
+
+  claim if succeeds and old @set.items.size + other.set.items.size <= @max_classes {
+    covers(old @set.items + other.set.items, @set.items)
   }
 
   @add_classes(other.set.items, other.count, other.total)
@@ -289,6 +318,11 @@ pub spec fn Summary.describes(self, amounts: [Int]) -> Bool {
 
 // Whether members with these amounts could be dealt into exactly the summary's classes.
 pub spec fn Summary.could_be(self, amounts: [Int]) -> Bool { can_be_dealt(amounts, @set.items) }
+
+// Whether the summary is exact, and has no amounts but these.
+pub spec fn Summary.is_exact_among(self, distinct: [Int]) -> Bool {
+  have_only(@set.items, distinct)
+}
 
 proof fn exact_curves_meet(summary: Summary) {
   require summary.is_exact()

@@ -192,6 +192,30 @@ test "the bounds meet while each distinct amount has a class" (
   if summary.gini() is some(gini) { expect gini.is_exact() }
 }
 
+type Limit = Int where 1 <= it <= 300
+
+test "a summary is exact right up to its limit of distinct amounts" (seed: u32, limit: Limit) {
+  var rng = random.new(seed), summary = Summary.new(limit)
+  distinct = List.filled_by(limit, at => 3 * at + rng.below(3))
+  var amounts = distinct + List.filled_by(2 * limit, _ => distinct[rng.below(limit)])
+  rng.shuffle(edit amounts)
+  for shard in amounts.chunks(1 + rng.below(limit)) {
+    if rng.below(2) == 0 {
+      summary.merge(summary_of(shard, max_classes: Set.of(shard).size))
+    } else {
+      for amount in shard { summary.add(amount) }
+    }
+
+    expect summary.is_exact()
+  }
+
+  equals = amounts.sorted().group_by(amount => amount)
+  expect rows(summary)
+    == equals.map((amount, group) => (Int(group.size), group.sum(), amount, amount))
+  summary.add(3 * limit)
+  expect not summary.is_exact() and summary.classes().size == limit.ceil_div(2)
+}
+
 test "the largest summaries can be joined and measured" {
   var summary = Summary.new(each(1, 2, 3, 8))
   summary.merge(crowd(0, 62))

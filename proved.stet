@@ -7,13 +7,32 @@ import ./population { excess, is_fewest_for_half, is_ranked, pair_differences, t
 pub fn summarize(shards: [List<Int>], max_classes: ClassLimit) -> Summary {
   claim if succeeds { result.describes(everyone(shards)) }
 
+  // It's exact if there are no more distinct amounts than classes.
+  claim every distinct: List<Int> {
+    if succeeds and distinct.size <= max_classes and are_among(shards, distinct) {
+      result.is_exact()
+    }
+  }
+
   var whole = Summary.new(max_classes)
   for done, shard in shards {
     invariant whole.describes(everyone(shards[..done]))
+    invariant whole.max_classes == max_classes
+    invariant every distinct: List<Int> {
+      if distinct.size <= max_classes and are_among(shards, distinct) {
+        whole.is_exact_among(distinct)
+      }
+    }
 
     var part = Summary.new(max_classes)
     for at, amount in shard {
       invariant part.describes(shard[..at])
+      invariant part.max_classes == max_classes
+      invariant every distinct: List<Int> {
+        if distinct.size <= max_classes and are_among(shards, distinct) {
+          part.is_exact_among(distinct)
+        }
+      }
 
       part.add(amount)
     }
@@ -93,6 +112,12 @@ pub proof fn joining_the_points_draws_the_curve(curve: Curve, at: Int, members: 
 }
 
 spec fn everyone(shards: [List<Int>]) -> [Int] { shards.flat_map(shard => shard) }
+
+spec fn are_among(shards: [List<Int>], distinct: [Int]) -> Bool {
+  every shard in shards {
+    every amount in shard { distinct.has(amount) }
+  }
+}
 
 // Whether `ranked` is what sorting everyone would give.
 spec fn ranks(ranked: [Int], shards: [List<Int>]) -> Bool {

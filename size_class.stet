@@ -43,6 +43,17 @@ internal fn SizeClass.joined(self, other: SizeClass) -> SizeClass {
     joining_widens(self, other, result, threshold)
   }
 
+  claim every threshold: Int {
+    if result.smallest == result.largest {
+      result.least_excess(threshold) == @least_excess(threshold) + other.least_excess(threshold)
+        and result.most_excess(threshold) == @most_excess(threshold) + other.most_excess(threshold)
+    }
+  } by {
+    excess_of_one_amount(self, threshold)
+    excess_of_one_amount(other, threshold)
+    excess_of_one_amount(result, threshold)
+  }
+
   SizeClass {
     count: @count + other.count,
     sum: @sum + other.sum,
@@ -177,6 +188,13 @@ internal spec fn covers(after: [SizeClass], before: [SizeClass]) -> Bool {
   count_of(after) == count_of(before) and sum_of(after) == sum_of(before) and every threshold: Int {
     least_excess_of(after, threshold) <= least_excess_of(before, threshold)
       and most_excess_of(after, threshold) >= most_excess_of(before, threshold)
+  }
+}
+
+// Whether each class has a single amount, which is one of these.
+internal spec fn have_only(classes: [SizeClass], amounts: [Int]) -> Bool {
+  every class in classes {
+    class.smallest == class.largest and amounts.has(class.smallest)
   }
 }
 

@@ -63,3 +63,9 @@ internal proof fn single_amounts_leave_no_gap(classes: [SizeClass], threshold: I
     single_amounts_leave_no_gap(classes[..classes.size - 1], threshold)
   }
 }
+
+proof fn excess_of_one_amount(class: SizeClass, threshold: Int) {
+  require class.smallest == class.largest
+  claim class.least_excess(threshold) == class.count * max(class.smallest - threshold, 0)
+  claim class.most_excess(threshold) == class.count * max(class.smallest - threshold, 0)
+}
