@@ -1,6 +1,6 @@
 // The classes of a summary. Members who have the same amount share a class, at no loss.
 import ./joining
-import ./size_class { SizeClass, covers, have_only }
+import ./size_class { SizeClass, covers, have_no_repeats, have_only }
 
 pub type ClassSet {
   pub readonly items: List<SizeClass> = [],  // These are in no particular order.
@@ -20,6 +20,7 @@ internal fn ClassSet.new() -> ClassSet { ClassSet {} }
 internal fn ClassSet.insert_all(edit self, classes: [SizeClass]) {
   claim covers(@items, old @items + classes) and @items.size <= old @items.size + classes.size
   claim covers(old @items + classes, @items)  // No certainty is lost.
+  claim if have_no_repeats(old @items + classes) { @items == old @items + classes }
   claim every distinct: List<Int> {
     if have_only(old @items, distinct) and have_only(classes, distinct) {
       have_only(@items, distinct)
@@ -29,6 +30,7 @@ internal fn ClassSet.insert_all(edit self, classes: [SizeClass]) {
   for at, class in classes {
     invariant covers(@items, old @items + classes[..at]) and @items.size <= old @items.size + at
     invariant covers(old @items + classes[..at], @items)
+    invariant if have_no_repeats(old @items + classes) { @items == old @items + classes[..at] }
     invariant every distinct: List<Int> {
       if have_only(old @items, distinct) and have_only(classes, distinct) {
         have_only(@items, distinct)
@@ -42,6 +44,7 @@ internal fn ClassSet.insert_all(edit self, classes: [SizeClass]) {
 fn ClassSet.insert(edit self, class: SizeClass) {
   claim covers(@items, old @items + [class]) and @items.size <= old @items.size + 1
   claim covers(old @items + [class], @items)
+  claim if have_no_repeats(old @items + [class]) { @items == old @items + [class] }
   claim every distinct: List<Int> {
     if have_only(old @items, distinct) and have_only([class], distinct) {
       have_only(@items, distinct)

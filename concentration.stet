@@ -15,7 +15,8 @@ import ./population {
   are_amounts, excess, is_as_even, is_fewest_for_half, is_ranked, pair_differences, top,
 }
 import ./size_class {
-  can_be_dealt, count_of, covers, have_only, least_excess_of, most_excess_of, sum_of,
+  can_be_dealt, count_of, covers, have_no_repeats, have_only, least_excess_of, most_excess_of,
+  sum_of,
 }
 
 pub type Amount = curve.Amount
@@ -282,14 +283,25 @@ pub SavedSummary is Json, Bytes
 
 pub Summary is StandIn {
   fn stand_in(self) -> SavedSummary {
+    claim result.max_classes == @max_classes and result.classes == @set.items
+    claim have_no_repeats(result.classes)
+
     SavedSummary { max_classes: @max_classes, classes: @set.items }
   }
 
   rejection = "must have a count and a total that fit in 63 bits"
 
   fn from_stand_in(take saved: SavedSummary) -> Summary? {
+    spec classes = (old saved).classes
+
+    claim (result is none) == (max(count_of(classes), sum_of(classes)) > Int.max_value())
+    claim if result is some(summary) { summary.is_read_from((old saved).max_classes, classes) }
+
     var summary = Summary.new(saved.max_classes)
-    for class in saved.classes {
+    for at, class in saved.classes {
+      invariant summary.set.items.size <= at
+      invariant summary.is_read_from(saved.max_classes, classes[..at])
+
       summary.add_classes([class], class.count, class.sum) catch _ { return none }
     }
 
@@ -322,6 +334,15 @@ pub spec fn Summary.could_be(self, amounts: [Int]) -> Bool { can_be_dealt(amount
 // Whether the summary is exact, and has no amounts but these.
 pub spec fn Summary.is_exact_among(self, distinct: [Int]) -> Bool {
   have_only(@set.items, distinct)
+}
+
+// Whether the summary has just these classes. If someone else wrote them, two may have the same
+// single amount, and those are joined at no loss.
+spec fn Summary.is_read_from(self, max_classes: Int, classes: [SizeClass]) -> Bool {
+  @max_classes == max_classes
+    and covers(@set.items, classes)
+    and covers(classes, @set.items)
+    and (not have_no_repeats(classes) or @set.items == classes)
 }
 
 proof fn exact_curves_meet(summary: Summary) {

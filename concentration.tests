@@ -247,12 +247,39 @@ test "a summary reads back as it was written" (steps: FewSteps, limit: SmallLimi
   expect bytes.try_decode<Summary>(bytes.encode(summary)) == summary
 }
 
+test "summaries that were read back carry on as the originals do" (
+  ours: FewSteps,
+  theirs: FewSteps,
+  limit: SmallLimit,
+) {
+  (first, our_amounts) = after_steps(ours, limit)
+  (second, their_amounts) = after_steps(theirs, 10 - limit)
+  var kept = copy first
+  var restored = bytes.try_decode<Summary>(bytes.encode(first)) else panic("it reads back")
+  kept.merge(second)
+  restored.merge(json.decode<Summary>(json.encode(second)))
+  for amount in our_amounts {
+    kept.add(amount)
+    restored.add(amount)
+  }
+
+  expect restored == kept
+  expect restored.count == 2 * our_amounts.size + their_amounts.size
+  expect restored.total == 2 * our_amounts.sum() + their_amounts.sum()
+}
+
 fn class_json(count: Int, sum: Int, smallest: Int, largest: Int) -> Text {
   "\{\"count\":{count},\"sum\":{sum},\"smallest\":{smallest},\"largest\":{largest}}"
 }
 
 fn read_summary(max_classes: Int, classes: [Text]) -> Summary? {
   json.try_decode<Summary>("\{\"max_classes\":{max_classes},\"classes\":[{classes.join(",")}]}")
+}
+
+test "classes that were written with the same single amount are read as one" {
+  classes = [class_json(2, 10, 5, 5), class_json(2, 6, 1, 5), class_json(1, 5, 5, 5)]
+  summary = read_summary(3, classes) else panic("it's a possible summary")
+  expect rows(summary) == [(2, 6, 1, 5), (3, 15, 5, 5)]
 }
 
 test "a class that no members could make isn't read" {

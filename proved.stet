@@ -1,5 +1,7 @@
 // Laws about several calls, from the amounts that go in to the answers that come out. This file is
 // only here for its proofs, and the package's users can't import it.
+import bytes
+import json
 import ./concentration { Bounds, ClassLimit, Count, Curve, RatioBounds, Summary }
 import ./population { excess, is_fewest_for_half, is_ranked, pair_differences, top }
 
@@ -109,6 +111,41 @@ pub proof fn joining_the_points_draws_the_curve(curve: Curve, at: Int, members: 
     population.top_rises_evenly(curve.amounts(), start, members, amount)
     population.top_rises_evenly(curve.amounts(), start, points[at + 1].members, amount)
   }
+}
+
+pub proof fn json_reads_back(summary: Summary) {
+  claim json.try_decode<Summary>(json.encode(summary)) is some(read_back)
+    and is_unchanged(read_back, summary)
+}
+
+pub proof fn bytes_read_back(summary: Summary) {
+  claim bytes.try_decode<Summary>(bytes.encode(summary)) is some(read_back)
+    and is_unchanged(read_back, summary)
+}
+
+// Sends a summary as JSON and merges what arrives, as the demo does.
+pub fn send_and_merge(edit whole: Summary, part: Summary) {
+  claim succeeds == (old whole).has_room_for(part.count, part.total)
+  claim if succeeds {
+    whole.count == (old whole).count + part.count and whole.total == (old whole).total + part.total
+  }
+
+  claim every ours: List<Int> {
+    every theirs: List<Int> {
+      if succeeds and (old whole).describes(ours) and part.describes(theirs) {
+        whole.describes(ours + theirs)
+      }
+    }
+  }
+
+  whole.merge(json.decode<Summary>(json.encode(part)))
+}
+
+spec fn is_unchanged(after: Summary, before: Summary) -> Bool {
+  after == before
+    and after.count == before.count
+    and after.total == before.total
+    and every amounts: List<Int> { after.describes(amounts) == before.describes(amounts) }
 }
 
 spec fn everyone(shards: [List<Int>]) -> [Int] { shards.flat_map(shard => shard) }

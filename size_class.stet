@@ -198,6 +198,15 @@ internal spec fn have_only(classes: [SizeClass], amounts: [Int]) -> Bool {
   }
 }
 
+// Whether no two classes have the same single amount.
+internal spec fn have_no_repeats(classes: [SizeClass]) -> Bool {
+  every i in 0..classes.size {
+    every j in 0..i {
+      min(classes[i].smallest, classes[j].smallest) < max(classes[i].largest, classes[j].largest)
+    }
+  }
+}
+
 // Whether members with these amounts would make exactly this class.
 internal spec fn SizeClass.could_be(self, amounts: [Int]) -> Bool {
   opaque
