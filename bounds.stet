@@ -45,7 +45,6 @@ pub RatioBounds is Shown {
 
 fn RatioBounds.written(self, scale: Int, places: Places, suffix: Str) -> Text {
   require 1 <= scale <= 100
-  claim never panics
   claim @is_rounded_outward_in(result, scale, places, suffix)
 
   units = @rounded_outward(scale * units_in_one(places))
@@ -55,7 +54,6 @@ fn RatioBounds.written(self, scale: Int, places: Places, suffix: Str) -> Text {
 // Returns the bounds in whole units, of which `one` make 1.
 fn RatioBounds.rounded_outward(self, one: Int) -> Bounds {
   require one >= 1
-  claim never panics
   claim 0 <= result.low <= one and 0 <= result.high <= one
   claim result.low == @low_numerator * one / @denominator
   claim result.high == (@high_numerator * one + @denominator - 1) / @denominator

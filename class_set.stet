@@ -1,6 +1,6 @@
 // The classes of a summary. Members who have the same amount share a class, at no loss.
 import ./joining
-import ./size_class { SizeClass, covers, have_no_repeats, have_only }
+import ./size_class { SizeClass, covers, have_no_repeats, have_only, totals_fit }
 
 pub type ClassSet {
   pub readonly items: List<SizeClass> = [],  // These are in no particular order.
@@ -16,8 +16,8 @@ pub type ClassSet {
 
 internal fn ClassSet.new() -> ClassSet { ClassSet {} }
 
-// All the counts, and all the sums, have to fit in an Int together.
 internal fn ClassSet.insert_all(edit self, classes: [SizeClass]) {
+  proved require totals_fit(@items + classes)
   claim covers(@items, old @items + classes) and @items.size <= old @items.size + classes.size
   claim covers(old @items + classes, @items)  // No certainty is lost.
   claim if have_no_repeats(old @items + classes) { @items == old @items + classes }
@@ -42,6 +42,7 @@ internal fn ClassSet.insert_all(edit self, classes: [SizeClass]) {
 }
 
 fn ClassSet.insert(edit self, class: SizeClass) {
+  proved require totals_fit(@items + [class])
   claim covers(@items, old @items + [class]) and @items.size <= old @items.size + 1
   claim covers(old @items + [class], @items)
   claim if have_no_repeats(old @items + [class]) { @items == old @items + [class] }
@@ -66,6 +67,7 @@ fn ClassSet.insert(edit self, class: SizeClass) {
 // would mean ranking the joins again for each new amount.
 internal fn ClassSet.make_room(edit self, max_classes: Int) {
   require max_classes >= 1
+  proved require totals_fit(@items)
   claim covers(@items, old @items) and @items.size <= max_classes
   claim if old @items.size <= max_classes { identical(self, old self) }
   claim every distinct: List<Int> {

@@ -5,6 +5,9 @@
 
 pub module
 
+must not panic
+must terminate
+
 import bytes { Bytes }
 import json { Json }
 import ./bounds
@@ -16,7 +19,7 @@ import ./population {
 }
 import ./size_class {
   can_be_dealt, count_of, covers, have_no_repeats, have_only, least_excess_of, most_excess_of,
-  sum_of,
+  sum_of, totals_fit,
 }
 
 pub type Amount = curve.Amount
@@ -174,6 +177,11 @@ pub fn Summary.upper_curve(self) -> Curve {
 // Bounds what the top `members` hold, which is the total if there aren't that many. This builds
 // both curves, so to ask about many groups, build them once and ask them.
 pub fn Summary.held_by_top(self, members: Count) -> Bounds {
+  claim 0 <= result.low <= result.high <= @total by {
+    curves_are_in_order(self)
+    population.more_even_top_holds_less(@lower_curve().amounts(), @upper_curve().amounts(), members)
+  }
+
   claim if @is_exact() { result.low == result.high } by {
     exact_curves_meet(self)
     population.more_even_top_holds_less(@lower_curve().amounts(), @upper_curve().amounts(), members)
@@ -268,9 +276,14 @@ pub fn Summary.gini(self) -> RatioBounds? {
   }
 
   if @total == 0 { return none }
+  lower = @lower_curve()
+  upper = @upper_curve()
+  prove @count >= 1
+  proof curves_are_in_order(self)
+  proof population.more_even_differs_less(lower.amounts(), upper.amounts())
   RatioBounds {
-    low_numerator: @lower_curve().pair_differences(),
-    high_numerator: @upper_curve().pair_differences(),
+    low_numerator: lower.pair_differences(),
+    high_numerator: upper.pair_differences(),
     denominator: i128(@count) * @total,
   }
 }
@@ -294,7 +307,7 @@ pub Summary is StandIn {
   fn from_stand_in(take saved: SavedSummary) -> Summary? {
     spec classes = (old saved).classes
 
-    claim (result is none) == (max(count_of(classes), sum_of(classes)) > Int.max_value())
+    claim (result is none) == not totals_fit(classes)
     claim if result is some(summary) { summary.is_read_from((old saved).max_classes, classes) }
 
     var summary = Summary.new(saved.max_classes)
@@ -343,6 +356,16 @@ spec fn Summary.is_read_from(self, max_classes: Int, classes: [SizeClass]) -> Bo
     and covers(@set.items, classes)
     and covers(classes, @set.items)
     and (not have_no_repeats(classes) or @set.items == classes)
+}
+
+proof fn curves_are_in_order(summary: Summary) {
+  claim is_as_even(summary.lower_curve().amounts(), summary.upper_curve().amounts())
+
+  prove every threshold: Int {
+    least_excess_of(summary.set.items, threshold) <= most_excess_of(summary.set.items, threshold)
+  } by {
+    size_class.excess_limits_are_in_order(summary.set.items, threshold)
+  }
 }
 
 proof fn exact_curves_meet(summary: Summary) {

@@ -21,8 +21,10 @@ pub type Curve { runs: List<Run>, pub readonly count: Count, pub readonly total:
   claim are_sorted(@runs) and is_ranked(amounts_in(@runs))
   claim every run in @runs { run.count > 0 }
 
-// The runs may be in any order. Their count and their total each have to fit in an Int.
+// The runs may be in any order.
 internal fn Curve.of(take runs: List<Run>) -> Curve {
+  proved require count_in(runs) <= Int.max_value() and total_in(runs) <= Int.max_value()
+  claim never panics  // `must not panic` relies on this for the two sums.
   claim result.count == count_in(old runs) and result.total == total_in(old runs)
   claim every threshold: Int {
     excess(result.amounts(), threshold) == excess_in(old runs, threshold)
@@ -37,6 +39,11 @@ internal fn Curve.of(take runs: List<Run>) -> Curve {
   runs.retain(run => run.count > 0)
   runs.sort_by_int(run => -run.amount)
   proof runs_are_ranked(runs, 0)
+  prove every size in 0..=runs.size {
+    0 <= count_in(runs[..size]) <= count_in(runs) and 0 <= total_in(runs[..size]) <= total_in(runs)
+  }
+
+  prove every run in runs { run.count * run.amount <= total_in(runs) }
   count = runs.sum(run => run.count)
   total = runs.sum(run => run.count * run.amount)
   Curve { runs, count, total }
@@ -44,7 +51,7 @@ internal fn Curve.of(take runs: List<Run>) -> Curve {
 
 // Returns what the top `members` hold, which is the total if there aren't that many.
 pub fn Curve.held_by_top(self, members: Count) -> Amount {
-  claim result == top(@amounts(), members)
+  claim result == top(@amounts(), members) and result <= @total
 
   var left = members, held = 0
   for at, run in @runs {
@@ -145,11 +152,14 @@ internal fn Curve.fewest_for_half(self) -> Count {
 // total, that's the Gini coefficient.
 internal fn Curve.pair_differences(self) -> i128 {
   claim result == pair_differences(@amounts())
+  claim 0 <= result <= @count * @total
 
   var differences: i128 = 0, members_above = 0, held_above = 0
   for at, run in @runs {
     invariant members_above == count_in(@runs[..at]) and held_above == total_in(@runs[..at])
+    invariant 0 <= differences <= members_above * held_above
 
+    proof runs_above_hold_more(@runs[..at], run.amount)
     proof differences_through_run(@runs, at)
     differences += i128(run.count) * (held_above - members_above * run.amount)
     members_above += run.count

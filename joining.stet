@@ -1,5 +1,9 @@
 // Makes room among size classes, by joining the neighbors that lose the least certainty.
-import ./size_class { SizeClass, covers }
+import ./size_class {
+  SizeClass, count_of, covers, least_excess_of, most_excess_of, sum_of, totals_fit,
+}
+
+part proofs/joining
 
 // A join of the class at `left` with the next one, as it would have gone when it was proposed.
 type Proposal { loss: i128, width: Int, left: Size, count: Int }
@@ -9,11 +13,34 @@ type Links { previous: Size?, next: Size? }
 
 // The classes in order of size. A join leaves its result in the left place and empties the right.
 type Row { places: List<SizeClass?>, links: List<Links>, proposals: Heap<Proposal> }
+  claim totals_fit(classes_in(@places))
+  claim @links.size == @places.size
+  claim every proposal in @proposals.items() { proposal.left < @places.size }
+  claim every at, link in @links {
+    if link.next is some(next) { at < next < @places.size }
+  }
 
-// Joins classes until at most `target` are left. Their counts, and their sums, have to fit in an
-// Int together.
+  claim every at, link in @links {
+    if link.previous is some(previous) { previous < at }
+  }
+
+  // A class and its next neighbor are linked both ways, and the places between them are empty.
+  claim every at, link in @links {
+    if @places[at] is not none and link.next is some(next) {
+      @places[next] is not none and @links[next].previous == at
+    }
+  }
+
+  claim every at, link in @links {
+    every between in at + 1..(link.next else @places.size) {
+      @places[at] is none or @places[between] is none
+    }
+  }
+
+// Joins classes until at most `target` are left.
 internal fn join_down_to(take classes: List<SizeClass>, target: Int) -> List<SizeClass> {
   require target >= 1
+  proved require totals_fit(classes)
   claim result.size == min((old classes).size, target)
   claim covers(result, old classes)
 
@@ -22,6 +49,7 @@ internal fn join_down_to(take classes: List<SizeClass>, target: Int) -> List<Siz
   for joins in 0..classes.size - target {
     invariant classes_in(row.places).size == classes.size - joins
       and covers(classes_in(row.places), classes)
+    invariant every at in 0..row.places.size { row.is_proposed(at) }
 
     row.join_cheapest()
   }
@@ -47,7 +75,9 @@ fn is_cheaper(a: Proposal, b: Proposal) -> Bool {
 }
 
 fn Row.of(classes: [SizeClass]) -> Row {
+  proved require totals_fit(classes)
   claim classes_in(result.places) == classes
+  claim every at in 0..result.places.size { result.is_proposed(at) }
 
   links = List.filled_by(classes.size, at => Links {
     previous: Size.of(at - 1),
@@ -55,11 +85,23 @@ fn Row.of(classes: [SizeClass]) -> Row {
   })
 
   var row = Row { places: classes.map(class => some(class)), links, proposals: Heap() }
-  for left in 0..classes.size { row.propose(left) }
+  for left in 0..classes.size {
+    invariant every at in 0..left { row.is_proposed(at) }
+
+    row.propose(left)
+  }
+
   row
 }
 
 fn Row.propose(edit self, left: Size) {
+  proved require left < @places.size
+  claim @places == old @places and @links == old @links
+  claim @is_proposed(left)
+  claim every at in 0..@places.size {
+    if (old self).is_proposed(at) { @is_proposed(at) }
+  }
+
   (first, second) = @pair_at(left) else return
   joined = first.joined(second)
   loss = uncertainty(joined) - uncertainty(first) - uncertainty(second)
@@ -68,15 +110,28 @@ fn Row.propose(edit self, left: Size) {
 }
 
 fn Row.pair_at(self, left: Size) -> (SizeClass, SizeClass)? {
+  proved require left < @places.size
+  claim @count_of_pair(left)
+    == if result is some((first, second)) { first.count + second.count } else { 0 }
+  claim if result is some((first, second)) { totals_fit([first, second]) } by {
+    any_two_fit(@places, left, @links[left].next else 0)
+  }
+
   (try @places[left], try @places[try @links[left].next])
 }
 
 // Returns the left place of the cheapest pair, and drops the proposals that are out of date. A
 // join always raises a count, so a pair whose count hasn't changed is the one that was proposed.
 fn Row.pop_cheapest(edit self) -> Size {
-  claim @places == old @places
+  proved require classes_in(@places).size >= 2
+  proved require every at in 0..@places.size { @is_proposed(at) }
+  claim @places == old @places and @links == old @links
+  claim @count_of_pair(result) > 0
+  claim every at in 0..@places.size { at == result or @is_proposed(at) }
 
+  proof two_classes_make_a_pair(self)
   loop {
+    invariant every at in 0..@places.size { @is_proposed(at) }
     decreases @proposals.size
 
     proposal = @proposals.pop(is_cheaper) else panic("every two neighbors have a proposal")
@@ -86,6 +141,9 @@ fn Row.pop_cheapest(edit self) -> Size {
 }
 
 fn Row.join_cheapest(edit self) {
+  proved require classes_in(@places).size >= 2
+  proved require every at in 0..@places.size { @is_proposed(at) }
+  claim every at in 0..@places.size { @is_proposed(at) }
   claim classes_in(@places).size == classes_in(old @places).size - 1
   claim covers(classes_in(@places), classes_in(old @places))
 
@@ -100,6 +158,12 @@ fn Row.join_cheapest(edit self) {
 }
 
 fn join_places(edit places: [SizeClass?], left: Size, right: Size) {
+  proved require totals_fit(classes_in(places))
+  proved require left < right < places.size
+    and places[left] is not none
+    and places[right] is not none
+  claim places[left] is not none and places[right] is none
+  claim every at in 0..places.size { at == left or at == right or places[at] == (old places)[at] }
   claim classes_in(places).size == classes_in(old places).size - 1
   claim covers(classes_in(places), classes_in(old places))
 
@@ -115,16 +179,19 @@ fn join_places(edit places: [SizeClass?], left: Size, right: Size) {
 
 spec fn classes_in(places: [SizeClass?]) -> [SizeClass] { places.filter_map(place => place) }
 
-proof fn emptying_removes_one(places: [SizeClass?], at: Int) {
-  claim if places.get(at) is some(some(class)) {
-    is_permutation(classes_in(places), classes_in(places.with_item_at(at, none)) + [class])
-  }
+// How many members the class at `left` and its next neighbor have, or 0 if there's no such pair.
+spec fn Row.count_of_pair(self, left: Int) -> Int {
+  some(some(first)) = @places.get(left) else return 0
+  some(right) = @links.get(left)?.next else return 0
+  some(some(second)) = @places.get(right) else return 0
+  first.count + second.count
+}
 
-  if places.get(at) is some(some(class)) {
-    before = places[..at]
-    after = places[at + 1..]
-    prove places.with_item_at(at, none) == before + [none] + after
-    prove classes_in(places) == classes_in(before) + [class] + classes_in(after)
-    prove classes_in(places.with_item_at(at, none)) == classes_in(before) + classes_in(after)
-  }
+// Whether the pair at `left`, if there is one, has a proposal that's up to date.
+spec fn Row.is_proposed(self, left: Int) -> Bool {
+  @count_of_pair(left) == 0 or has_proposal(@proposals.items(), left, @count_of_pair(left))
+}
+
+spec fn has_proposal(proposals: [Proposal], left: Int, count: Int) -> Bool {
+  proposals.count(proposal => proposal.left == left and proposal.count == count) > 0
 }

@@ -33,8 +33,8 @@ internal fn SizeClass.of_one(amount: Amount) -> SizeClass {
   SizeClass { count: 1, sum: amount, smallest: amount, largest: amount }
 }
 
-// The two counts, and the two sums, have to fit in an Int together.
 internal fn SizeClass.joined(self, other: SizeClass) -> SizeClass {
+  proved require @count + other.count <= Int.max_value() and @sum + other.sum <= Int.max_value()
   claim is_join(result, self, other)
   claim every threshold: Int {
     result.least_excess(threshold) <= @least_excess(threshold) + other.least_excess(threshold)
@@ -100,6 +100,7 @@ internal fn SizeClass.most_uneven(self) -> List<Run> {
 }
 
 internal fn most_even_curve(classes: [SizeClass]) -> Curve {
+  proved require totals_fit(classes)
   claim can_be_dealt(result.amounts(), classes)
   claim result.count == count_of(classes) and result.total == sum_of(classes)
   claim every threshold: Int {
@@ -126,6 +127,7 @@ internal fn most_even_curve(classes: [SizeClass]) -> Curve {
 }
 
 internal fn most_uneven_curve(classes: [SizeClass]) -> Curve {
+  proved require totals_fit(classes)
   claim can_be_dealt(result.amounts(), classes)
   claim result.count == count_of(classes) and result.total == sum_of(classes)
   claim every threshold: Int {
@@ -174,6 +176,10 @@ internal fn SizeClass.widest_gap(self) -> Int {
 
 internal spec fn count_of(classes: [SizeClass]) -> Int { classes.sum(class => class.count) }
 internal spec fn sum_of(classes: [SizeClass]) -> Int { classes.sum(class => class.sum) }
+
+internal spec fn totals_fit(classes: [SizeClass]) -> Bool {
+  count_of(classes) <= Int.max_value() and sum_of(classes) <= Int.max_value()
+}
 
 internal spec fn least_excess_of(classes: [SizeClass], threshold: Int) -> Int {
   classes.sum(class => class.least_excess(threshold))

@@ -139,3 +139,10 @@ internal proof fn amounts_follow_runs(a: [Run], b: [Run]) {
 
   if b.size > 0 { amounts_follow_runs(a, b[..b.size - 1]) }
 }
+
+proof fn runs_above_hold_more(runs: [Run], amount: Int) {
+  require every run in runs { run.amount >= amount }
+  claim total_in(runs) >= count_in(runs) * amount
+
+  if runs.size > 0 { runs_above_hold_more(runs[..runs.size - 1], amount) }
+}

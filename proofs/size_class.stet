@@ -69,3 +69,22 @@ proof fn excess_of_one_amount(class: SizeClass, threshold: Int) {
   claim class.least_excess(threshold) == class.count * max(class.smallest - threshold, 0)
   claim class.most_excess(threshold) == class.count * max(class.smallest - threshold, 0)
 }
+
+internal proof fn excess_limits_are_in_order(classes: [SizeClass], threshold: Int) {
+  claim least_excess_of(classes, threshold) <= most_excess_of(classes, threshold)
+
+  if classes.last() is some(last) {
+    excess_limits_are_in_order(classes[..classes.size - 1], threshold)
+    least_excess_is_within_most(last, threshold)
+  }
+}
+
+// The least excess is that of nobody, of the largest member, of all but the smallest, or of all.
+proof fn least_excess_is_within_most(class: SizeClass, threshold: Int) {
+  claim class.least_excess(threshold) <= class.most_excess(threshold)
+
+  no_group_has_more_excess(class, threshold, 0, 0)
+  no_group_has_more_excess(class, threshold, 1, class.largest)
+  no_group_has_more_excess(class, threshold, class.count - 1, class.sum - class.smallest)
+  no_group_has_more_excess(class, threshold, class.count, class.sum)
+}

@@ -1,0 +1,56 @@
+// How the classes in a row add up, and why there is always a pair to join.
+part of joining
+
+spec fn adds_up(all: [SizeClass], others: [SizeClass], class: SizeClass) -> Bool {
+  all.size == others.size + 1
+    and count_of(all) == count_of(others) + class.count
+    and sum_of(all) == sum_of(others) + class.sum
+    and every threshold: Int {
+      least_excess_of(all, threshold)
+          == least_excess_of(others, threshold) + class.least_excess(threshold)
+        and most_excess_of(all, threshold)
+          == most_excess_of(others, threshold) + class.most_excess(threshold)
+    }
+}
+
+proof fn emptying_removes_one(places: [SizeClass?], at: Int) {
+  claim if places.get(at) is some(some(class)) {
+    adds_up(classes_in(places), classes_in(places.with_item_at(at, none)), class)
+  }
+
+  if places.get(at) is some(some(class)) {
+    before = places[..at]
+    after = places[at + 1..]
+    prove places.with_item_at(at, none) == before + [none] + after
+    prove classes_in(places) == classes_in(before) + [class] + classes_in(after)
+    prove classes_in(places.with_item_at(at, none)) == classes_in(before) + classes_in(after)
+  }
+}
+
+proof fn any_two_fit(places: [SizeClass?], left: Int, right: Int) {
+  require totals_fit(classes_in(places)), left != right
+  claim if places.get(left) is some(some(first)) and places.get(right) is some(some(second)) {
+    totals_fit([first, second])
+  }
+
+  if 0 <= left < places.size {
+    emptying_removes_one(places, left)
+    emptying_removes_one(places.with_item_at(left, none), right)
+  }
+}
+
+// The first class that's left has a neighbor, unless it's the only one.
+proof fn two_classes_make_a_pair(row: Row) {
+  require classes_in(row.places).size >= 2
+  claim any left in 0..row.places.size { row.count_of_pair(left) > 0 }
+
+  if row.places.find_where(place => place is not none) is some(first) {
+    emptying_removes_one(row.places, first)
+    others = row.places.with_item_at(first, none)
+    prove classes_in(others).size >= 1
+    prove others.find_where(place => place is not none) is some(second)
+      and second > first
+      and row.places[second] is not none
+    prove row.count_of_pair(first) > 0
+  }
+}
