@@ -8,6 +8,11 @@ test "bounds that meet are written once" {
   expect "{ratio(1, 1, 4)}" == "0.2500"
 }
 
+test "bounds are exact only if they meet" {
+  expect Bounds { low: 3, high: 3 }.is_exact() and not Bounds { low: 3, high: 4 }.is_exact()
+  expect ratio(1, 1, 1 << 100).is_exact() and not ratio(1, 2, 1 << 100).is_exact()
+}
+
 test "a ratio's text is rounded outward" {
   expect ratio(2, 2, 3).percent() == "66.6% to 66.7%"
   expect ratio(1, 1, 3).decimal(2) == "0.33 to 0.34"

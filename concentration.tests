@@ -19,6 +19,8 @@ fn crowd(amount: Int, doublings: Int) -> Summary {
   summary
 }
 
+expect Summary.new().max_classes == 256
+
 test "equal amounts share a class, whether they're added or merged" {
   var summary = summary_of([7, 0, 7, 3, 0, 7], max_classes: 3)
   summary.merge(summary_of([3, 7]))

@@ -1,3 +1,5 @@
+import random
+import ./class_set { ClassSet }
 import ./curve { Curve }
 
 fn class_of(amounts: [Int]) -> SizeClass {
@@ -11,11 +13,12 @@ fn extremes(classes: [SizeClass]) -> List<(Int, Int)> {
 }
 
 // The square of the most that the two curves differ by.
-fn squared_gap(classes: [SizeClass]) -> Int {
+fn squared_gap(classes: [SizeClass]) -> i128 {
   lower = Curve.of(classes.flat_map(class => class.most_even()))
   upper = Curve.of(classes.flat_map(class => class.most_uneven()))
   gaps = List.filled_by(lower.count + 1, top => upper.held_by_top(top) - lower.held_by_top(top))
-  gaps.sorted()[lower.count].pow(2)
+  widest = i128(gaps.sorted()[lower.count])
+  widest * widest
 }
 
 fn with_join_at(classes: [SizeClass], at: Int) -> List<SizeClass> {
@@ -56,6 +59,20 @@ type Target = Int where 1 <= it <= 6
 test "it makes the plain version's joins" (groups: List<(u8, List<u8>)>, target: Target) {
   classes = groups.map(((first, rest)) => class_of(([first] + rest).map(amount => Int(amount))))
   expect join_down_to(classes, target) == plain_join_down_to(classes, target)
+}
+
+// With so few amounts, many joins tie. Shifted up, their losses are far beyond an Int.
+test "room is made by the plain version's joins, however large the amounts" (seed: u32) {
+  var rng = random.new(seed), set = ClassSet.new()
+  shift = each(0, 28, 52)
+  max_classes = 1 + rng.below(12)
+  while set.items.size <= max_classes {
+    set.insert_all([class_of(List.filled_by(1 + rng.below(5), _ => rng.below(12) << shift))])
+  }
+
+  expected = plain_join_down_to(set.items, (max_classes + 1) / 2)
+  set.make_room(max_classes)
+  expect set.items == expected
 }
 
 type Counts = List<u8> where it.size <= 20
