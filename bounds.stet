@@ -70,14 +70,12 @@ fn range_text(low: Int, high: Int, places: Places, suffix: Str) -> Text {
 
   low_text = with_point(low, places) + suffix
   high_text = with_point(high, places) + suffix
-  proof span_is_range(low_text, high_text, low, high, places, suffix)
   span(low_text, high_text)
 }
 
 fn units_in_one(places: Places) -> Int {
   claim result == 10.power(places) and 1 <= result <= 10_000_000_000_000_000
 
-  prove 10.power(places) <= 10_000_000_000_000_000 by { cases places }
   10.pow(places)
 }
 
@@ -138,14 +136,4 @@ spec fn is_numeral(text: [u8], units: Int, places: Int) -> Bool {
     and parsed_int(text[point + 1..]) is some(fraction)
     and fraction >= 0
     and whole * 10.power(places) + fraction == units
-}
-
-proof fn span_is_range(first: [u8], second: [u8], low: Int, high: Int, places: Int, suffix: [u8]) {
-  require is_quantity(first, low, places, suffix), is_quantity(second, high, places, suffix)
-  claim first != second or low == high
-  claim low == high or is_range(first + " to " + second, low, high, places, suffix)
-
-  text = first + " to " + second
-  prove text[..first.size] == first and text[first.size + 4..] == second
-  prove text[first.size..first.size + 4] == " to "
 }

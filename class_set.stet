@@ -37,6 +37,9 @@ internal fn ClassSet.insert_all(edit self, classes: [SizeClass]) {
       }
     }
 
+    // Without these steps, the proof needs a long search.
+    prove covers(@items + [class], old @items + classes[..at + 1])
+    prove covers(old @items + classes[..at + 1], @items + [class])
     @insert(class)
   }
 }

@@ -182,18 +182,17 @@ pub fn Summary.held_by_top(self, members: Count) -> Bounds {
     population.more_even_top_holds_less(@lower_curve().amounts(), @upper_curve().amounts(), members)
   }
 
-  claim if @is_exact() { result.low == result.high } by {
-    exact_curves_meet(self)
-    population.more_even_top_holds_less(@lower_curve().amounts(), @upper_curve().amounts(), members)
-  }
+  claim if @is_exact() { result.low == result.high } by { exact_curves_meet(self) }
 
   claim every ranked: List<Int> {
     if @describes(ranked) and is_ranked(ranked) {
       result.low <= top(ranked, members) <= result.high
     }
   } by {
-    // The truth is no more even than the lower curve, and no less even than the upper.
+    // The truth is no more even than the lower curve.
     population.more_even_top_holds_less(@lower_curve().amounts(), ranked, members)
+
+    // And it's no less even than the upper.
     population.more_even_top_holds_less(ranked, @upper_curve().amounts(), members)
   }
 
@@ -232,7 +231,6 @@ pub fn Summary.fewest_for_half(self) -> Bounds {
     exact_curves_meet(self)
     spec lower = @lower_curve().amounts()
     spec upper = @upper_curve().amounts()
-    population.more_even_needs_more_for_half(lower, upper, result.high, result.low)
     population.more_even_needs_more_for_half(upper, lower, result.low, result.high)
   }
 

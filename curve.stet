@@ -84,14 +84,8 @@ pub fn Curve.points(self) -> List<Point> {
   var points: List<Point> = [Point { members: 0, held: 0 }], members = 0, held = 0
   for at, run in @runs {
     invariant members == count_in(@runs[..at]) and held == total_in(@runs[..at])
-    invariant points.size >= 1 and points[0] == Point { members: 0, held: 0 }
-    invariant every point in points { point.held == top(@amounts(), point.members) }
-    invariant every point in points { is_corner(@amounts(), point.members) }
-    invariant every i in 1..points.size {
-      is_level(@amounts(), points[i - 1].members, points[i].members)
-    }
 
-    invariant points[points.size - 1].members <= members
+    // The members since the last point all have this run's amount.
     invariant if at < @runs.size {
       all_have(@amounts(), points[points.size - 1].members, members, @runs[at].amount)
     } else {

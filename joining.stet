@@ -49,6 +49,8 @@ internal fn join_down_to(take classes: List<SizeClass>, target: Int) -> List<Siz
   for joins in 0..classes.size - target {
     invariant classes_in(row.places).size == classes.size - joins
       and covers(classes_in(row.places), classes)
+
+    // So the heap can't run out while there are two classes.
     invariant every at in 0..row.places.size { row.is_proposed(at) }
 
     row.join_cheapest()
@@ -171,10 +173,8 @@ fn join_places(edit places: [SizeClass?], left: Size, right: Size) {
   second = places[right].take() else panic("a pair has two classes")
   proof emptying_removes_one(places, left)
   first = places[left].take() else panic("a pair has two classes")
-  spec emptied = places
   places[left] = first.joined(second)
   proof emptying_removes_one(places, left)
-  prove places.with_item_at(left, none) == emptied
 }
 
 spec fn classes_in(places: [SizeClass?]) -> [SizeClass] { places.filter_map(place => place) }

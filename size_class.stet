@@ -48,10 +48,6 @@ internal fn SizeClass.joined(self, other: SizeClass) -> SizeClass {
       result.least_excess(threshold) == @least_excess(threshold) + other.least_excess(threshold)
         and result.most_excess(threshold) == @most_excess(threshold) + other.most_excess(threshold)
     }
-  } by {
-    excess_of_one_amount(self, threshold)
-    excess_of_one_amount(other, threshold)
-    excess_of_one_amount(result, threshold)
   }
 
   SizeClass {
@@ -108,9 +104,7 @@ internal fn most_even_curve(classes: [SizeClass]) -> Curve {
   }
 
   var runs = List<Run>()
-  proof dealing_nothing()
   for at, class in classes {
-    invariant can_be_dealt(amounts_in(runs), classes[..at])
     invariant count_in(runs) == count_of(classes[..at]) and total_in(runs) == sum_of(classes[..at])
     invariant every threshold: Int {
       excess_in(runs, threshold) == least_excess_of(classes[..at], threshold)
@@ -120,10 +114,7 @@ internal fn most_even_curve(classes: [SizeClass]) -> Curve {
     runs.append(class.most_even())
   }
 
-  spec dealt = amounts_in(runs)
-  ranked = Curve.of(runs)
-  proof dealing_ignores_order(dealt, ranked.amounts(), classes)
-  ranked
+  Curve.of(runs)
 }
 
 internal fn most_uneven_curve(classes: [SizeClass]) -> Curve {
@@ -135,9 +126,7 @@ internal fn most_uneven_curve(classes: [SizeClass]) -> Curve {
   }
 
   var runs = List<Run>()
-  proof dealing_nothing()
   for at, class in classes {
-    invariant can_be_dealt(amounts_in(runs), classes[..at])
     invariant count_in(runs) == count_of(classes[..at]) and total_in(runs) == sum_of(classes[..at])
     invariant every threshold: Int {
       excess_in(runs, threshold) == most_excess_of(classes[..at], threshold)
@@ -147,10 +136,7 @@ internal fn most_uneven_curve(classes: [SizeClass]) -> Curve {
     runs.append(class.most_uneven())
   }
 
-  spec dealt = amounts_in(runs)
-  ranked = Curve.of(runs)
-  proof dealing_ignores_order(dealt, ranked.amounts(), classes)
-  ranked
+  Curve.of(runs)
 }
 
 // The most that any top group holds in `most_uneven` beyond what it holds in `most_even`. It's

@@ -88,11 +88,6 @@ proof fn members_of_run(runs: [Run], at: Int) {
     count_in(runs[..at]) + runs[at].count,
     runs[at].amount,
   )
-
-  first_runs_lead(runs, at + 1)
-  prove runs[..at + 1][..at] == runs[..at]
-  prove amounts_in(runs[..at + 1])
-    == amounts_in(runs[..at]) + repeated(runs[at].amount, runs[at].count)
 }
 
 proof fn corner_after_run(runs: [Run], at: Int) {
@@ -101,7 +96,6 @@ proof fn corner_after_run(runs: [Run], at: Int) {
     is_corner(amounts_in(runs), count_in(runs[..at]) + runs[at].count)
   }
 
-  members_of_run(runs, at)
   if at + 1 < runs.size { members_of_run(runs, at + 1) }
 }
 
@@ -123,7 +117,6 @@ proof fn same_counts_give_same_amounts(a: [Run], b: [Run]) {
     amounts_in(a).count_of(amount) == amounts_in(b).count_of(amount)
   } by {
     runs_give_counts(a, amount)
-    runs_give_counts(b, amount)
   }
 }
 

@@ -15,12 +15,6 @@ proof fn runs_could_be_class(runs: [Run], class: SizeClass) {
   curve.runs_give_range(runs, class.smallest, class.largest)
 }
 
-proof fn dealing_nothing() {
-  claim can_be_dealt([], [])
-
-  prove Deal { groups: [] }.is_of([], [])
-}
-
 proof fn dealing_one_more(amounts: [Int], classes: [SizeClass], group: [Int], class: SizeClass) {
   require can_be_dealt(amounts, classes), class.could_be(group)
   claim can_be_dealt(amounts + group, classes + [class])
@@ -43,15 +37,4 @@ proof fn dealing_more_runs(runs: [Run], classes: [SizeClass], more: [Run], class
 
   curve.amounts_follow_runs(runs, more)
   dealing_one_more(amounts_in(runs), classes, amounts_in(more), class)
-}
-
-proof fn dealing_ignores_order(amounts: [Int], reordered: [Int], classes: [SizeClass]) {
-  require can_be_dealt(amounts, classes), is_permutation(reordered, amounts)
-  claim can_be_dealt(reordered, classes)
-
-  prove every deal: Deal {
-    if deal.is_of(amounts, classes) { can_be_dealt(reordered, classes) }
-  } by {
-    dealing_by(deal, reordered, classes)
-  }
 }

@@ -51,6 +51,5 @@ proof fn two_classes_make_a_pair(row: Row) {
     prove others.find_where(place => place is not none) is some(second)
       and second > first
       and row.places[second] is not none
-    prove row.count_of_pair(first) > 0
   }
 }

@@ -18,7 +18,7 @@ proof fn joining_widens(a: SizeClass, b: SizeClass, joined: SizeClass, threshold
 
   // Wider extremes allow whatever narrower ones do.
   prove from_a * a.largest <= from_a * joined.largest
-  prove from_b * b.largest <= from_b * joined.largest
+  prove from_b * b.largest <= from_b * joined.largest  // Likewise for b.
   prove (a.count - from_a) * a.smallest >= (a.count - from_a) * joined.smallest
   prove (b.count - from_b) * b.smallest >= (b.count - from_b) * joined.smallest
   no_group_has_more_excess(joined, threshold, from_a + from_b, held_a + held_b)
@@ -64,12 +64,6 @@ internal proof fn single_amounts_leave_no_gap(classes: [SizeClass], threshold: I
   }
 }
 
-proof fn excess_of_one_amount(class: SizeClass, threshold: Int) {
-  require class.smallest == class.largest
-  claim class.least_excess(threshold) == class.count * max(class.smallest - threshold, 0)
-  claim class.most_excess(threshold) == class.count * max(class.smallest - threshold, 0)
-}
-
 internal proof fn excess_limits_are_in_order(classes: [SizeClass], threshold: Int) {
   claim least_excess_of(classes, threshold) <= most_excess_of(classes, threshold)
 
@@ -79,12 +73,9 @@ internal proof fn excess_limits_are_in_order(classes: [SizeClass], threshold: In
   }
 }
 
-// The least excess is that of nobody, of the largest member, of all but the smallest, or of all.
+// The hard case is when the least excess is that of all the members but the smallest.
 proof fn least_excess_is_within_most(class: SizeClass, threshold: Int) {
   claim class.least_excess(threshold) <= class.most_excess(threshold)
 
-  no_group_has_more_excess(class, threshold, 0, 0)
-  no_group_has_more_excess(class, threshold, 1, class.largest)
   no_group_has_more_excess(class, threshold, class.count - 1, class.sum - class.smallest)
-  no_group_has_more_excess(class, threshold, class.count, class.sum)
 }
