@@ -18,11 +18,16 @@
 4. When every class holds a single distinct amount, the bounds meet.
 5. A summary never keeps more classes than I allowed, and makes room by the joins that lose least.
 6. An amount or a merge that is refused leaves my summary as it was.
+7. A summary stays exact until it has more distinct amounts than `max_classes`, unless an inexact
+   one is merged into it.
+8. The bounds are never wider than the classes make necessary.
+9. A summary that I save reads back as it was.
+10. The text that I read still holds the truth, and the points that I draw make the whole curve.
+11. No call crashes on a valid summary.
 
 ## Other rules
 - A top group that's larger than the count is everybody.
-- A summary stays exact until it has more distinct amounts than `max_classes`, unless an inexact one
-  is merged into it.
+- Saved classes that have the same single amount are read as one class.
 - A merge keeps the receiving summary's `max_classes`.
 - Of joins that lose the same, the one with the narrowest range is made, and then the lowest.
 - Adding or merging in another order can give other bounds, though they all hold the truth.

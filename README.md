@@ -45,8 +45,8 @@ demo/main.stet shows that, with summaries that are sent as JSON and merged.
   `held_by_top(members)`, its corners as `points()`, and those as cumulative `shares()`.
 - **`add` and `merge` fail** with a `Refusal` if an amount is negative, or if the count or the total
   would pass 2^63 - 1.
-- **To save or send a summary,** use `json.encode` or `bytes.encode`, and read it with `decode` or
-  `try_decode`. A class that no members could make is rejected.
+- **To save or send a summary,** use `json.encode` or `bytes.encode`, and read it with `json.decode`
+  or either `try_decode`. A class that no members could make is rejected.
 
 ## How tight the bounds are
 A class's members could share its sum as evenly as its extremes allow, or as unevenly. Doing the one
@@ -69,12 +69,31 @@ For any amounts, after any adds and merges:
 - The count and the total are exact, and there are never more than `max_classes` classes.
 - What any top group really holds, and its share, lie within their bounds and between the curves.
 - The real Gini coefficient, and the real number who make up half, lie within their bounds.
-- When every class holds a single distinct amount, those bounds meet.
+- The classes allow no tighter bounds. Each bound is the exact answer for one of the two curves, and
+  either curve's members can be dealt into groups that make exactly the summary's classes.
+- When every class holds a single distinct amount, the bounds meet. A summary stays that way until
+  it has more distinct amounts than `max_classes`, or an inexact one is merged into it. Even after
+  that, an add or a merge loses no certainty if there's room for the classes that it brings.
 - An add or a merge is refused only for the reasons above, and then changes nothing.
+- A summary that's written as JSON or bytes reads back equal to what it was. It has the same count
+  and total, and bounds the same members, so all of this holds after merging it too.
+- A curve's `points()` are its two ends and all its corners, in order, and nothing else. Straight
+  lines between them are right for every top group. Its `shares()` are those points divided, as
+  floats, by the count and the total, from exactly (0, 0) to exactly (1, 1).
+- The text of `percent` and `decimal` has the nearest numbers with that many places that enclose the
+  bounds, so it still holds the truth.
+- No call of this package panics or runs forever, even at the largest count and total. That leaves
+  out running out of memory, and the code of `json` and `bytes` themselves.
 
-The proofs cover the calls that return. These are only tested:
-- that no call panics, even at the largest count and total;
-- that the cheapest joins are the ones made, that equal amounts share a class until room is needed,
-  and how tight the bounds are;
-- that a curve lists every corner, and the conversions to floats and text;
-- that a saved summary reads back as it was, and that an impossible one is rejected.
+These are checked at run time:
+- An argument outside its type panics in the caller: a negative `members`, a `max_classes` under 1,
+  or `places` outside 0 to 16.
+- Reading rejects a class that no members could make, and more classes than the limit. A saved
+  summary that was altered into another possible one is believed.
+
+These are only tested:
+- that making room leaves half the classes, by the cheapest joins, which is compared with a plain
+  version. So how far apart the bounds then are, as in the table above, is only measured;
+- that `low()` and `high()` are close to their fractions. They aren't rounded outward;
+- an answer's own `is_exact()`, the text of whole-number bounds, the order of `classes()`, and which
+  reason a refusal gives.
