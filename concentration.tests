@@ -146,6 +146,25 @@ test "the Gini coefficient runs from equality to total concentration" {
   expect summary_of([0, 0, 0, 9]).gini()?.decimal(2) == "0.75"
 }
 
+// The count times the total is over 2^53, so a float can't hold the fraction's terms.
+test "the floats hold the Gini coefficient of a million members" {
+  classes = [
+    class_json(750_003, 0, 0, 0),
+    class_json(250_001, 250_001 * 1_000_005, 1_000_005, 1_000_005),
+  ]
+
+  gini = read_summary(2, classes)?.gini() else panic("it's a possible summary")
+  expect gini.decimal() == "0.7500"
+  expect gini.low() == 0.75 and gini.high() == 0.75
+}
+
+test "the floats hold a share of a total that's over 2^53" {
+  quarter = (1 << 53) + each(1, 3)
+  summary = summary_of([3 * quarter, quarter])
+  expect summary.lower_curve().shares() is some(shares) and shares[1] == (0.5, 0.75)
+  expect summary.share_of_top(1) is some(share) and share.low() == 0.75 and share.high() == 0.75
+}
+
 test "a total of 0 has no Gini coefficient, and nobody is needed for half of it" {
   summary = summary_of(List.filled(each(0, 3), 0))
   expect summary.gini() is none and summary.fewest_for_half() == Bounds { low: 0, high: 0 }
