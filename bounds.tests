@@ -79,3 +79,12 @@ test "any ratio's text is rounded outward, in whatever terms" (terms: [u64; 3], 
   expect (enlarged.high() - F64(high) / F64(denominator)).abs() <= 1e-15
   expect 0.0 <= enlarged.low() <= enlarged.high() <= 1.0
 }
+
+// Floats hold these small terms exactly, so dividing them gives the nearest float to the truth.
+test "a ratio's floats are the nearest ones, in whatever terms" (terms: [u32; 3], factor: u64) {
+  [low, high, denominator] = terms.map(term => i128(term)).sorted() else panic("there are three")
+  if denominator == 0 or factor == 0 { return }
+  enlarged = ratio(low * factor, high * factor, denominator * factor)
+  expect enlarged.low() == F64(low) / F64(denominator)
+  expect enlarged.high() == F64(high) / F64(denominator)
+}

@@ -63,3 +63,12 @@ test "the shares rise from exactly 0 to exactly 1, even where floats round" {
     expect shares[i - 1].0 <= shares[i].0 and shares[i - 1].1 <= shares[i].1
   }
 }
+
+type Factor = Int where 1 <= it <= 1 << 56
+
+test "the shares are the same at any scale" (runs: [(Few, Few); 4], factor: Factor) {
+  plain = curve_of(runs.map(((amount, count)) => (Int(amount), Int(count))))
+  richer = curve_of(runs.map(((amount, count)) => (amount * factor, Int(count))))
+  larger = curve_of(runs.map(((amount, count)) => (Int(amount), count * factor)))
+  expect richer.shares() == plain.shares() and larger.shares() == plain.shares()
+}
