@@ -17,9 +17,37 @@ pub type Places = Int where 0 <= it <= 16
 
 pub fn RatioBounds.is_exact(self) -> Bool { @low_numerator == @high_numerator }
 
-// These two round as floats do, so either may be off in its last bits.
-pub fn RatioBounds.low(self) -> F64 { F64(@low_numerator) / F64(@denominator) }
-pub fn RatioBounds.high(self) -> F64 { F64(@high_numerator) / F64(@denominator) }
+// Each of these is the nearest float to its fraction, so the nearest to the truth lies within them.
+pub fn RatioBounds.low(self) -> F64 { nearest_float(@low_numerator, @denominator) }
+pub fn RatioBounds.high(self) -> F64 { nearest_float(@high_numerator, @denominator) }
+
+// This rounds once. Dividing two floats would round each term first, if it's over 2^53.
+internal fn nearest_float(part: i128, whole: i128) -> F64 {
+  proved require 0 <= part <= whole and whole >= 1
+  claim never panics
+  claim if part == 0 { result == 0.0 }
+  claim if part == whole { result == 1.0 }
+  claim if whole <= 1 << 53 { identical(result, F64(part) / F64(whole)) }
+
+  if whole <= 1 << 53 { return F64(part) / F64(whole) }
+  if part == 0 { return 0.0 }
+  if part == whole { return 1.0 }
+
+  // Doubling the fraction until it's over a half gives the quotient more bits than a float has.
+  var doubled = part, unit = 1.0 / F64(1 << 62)
+  while doubled <= whole / 2 {
+    decreases whole - doubled
+
+    doubled *= 2
+    unit /= 2.0
+  }
+
+  // Their sum is odd if the division leaves anything over, so that can't be taken for a tie.
+  prove 0 < doubled <= whole
+  below = i128(1 << 61).mul_div(doubled, whole, :floor) else panic("it's from 0 to 1")
+  above = i128(1 << 61).mul_div(doubled, whole, :ceiling) else panic("it's from 0 to 1")
+  F64(below + above) * unit
+}
 
 // Returns text such as "0.4120 to 0.4153". It's rounded outward, so it still holds the truth.
 pub fn RatioBounds.decimal(self, places: Places = 4) -> Text {

@@ -1,3 +1,5 @@
+import big { Integer }
+
 fn ratio(low_numerator: i128, high_numerator: i128, denominator: i128) -> RatioBounds {
   RatioBounds { low_numerator, high_numerator, denominator }
 }
@@ -87,4 +89,26 @@ test "a ratio's floats are the nearest ones, in whatever terms" (terms: [u32; 3]
   enlarged = ratio(low * factor, high * factor, denominator * factor)
   expect enlarged.low() == F64(low) / F64(denominator)
   expect enlarged.high() == F64(high) / F64(denominator)
+}
+
+fn expect_nearest_float(part: i128, whole: i128) {
+  expect nearest_float(part, whole)
+    == Integer.from_i128(part).divide_to_float(Integer.from_i128(whole))
+}
+
+test "a fraction's float is what big integers give" (terms: [(u64, u64); 2]) {
+  joined = terms.map(((high, low)) => (i128(high >> 1) << 64) + low)
+  [part, whole] = joined.sorted() else panic("there are two")
+  if whole == 0 { return }
+  for shift in 0..127 { expect_nearest_float(part >> shift, whole) }
+}
+
+test "a fraction that's halfway between two floats, or barely off it, is rounded once" {
+  halfway = ((i128(1) << 53) + each(1, 3)) << each(0, 1, 40, 72)
+  expect_nearest_float(halfway + each(-1, 0, 1), (i128(1) << 126) + each(-1, 0, 1))
+}
+
+test "the smallest and the largest fractions have floats" {
+  most = i128.max_value()
+  expect_nearest_float(each(0, 1, most / 2, most / 2 + 1, most - 1, most), most)
 }

@@ -1,4 +1,5 @@
 // A population whose amounts are all known, ranked from the largest amount to the smallest.
+import ./bounds { nearest_float }
 import ./population {
   all_have, are_amounts, excess, is_corner, is_level, is_fewest_for_half, is_ranked,
   pair_differences, top,
@@ -109,14 +110,17 @@ pub fn Curve.shares(self) -> List<(F64, F64)>? {
   claim (result is none) == (@total == 0)
   claim if result is some(shares) {
     shares.size == @points().size and every i, point in @points() {
-      identical(shares[i], (F64(point.members) / F64(@count), F64(point.held) / F64(@total)))
+      identical(
+        shares[i],
+        (nearest_float(point.members, @count), nearest_float(point.held, @total)),
+      )
     }
   }
 
   claim if result is some(shares) { shares.first() == (0.0, 0.0) and shares.last() == (1.0, 1.0) }
 
   if @total == 0 { return none }
-  @points().map(point => (F64(point.members) / F64(@count), F64(point.held) / F64(@total)))
+  @points().map(point => (nearest_float(point.members, @count), nearest_float(point.held, @total)))
 }
 
 // Returns the fewest members who hold at least half of the total.
