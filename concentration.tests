@@ -1,4 +1,5 @@
 import random
+import sim
 import ./model
 
 fn summary_of(amounts: [Int], max_classes: ClassLimit = 256) -> Summary {
@@ -37,6 +38,21 @@ test "one class too many makes room by halving them" {
 test "an amount finds its class after room has been made" {
   summary = summary_of([900, 900, 1, 2, 3, 900], max_classes: 3)
   expect rows(summary) == [(3, 6, 1, 3), (3, 2700, 900, 900)]
+}
+
+// The bytes that a copy takes. It gets hash tables as large as the original's, however empty.
+fn memory_of(summary: Summary) -> Int {
+  var copies = List<Summary>()
+  copies.reserve(1)
+  allocated = sim.bytes_allocated(() => copies.push(summary))
+  expect copies == [summary]
+  allocated
+}
+
+test "a small summary stays small after a large one is merged into it" {
+  var summary = Summary.new(16)
+  summary.merge(summary_of(List.filled_by(5_000, at => at), max_classes: 5_000))
+  expect memory_of(summary) <= 4_096
 }
 
 test "a refused amount changes nothing" {
