@@ -253,6 +253,20 @@ test "a summary is exact right up to its limit of distinct amounts" (seed: u32, 
   expect not summary.is_exact() and summary.classes().size == limit.ceil_div(2)
 }
 
+test "memory goes by the limit, whatever was added or merged" (seed: u32, limit: Limit) {
+  var rng = random.new(seed), summary = Summary.new(limit)
+  for _ in 0..4 {
+    shard = List.filled_by(1 << rng.below(12), _ => rng.below(1_000_000))
+    if rng.below(2) == 0 {
+      summary.merge(summary_of(shard, max_classes: shard.size))
+    } else {
+      for amount in shard { summary.add(amount) }
+    }
+
+    expect memory_of(summary) <= 1_024 + 192 * limit
+  }
+}
+
 test "the largest summaries can be joined and measured" {
   var summary = Summary.new(each(1, 2, 3, 8))
   summary.merge(crowd(0, 62))
