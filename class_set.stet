@@ -83,7 +83,7 @@ internal fn ClassSet.make_room(edit self, max_classes: Int) {
 
   if @items.size <= max_classes { return }
   kept = joining.join_down_to(replace(edit @items, []), max_classes.ceil_div(2))
-  @place_of_amount.clear()
+  @place_of_amount = Map()  // Clearing it would keep all the memory that a large merge took.
   @insert_all(kept)
 }
 
