@@ -3,10 +3,11 @@
 import bytes
 import json
 import ./concentration { Bounds, ClassLimit, Count, Curve, RatioBounds, Summary }
-import ./population { excess, is_fewest_for_half, is_ranked, pair_differences, top }
+import ./population { are_amounts, excess, is_fewest_for_half, is_ranked, pair_differences, top }
 
 // Summarizes each shard by itself, and merges the results.
 pub fn summarize(shards: [List<Int>], max_classes: ClassLimit) -> Summary {
+  claim if can_be_summarized(everyone(shards)) { succeeds }
   claim if succeeds { result.describes(everyone(shards)) }
 
   // It's exact if there are no more distinct amounts than classes.
@@ -26,6 +27,7 @@ pub fn summarize(shards: [List<Int>], max_classes: ClassLimit) -> Summary {
       }
     }
 
+    proof each_shard_fits(shards, done)
     var part = Summary.new(max_classes)
     for at, amount in shard {
       invariant part.describes(shard[..at])
@@ -36,6 +38,7 @@ pub fn summarize(shards: [List<Int>], max_classes: ClassLimit) -> Summary {
         }
       }
 
+      proof each_amount_fits(shard, at)
       part.add(amount)
     }
 
@@ -52,6 +55,8 @@ pub fn top_share_holds_the_truth(
   members: Count,
 ) -> RatioBounds? {
   proved require ranks(ranked, shards)
+  claim if can_be_summarized(everyone(shards)) { succeeds }
+  claim if succeeds { (result is none) == (everyone(shards).sum() == 0) }
   claim if succeeds and result is some(share) {
     share.low_numerator <= top(ranked, members) <= share.high_numerator
       and share.denominator == everyone(shards).sum()
@@ -67,6 +72,8 @@ pub fn gini_holds_the_truth(
   max_classes: ClassLimit,
 ) -> RatioBounds? {
   proved require ranks(ranked, shards)
+  claim if can_be_summarized(everyone(shards)) { succeeds }
+  claim if succeeds { (result is none) == (everyone(shards).sum() == 0) }
   claim if succeeds and result is some(gini) {
     gini.low_numerator <= pair_differences(ranked) <= gini.high_numerator
       and gini.denominator == everyone(shards).size * everyone(shards).sum()
@@ -78,6 +85,7 @@ pub fn gini_holds_the_truth(
 
 pub fn half_holds_the_truth(shards: [List<Int>], ranked: [Int], max_classes: ClassLimit) -> Bounds {
   proved require ranks(ranked, shards)
+  claim if can_be_summarized(everyone(shards)) { succeeds }
   claim every members: Int {
     if succeeds and is_fewest_for_half(ranked, members) { result.low <= members <= result.high }
   }
@@ -141,6 +149,33 @@ pub fn send_and_merge(edit whole: Summary, part: Summary) {
   whole.merge(json.decode<Summary>(json.encode(part)))
 }
 
+proof fn each_shard_fits(shards: [List<Int>], at: Int) {
+  require 0 <= at < shards.size
+  claim if can_be_summarized(everyone(shards)) {
+    can_be_summarized(shards[at]) and can_be_summarized(everyone(shards[..at]) + shards[at])
+  }
+
+  prove everyone(shards) == everyone(shards[..at]) + shards[at] + everyone(shards[at + 1..])
+
+  both_parts_fit(everyone(shards[..at]) + shards[at], everyone(shards[at + 1..]))
+  both_parts_fit(everyone(shards[..at]), shards[at])
+}
+
+proof fn each_amount_fits(amounts: [Int], at: Int) {
+  require 0 <= at < amounts.size
+  claim if can_be_summarized(amounts) {
+    amounts[at] >= 0 and amounts[..at].sum() + amounts[at] <= Int.max_value()
+  }
+
+  both_parts_fit(amounts[..at + 1], amounts[at + 1..])
+}
+
+proof fn both_parts_fit(first: [Int], second: [Int]) {
+  claim if can_be_summarized(first + second) {
+    can_be_summarized(first) and can_be_summarized(second)
+  }
+}
+
 spec fn is_unchanged(after: Summary, before: Summary) -> Bool {
   after == before
     and after.count == before.count
@@ -149,6 +184,10 @@ spec fn is_unchanged(after: Summary, before: Summary) -> Bool {
 }
 
 spec fn everyone(shards: [List<Int>]) -> [Int] { shards.flat_map(shard => shard) }
+
+spec fn can_be_summarized(amounts: [Int]) -> Bool {
+  are_amounts(amounts) and amounts.size <= Int.max_value() and amounts.sum() <= Int.max_value()
+}
 
 spec fn are_among(shards: [List<Int>], distinct: [Int]) -> Bool {
   every shard in shards {
