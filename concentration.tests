@@ -359,6 +359,20 @@ test "a summary that's over a limit isn't read" {
   expect read_summary(2, [one, class_json(most, 0, 0, 0)]) is none
 }
 
+test "damaged bytes are rejected, or read as a summary that members could make" {
+  var saved = bytes.encode(summary_of([0, 1, 1, 2, 3, 5, 8, 8, 13], max_classes: 4))
+  at = each(0..saved.size)
+  expect bytes.try_decode<Summary>(saved[..at]) is none
+  saved[at] ^= each(1, 2, 4, 16, 128)
+  summary = bytes.try_decode<Summary>(saved) else return
+  expect summary.classes().size <= summary.max_classes
+  for (count, sum, smallest, largest) in rows(summary) {
+    others = i128(count) - 1
+    expect others >= 0 and 0 <= smallest <= largest
+    expect largest + others * smallest <= sum <= smallest + others * largest
+  }
+}
+
 type Shift = Int where 0 <= it <= 48
 type Sample = List<u8> where 1 <= it.size <= 12
 
@@ -392,6 +406,16 @@ fn possible_populations(summary: Summary) -> List<List<Int>> {
   }
 
   populations
+}
+
+// The claims only say that the classes bound the real amounts.
+test "the real members can be dealt into exactly the classes" (seed: u32) {
+  var rng = random.new(seed)
+  amounts = List.filled_by(10, _ => rng.below(7))
+  var summary = summary_of(amounts[..5], 1 + rng.below(5))
+  summary.merge(summary_of(amounts[5..], 1 + rng.below(5)))
+  expect possible_populations(summary).any(possible => possible.sorted() == amounts.sorted())
+  expect summary.classes().map(class => Int(class.largest)).is_sorted()
 }
 
 fn range_of(values: [Int]) -> Bounds {
