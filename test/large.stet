@@ -11,6 +11,10 @@ data Widths { gini: F64, share: F64 }
 const when_added = Widths { gini: 0.0005, share: 0.002 }
 const when_merged = Widths { gini: 0.005, share: 0.05 }
 
+// These are as wide as the bounds come out today, which NOTES.md asks about.
+const when_growing = Widths { gini: 0.01, share: 0.07 }
+const when_dropping = Widths { gini: 0.14, share: 0.16 }
+
 data Miss { what: Text }
 
 Miss is Shown {
@@ -95,4 +99,12 @@ fn main() {
   // A crowd arrives late, inside a class that was formed without it.
   late = List.filled_by(members * 9 / 10, _ => 50_000 + rng.below(100))
   check_population("shifting", skewed[..members / 10] + late)
+
+  // The range of the amounts doubles every 50,000 members.
+  growing = List.filled_by(members, at => rng.below(1 << (10 + at / 50_000)))
+  check("growing", growing.sorted().reversed(), when_growing, () => summary_of(growing))
+
+  // After the first hundredth of the members, the amounts are 200 times smaller.
+  dropping = List.filled_by(members, at => rng.below(if at < 10_000 { 1_000_000 } else { 5_000 }))
+  check("dropping", dropping.sorted().reversed(), when_dropping, () => summary_of(dropping))
 }
