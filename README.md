@@ -39,8 +39,9 @@ demo/main.stet shows that, with summaries that are sent as JSON and merged.
 | `lower_curve()`, `upper_curve()` | The least and the most that every top group can hold. |
 | `classes()`, `is_exact()` | The size classes, and whether each holds a single distinct amount. |
 
-- **Shares and the Gini coefficient** are exact fractions. `low()` and `high()` give floats, and
-  `percent(places)` and `decimal(places)` give text that's rounded outward.
+- **Shares and the Gini coefficient** are exact fractions. `low()` and `high()` give the nearest
+  floats. `percent(places)` and `decimal(places)` give text that's rounded outward, so even an exact
+  two thirds reads `66.6% to 66.7%`.
 - **A curve** starts from the largest amounts, so it's a Lorenz curve turned half a circle. It has
   `held_by_top(members)`, its corners as `points()`, and those as cumulative `shares()`.
 - **`add` and `merge` fail** with a `Refusal` if an amount is negative, or if the count or the total
@@ -52,10 +53,11 @@ demo/main.stet shows that, with summaries that are sent as JSON and merged.
 A class's members could share its sum as evenly as its extremes allow, or as unevenly. Doing the one
 in every class gives the lower curve, and the other gives the upper. Either could be the truth, so
 these classes allow no tighter bounds. When a summary has a class too many, it joins the neighbors
-that lose the least certainty, until half are left.
+that lose the least certainty, until half are left. Each join is judged by its own two classes.
 
 Here is how far apart the bounds were for a million members and 256 classes. Merging costs some
-certainty, since the two sides' classes overlap. Adding a member took up to about 0.4 microseconds.
+certainty, since the two sides' classes overlap. Amounts that drift as they're added can cost much
+more. Adding a member took up to about 0.4 microseconds.
 
 | Amounts | Gini | Top share, at its widest |
 |-|-|-|
@@ -63,6 +65,8 @@ certainty, since the two sides' classes overlap. Adding a member took up to abou
 | Uniform, merged from 1,000 summaries | 0.0006 | 0.03 points |
 | Heavy-tailed, added one by one | 0.0003 | 0.06 points |
 | Heavy-tailed, merged from 1,000 summaries | 0.003 | 3.4 points |
+| Added one by one, in a range that doubles every 50,000 | 0.005 | 5.3 points |
+| Added one by one, and 200 times smaller after the first 10,000 | 0.11 | 12 points |
 
 ## What's proved
 For any amounts, after any adds and merges:
@@ -73,13 +77,13 @@ For any amounts, after any adds and merges:
   either curve's members can be dealt into groups that make exactly the summary's classes.
 - When every class holds a single distinct amount, the bounds meet. A summary stays that way until
   it has more distinct amounts than `max_classes`, or an inexact one is merged into it. Even after
-  that, an add or a merge loses no certainty if there's room for the classes that it brings.
+  that, an add or a merge loses no certainty if there's a free place for each class that it brings.
 - An add or a merge is refused only for the reasons above, and then changes nothing.
 - A summary that's written as JSON or bytes reads back equal to what it was. It has the same count
   and total, and bounds the same members, so all of this holds after merging it too.
 - A curve's `points()` are its two ends and all its corners, in order, and nothing else. Straight
-  lines between them are right for every top group. Its `shares()` are those points divided, as
-  floats, by the count and the total, from exactly (0, 0) to exactly (1, 1).
+  lines between them are right for every top group. Its `shares()` run from exactly (0, 0) to
+  exactly (1, 1). For a count and a total up to 2^53, they're the points divided by those, as floats.
 - The text of `percent` and `decimal` has the nearest numbers with that many places that enclose the
   bounds, so it still holds the truth.
 - No call of this package panics or runs forever, even at the largest count and total. That leaves
@@ -94,6 +98,8 @@ These are checked at run time:
 These are only tested:
 - that making room leaves half the classes, by the cheapest joins, which is compared with a plain
   version. So how far apart the bounds then are, as in the table above, is only measured;
-- that `low()` and `high()` are close to their fractions. They aren't rounded outward;
+- that the real members can be dealt into exactly the classes, extremes included;
+- that `low()` and `high()` are the nearest floats to their fractions, as are `shares()` beyond 2^53;
+- that the memory which a summary keeps goes by its `max_classes`, whatever was merged into it;
 - an answer's own `is_exact()`, the text of whole-number bounds, the order of `classes()`, and which
   reason a refusal gives.
