@@ -15,7 +15,7 @@
   loss would do. Leaving seven eighths made the bounds a little over half as wide, and adding took
   up to twice as long on most amounts.
 - **Should floats be rounded outward?** We give the nearest, so that bounds which meet are equal as
-  floats, and exactly 80% is `0.8`. So `low()`, `high()` and `shares()` can miss the true fraction by
+  floats, and exactly 80% is `0.8`. So `low()`, `high()` and `shares()` can miss the fraction by
   half of their last bit. Rounding outward would enclose it, but make 80% `0.7999999999999999`.
 - **May classes overlap?** We say yes. Two summaries rarely cut their classes at the same amounts,
   so joining all that overlap would collapse a merged summary into a few wide classes.

@@ -83,7 +83,7 @@ For any amounts, after any adds and merges:
   and total, and bounds the same members, so all of this holds after merging it too.
 - A curve's `points()` are its two ends and all its corners, in order, and nothing else. Straight
   lines between them are right for every top group. Its `shares()` run from exactly (0, 0) to
-  exactly (1, 1). For a count and a total up to 2^53, they're the points divided by those, as floats.
+  exactly (1, 1). For a count and a total up to 2^53, they're the points divided by those.
 - The text of `percent` and `decimal` has the nearest numbers with that many places that enclose the
   bounds, so it still holds the truth.
 - No call of this package panics or runs forever, even at the largest count and total. That leaves
@@ -99,7 +99,7 @@ These are only tested:
 - that making room leaves half the classes, by the cheapest joins, which is compared with a plain
   version. So how far apart the bounds then are, as in the table above, is only measured;
 - that the real members can be dealt into exactly the classes, extremes included;
-- that `low()` and `high()` are the nearest floats to their fractions, as are `shares()` beyond 2^53;
+- that `low()` and `high()` are the nearest floats to the fractions, as are `shares()` beyond 2^53;
 - that the memory which a summary keeps goes by its `max_classes`, whatever was merged into it;
 - an answer's own `is_exact()`, the text of whole-number bounds, the order of `classes()`, and which
   reason a refusal gives.

@@ -91,6 +91,7 @@ pub fn half_holds_the_truth(shards: [List<Int>], ranked: [Int], max_classes: Cla
   }
 
   summary = summarize(shards, max_classes)
+  prove summary.describes(ranked)  // Without this step, the proof needs a long search.
   summary.fewest_for_half()
 }
 
