@@ -155,25 +155,12 @@ proof fn each_shard_fits(shards: [List<Int>], at: Int) {
   claim if can_be_summarized(everyone(shards)) {
     can_be_summarized(shards[at]) and can_be_summarized(everyone(shards[..at]) + shards[at])
   }
-
-  prove everyone(shards) == everyone(shards[..at]) + shards[at] + everyone(shards[at + 1..])
-
-  both_parts_fit(everyone(shards[..at]) + shards[at], everyone(shards[at + 1..]))
-  both_parts_fit(everyone(shards[..at]), shards[at])
 }
 
 proof fn each_amount_fits(amounts: [Int], at: Int) {
   require 0 <= at < amounts.size
   claim if can_be_summarized(amounts) {
     amounts[at] >= 0 and amounts[..at].sum() + amounts[at] <= Int.max_value()
-  }
-
-  both_parts_fit(amounts[..at + 1], amounts[at + 1..])
-}
-
-proof fn both_parts_fit(first: [Int], second: [Int]) {
-  claim if can_be_summarized(first + second) {
-    can_be_summarized(first) and can_be_summarized(second)
   }
 }
 

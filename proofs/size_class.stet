@@ -6,15 +6,13 @@ proof fn joining_widens(a: SizeClass, b: SizeClass, joined: SizeClass, threshold
   claim joined.least_excess(threshold) <= a.least_excess(threshold) + b.least_excess(threshold)
   claim joined.most_excess(threshold) >= a.most_excess(threshold) + b.most_excess(threshold)
 
-  joining_lowers_least(a, b, joined, threshold)
-
   // The members who give each class its most excess could also be a group in the joined class.
   from_a = a.most_above(threshold)
   from_b = b.most_above(threshold)
   held_a = a.most_excess(threshold) + from_a * threshold
   held_b = b.most_excess(threshold) + from_b * threshold
   most_excess_is_reached(a, threshold)
-  most_excess_is_reached(b, threshold)
+  most_excess_is_reached(b, threshold)  // The argument needs this of both classes.
 
   // Wider extremes allow whatever narrower ones do.
   prove from_a * a.largest <= from_a * joined.largest
@@ -22,11 +20,6 @@ proof fn joining_widens(a: SizeClass, b: SizeClass, joined: SizeClass, threshold
   prove (a.count - from_a) * a.smallest >= (a.count - from_a) * joined.smallest
   prove (b.count - from_b) * b.smallest >= (b.count - from_b) * joined.smallest
   no_group_has_more_excess(joined, threshold, from_a + from_b, held_a + held_b)
-}
-
-proof fn joining_lowers_least(a: SizeClass, b: SizeClass, joined: SizeClass, threshold: Int) {
-  require is_join(joined, a, b)
-  claim joined.least_excess(threshold) <= a.least_excess(threshold) + b.least_excess(threshold)
 }
 
 // Whether the extremes allow so many of the members to hold so much.
