@@ -67,7 +67,7 @@ internal fn sort_by_size(edit classes: [SizeClass]) {
 
 // It's squared so that one wide gap counts for more than several narrow ones.
 fn uncertainty(class: SizeClass) -> i128 {
-  gap = i128(class.widest_gap())
+  gap = i128(class.gap_at(class.peak()))
   gap * gap
 }
 

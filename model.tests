@@ -5,6 +5,10 @@ pub fn held_by_top(amounts: [Int], members: Int) -> Int {
   amounts.sorted().reversed().first_items(members).sum()
 }
 
+pub fn excess(amounts: [Int], threshold: Int) -> Int {
+  amounts.filter(amount => amount > threshold).sum(amount => amount - threshold)
+}
+
 pub fn fewest_for_half(amounts: [Int]) -> Int {
   var members = 0
   while 2 * i128(held_by_top(amounts, members)) < amounts.sum() { members += 1 }

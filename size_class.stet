@@ -139,23 +139,29 @@ internal fn most_uneven_curve(classes: [SizeClass]) -> Curve {
   Curve.of(runs)
 }
 
-// The most that any top group holds in `most_uneven` beyond what it holds in `most_even`. It's
-// worked out directly, since this is where making room spends its time.
-internal fn SizeClass.widest_gap(self) -> Int {
-  // The sum and the extremes give away up to three amounts.
-  if @count <= 3 or @has_one_amount() { return 0 }
+// What the members of `most_uneven` have beyond the threshold, less what those of `most_even` have.
+// It's worked out directly, since this is where making room spends its time.
+internal fn SizeClass.gap_at(self, threshold: Amount) -> Amount {
+  claim result == @most_excess(threshold) - @least_excess(threshold)
 
-  // From here on, amounts are measured from the smallest.
+  if threshold <= @smallest or threshold >= @largest { return 0 }
+
+  // From here on, amounts are measured from the smallest. The largest member is left out, as it's
+  // the same in both.
   width = @largest - @smallest
-  spare = @sum - @count * @smallest
-  at_top = spare / width
-  even = (spare - width) / (@count - 2)
-  rounded_up = (spare - width) % (@count - 2)
+  spare = @sum - @count * @smallest - width
+  level = threshold - @smallest
+  uneven = spare / width * (width - level) + max(spare % width - level, 0)
+  even = max(spare - i128(@count - 2) * level, 0)
+  uneven - Int(even)
+}
 
-  // The gap grows until the uneven members leave the top, and perhaps for one member more.
-  gap = (at_top - 1) * (width - even) - min(at_top - 1, rounded_up)
-  next_even = if at_top <= rounded_up { even + 1 } else { even }
-  gap + max(spare % width - next_even, 0)
+// The lowest threshold at which the gap is widest, if there's any gap. It's the mean of the members
+// between the extremes, rounded one way or the other.
+internal fn SizeClass.peak(self) -> Amount {
+  if @count <= 2 or @has_one_amount() { return @smallest }
+  mean = (@sum - @smallest - @largest) / (@count - 2)
+  if @gap_at(mean + 1) > @gap_at(mean) { mean + 1 } else { mean }
 }
 
 // The claims are written in terms of these definitions, which are never compiled.

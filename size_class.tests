@@ -25,7 +25,15 @@ fn expect_extremes_enclose(amounts: [Int]) {
     widest_gap = max(widest_gap, gap)
   }
 
-  expect class.widest_gap() == widest_gap
+  expect class.gap_at(class.peak()) == widest_gap
+
+  // The gap only bends at a member's amount.
+  for threshold in amounts + even + uneven + [0, Int.max_value()] {
+    gap = class.gap_at(threshold)
+    expect gap == model.excess(uneven, threshold) - model.excess(even, threshold)
+    expect gap <= widest_gap
+    if widest_gap > 0 and threshold < class.peak() { expect gap < widest_gap }
+  }
 }
 
 test "a class keeps the count, the sum and the extremes" {
@@ -51,5 +59,13 @@ test "the largest classes don't overflow" {
   most = Int.max_value()
   expect_extremes_enclose([0, 0, 0, most])
   expect_extremes_enclose([0, 1, most / 3, most / 3, most / 3])
-  expect SizeClass { count: most, sum: most, smallest: 0, largest: 2 }.widest_gap() == most / 2 - 1
+  crowd = SizeClass { count: most, sum: most, smallest: 0, largest: 2 }
+  expect crowd.gap_at(crowd.peak()) == most / 2 - 1
+  expect SizeClass { count: most, sum: most, smallest: 0, largest: most / 2 }.gap_at(9)
+    == most / 2 - 9
+}
+
+test "a few large members among many zeros have their peak above 0" {
+  class = class_of(List.filled(1_000, 0) + [90, 90, 90])
+  expect class.peak() == 1 and class.gap_at(1) == 178
 }
