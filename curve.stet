@@ -167,6 +167,37 @@ internal fn Curve.pair_differences(self) -> i128 {
   differences
 }
 
+// Finds what a curve's members have beyond a threshold, by binary search.
+pub type ExcessTable { runs: List<Run>, tops: List<Point> }
+  claim are_sorted(@runs) and @tops.size == @runs.size + 1
+  claim every at, top in @tops {
+    top.members == count_in(@runs[..at]) and top.held == total_in(@runs[..at])
+  }
+
+internal fn ExcessTable.of(take curve: Curve) -> ExcessTable {
+  claim every threshold: Int {
+    excess(result.amounts(), threshold) == excess((old curve).amounts(), threshold)
+  }
+
+  var tops: List<Point> = [Point { members: 0, held: 0 }], members = 0, held = 0
+  for at, run in curve.runs {
+    invariant members == count_in(curve.runs[..at]) and held == total_in(curve.runs[..at])
+
+    members += run.count
+    held += run.count * run.amount
+    tops.push(Point { members, held })
+  }
+
+  ExcessTable { runs: take curve.runs, tops }
+}
+
+internal fn ExcessTable.over(self, threshold: Amount) -> Amount {
+  claim result == excess(@amounts(), threshold)
+
+  above = @tops[@runs.partition_point(run => run.amount > threshold)]
+  above.held - above.members * threshold
+}
+
 // The claims are written in terms of these definitions, which are never compiled.
 
 // Every member's amount, largest first.
@@ -176,6 +207,8 @@ pub spec fn Curve.amounts(self) -> [Int] {
 
   amounts_in(@runs)
 }
+
+internal spec fn ExcessTable.amounts(self) -> [Int] { amounts_in(@runs) }
 
 internal spec fn count_in(runs: [Run]) -> Int { runs.sum(run => run.count) }
 internal spec fn total_in(runs: [Run]) -> Int { runs.sum(run => run.count * run.amount) }

@@ -181,6 +181,10 @@ internal spec fn most_excess_of(classes: [SizeClass], threshold: Int) -> Int {
   classes.sum(class => class.most_excess(threshold))
 }
 
+internal spec fn gap_of(classes: [SizeClass], threshold: Int) -> Int {
+  most_excess_of(classes, threshold) - least_excess_of(classes, threshold)
+}
+
 // Whether `after` has the same totals as `before`, and allows for all that `before` does.
 internal spec fn covers(after: [SizeClass], before: [SizeClass]) -> Bool {
   count_of(after) == count_of(before) and sum_of(after) == sum_of(before) and every threshold: Int {
