@@ -1,4 +1,5 @@
-// Makes room among size classes, by joining the neighbors that lose the least certainty.
+// Makes room among size classes, by joining the neighbors that cost them all the least certainty.
+import ./gaps { Gaps }
 import ./size_class {
   SizeClass, count_of, covers, least_excess_of, most_excess_of, sum_of, totals_fit,
 }
@@ -12,7 +13,15 @@ type Proposal { loss: i128, width: Int, left: Size, count: Int }
 type Links { previous: Size?, next: Size? }
 
 // The classes in order of size. A join leaves its result in the left place and empties the right.
-type Row { places: List<SizeClass?>, links: List<Links>, proposals: Heap<Proposal> }
+type Row {
+  places: List<SizeClass?>,
+  links: List<Links>,
+  proposals: Heap<Proposal>,
+
+  // These are from before the first join. If they were kept up to date, one join could change the
+  // loss of every other, and making room would take quadratic time.
+  gaps: Gaps,
+}
   claim totals_fit(classes_in(@places))
   claim @links.size == @places.size
   claim every proposal in @proposals.items() { proposal.left < @places.size }
@@ -65,10 +74,21 @@ internal fn sort_by_size(edit classes: [SizeClass]) {
   classes.sort_by(class => (class.largest, class.smallest))
 }
 
-// It's squared so that one wide gap counts for more than several narrow ones.
-fn uncertainty(class: SizeClass) -> i128 {
-  gap = i128(class.gap_at(class.peak()))
-  gap * gap
+// Estimates what a join costs the whole summary, at the amount where the joined class's gap is
+// widest. The gap is squared, so widening it costs more where other classes have made it wide.
+fn loss_of(first: SizeClass, second: SizeClass, gaps: Gaps) -> i128 {
+  proved require totals_fit([first, second])
+
+  joined = first.joined(second)
+  peak = joined.peak()
+  own = first.gap_at(peak) + second.gap_at(peak)
+  widening = joined.gap_at(peak) - own
+  if widening == 0 { return 0 }
+
+  // The two's own gap is the wider if they've grown by joins since `gaps` was measured.
+  before = i128(max(gaps.at(peak), own))
+  after = before + widening
+  after * after - before * before
 }
 
 // Small classes often join at no loss. The narrowest goes first then, as it'll lose least later.
@@ -86,7 +106,8 @@ fn Row.of(classes: [SizeClass]) -> Row {
     next: if at + 1 < classes.size { at + 1 } else { none },
   })
 
-  var row = Row { places: classes.map(class => some(class)), links, proposals: Heap() }
+  places = classes.map(class => some(class))
+  var row = Row { places, links, proposals: Heap(), gaps: Gaps.of(classes) }
   for left in 0..classes.size {
     invariant every at in 0..left { row.is_proposed(at) }
 
@@ -106,7 +127,7 @@ fn Row.propose(edit self, left: Size) {
 
   (first, second) = @pair_at(left) else return
   joined = first.joined(second)
-  loss = uncertainty(joined) - uncertainty(first) - uncertainty(second)
+  loss = loss_of(first, second, @gaps)
   width = joined.largest - joined.smallest
   @proposals.push(Proposal { loss, width, left, count: joined.count }, is_cheaper)
 }

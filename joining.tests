@@ -1,6 +1,6 @@
 import random
 import ./class_set { ClassSet }
-import ./curve { Curve }
+import ./curve { Curve, Run }
 
 fn class_of(amounts: [Int]) -> SizeClass {
   var class = SizeClass.of_one(amounts[0])
@@ -25,14 +25,31 @@ fn with_join_at(classes: [SizeClass], at: Int) -> List<SizeClass> {
   classes[..at] + [classes[at].joined(classes[at + 1])] + classes[at + 2..]
 }
 
+fn excess_of(runs: [Run], threshold: Int) -> Int {
+  runs.sum(run => run.count * max(run.amount - threshold, 0))
+}
+
+fn plain_gap(classes: [SizeClass], at: Int) -> Int {
+  classes.sum(class => excess_of(class.most_uneven(), at) - excess_of(class.most_even(), at))
+}
+
+// The rule in NOTES.md. A gap only bends at a member's amount, so it's first widest at one.
+fn plain_loss(first: SizeClass, second: SizeClass, at_start: [SizeClass]) -> i128 {
+  joined = first.joined(second)
+  bends = (joined.most_even() + joined.most_uneven()).map(run => Int(run.amount))
+  at = bends.sorted_by(amount => (-plain_gap([joined], amount), amount))[0]
+  before = i128(max(plain_gap(at_start, at), plain_gap([first, second], at)))
+  after = before + plain_gap([joined], at) - plain_gap([first, second], at)
+  after * after - before * before
+}
+
 // The plain version, which tries every two neighbors again for each join.
 fn plain_join_down_to(classes: [SizeClass], target: Int) -> List<SizeClass> {
   var row = classes.sorted_by(class => (class.largest, class.smallest))
   while row.size > target {
     costs = List.filled_by(row.size - 1, at => {
       joined = row[at].joined(row[at + 1])
-      loss = squared_gap([joined]) - squared_gap([row[at]]) - squared_gap([row[at + 1]])
-      (loss, joined.largest - joined.smallest, at)
+      (plain_loss(row[at], row[at + 1], classes), joined.largest - joined.smallest, at)
     })
 
     row = with_join_at(row, costs.sorted()[0].2)
@@ -52,6 +69,33 @@ test "a crowd stays apart from its close neighbor, while a few distant members a
 test "of the joins that lose nothing, the narrowest is made" {
   classes = [1, 50, 52, 90].map(amount => SizeClass.of_one(amount))
   expect extremes(join_down_to(classes, 3)) == [(1, 1), (50, 52), (90, 90)]
+}
+
+test "a join costs more under a wide class than out in the open" {
+  under = [class_of([40, 40]), class_of([50, 50])]
+  open = [class_of([9_000, 9_000]), class_of([9_020, 9_020])]
+
+  // By themselves, the two joins would open gaps of 5 and 10.
+  expect extremes(join_down_to(under[..] + open, 3)) == [(40, 50), (9_000, 9_000), (9_020, 9_020)]
+
+  // The wide class has a gap of 45 at 45, so the first now loses 50² - 45², and the second 10².
+  wide = class_of([0, 500, 500, 1_000])
+  expect extremes(join_down_to(under[..] + open + [wide], 4))
+    == [(40, 40), (50, 50), (0, 1_000), (9_000, 9_020)]
+}
+
+test "two wide classes over one range are cheap to join, since their gaps already add up" {
+  wide = class_of(List.filled_by(101, at => 10 * at))
+  narrow = [class_of(List.filled(100, 5_000)), class_of(List.filled(100, 5_400))]
+
+  // The wide two would lose 50,000² - 49,000², and the narrow two 19,800².
+  expect extremes(join_down_to(narrow[..] + [wide, wide], 3))
+    == [(0, 1_000), (5_000, 5_000), (5_400, 5_400)]
+}
+
+test "of the joins that lose the same and are as narrow, the first is made" {
+  classes = [30, 20, 10].map(amount => class_of([amount, amount]))
+  expect extremes(join_down_to(classes, 2)) == [(10, 20), (30, 30)]
 }
 
 type Target = Int where 1 <= it <= 6

@@ -9,11 +9,11 @@ const members = 1_000_000
 data Widths { gini: F64, share: F64 }
 
 const when_added = Widths { gini: 0.0005, share: 0.002 }
-const when_merged = Widths { gini: 0.005, share: 0.05 }
+const when_merged = Widths { gini: 0.008, share: 0.05 }
 
-// These are as wide as the bounds come out today, which NOTES.md asks about.
-const when_growing = Widths { gini: 0.01, share: 0.07 }
-const when_dropping = Widths { gini: 0.14, share: 0.16 }
+// Judging a join by its own two classes would leave shares 0.05 and 0.12 apart.
+const when_growing = Widths { gini: 0.005, share: 0.01 }
+const when_dropping = Widths { gini: 0.02, share: 0.02 }
 
 data Miss { what: Text }
 
