@@ -21,8 +21,8 @@ Miss is Shown {
   fn text(self) -> Text { @what }
 }
 
-fn summary_of(amounts: [Int]) -> Summary {
-  var summary = Summary.new()
+fn summary_of(amounts: [Int], max_classes: concentration.ClassLimit = 256) -> Summary {
+  var summary = Summary.new(max_classes)
   for amount in amounts { summary.add(amount) }
   summary
 }
@@ -42,12 +42,15 @@ fn merged_in_pairs(amounts: [Int]) -> Summary {
   summary
 }
 
+// What sorting everyone gives. The Gini coefficient is to six places.
+data Truth { total: Int, top_fifth: Int, half: Int, gini: Text }
+
 fn check(
   name: Str,
   ranked: [Int],
   loosest: Widths,
   summarize: fn() -> Summary fails concentration.Refusal,
-) {
+) -> Truth {
   start = Clock.monotonic()
   summary = summarize()
   elapsed = Clock.monotonic() - start
@@ -56,7 +59,7 @@ fn check(
   if summary.count != ranked.size or summary.total != total { fail Miss { what: "{name}: totals" } }
   lower = summary.lower_curve()
   upper = summary.upper_curve()
-  var held = 0, half = 0, differences: i128 = 0, widest_share = 0.0
+  var held = 0, half = 0, differences: i128 = 0
   for above, amount in ranked {
     if 2 * held < total { half += 1 }
     held += amount
@@ -65,7 +68,13 @@ fn check(
     low = lower.held_by_top(above + 1)
     high = upper.held_by_top(above + 1)
     if not (low <= held <= high) { fail Miss { what: "{name}: top {above + 1}" } }
-    widest_share = max(widest_share, F64(high - low) / F64(total))
+  }
+
+  // The curves are straight between their corners, so they're farthest apart at one.
+  var widest_share = 0.0
+  for corner in lower.points() + upper.points() {
+    apart = upper.held_by_top(corner.members) - lower.held_by_top(corner.members)
+    widest_share = max(widest_share, F64(apart) / F64(total))
   }
 
   halves = summary.fewest_for_half()
@@ -78,16 +87,116 @@ fn check(
   Console.print("{name}: Gini {gini}, shares within {widest_share.to_fixed(4)}, in {elapsed}")
   if gini.high() - gini.low() > loosest.gini { fail Miss { what: "{name}: loose Gini bounds" } }
   if widest_share > loosest.share { fail Miss { what: "{name}: loose share bounds" } }
+  true_gini = F64(differences) / F64(gini.denominator)
+  Truth { total, top_fifth: ranked[..ranked.size / 5].sum(), half, gini: true_gini.to_fixed(6) }
 }
 
 fn check_population(name: Str, amounts: [Int]) {
   rising = amounts.sorted()
   ranked = rising.reversed()
-  check("{name}, as they come", ranked, when_added, () => summary_of(amounts))
-  check("{name}, rising", ranked, when_added, () => summary_of(rising))
-  check("{name}, falling", ranked, when_added, () => summary_of(ranked))
-  check("{name}, merged in turn", ranked, when_merged, () => merged_in_turn(amounts))
-  check("{name}, merged in pairs", ranked, when_merged, () => merged_in_pairs(amounts))
+  _ = check("{name}, as they come", ranked, when_added, () => summary_of(amounts))
+  _ = check("{name}, rising", ranked, when_added, () => summary_of(rising))
+  _ = check("{name}, falling", ranked, when_added, () => summary_of(ranked))
+  _ = check("{name}, merged in turn", ranked, when_merged, () => merged_in_turn(amounts))
+  _ = check("{name}, merged in pairs", ranked, when_merged, () => merged_in_pairs(amounts))
+}
+
+// Goes through nearly all the numbers up to a million, in a scattered order.
+fn scattered(at: Int) -> Int { at * 7_919 % 1_000_003 }
+
+fn check_known(
+  name: Str,
+  amount_of: fn(Int) -> Int,
+  summarize: fn([Int]) -> Summary fails concentration.Refusal,
+  loosest: Widths,
+  truth: Truth,
+) {
+  amounts = List.filled_by(members, at => amount_of(at))
+  found = check(name, amounts.sorted().reversed(), loosest, () => summarize(amounts))
+  if found != truth { fail Miss { what: "{name}: the truth is {found}" } }
+}
+
+fn in_two_tiers(at: Int) -> Int {
+  scattered(at) / if at < 10_000 { 1 } else { 200 }
+}
+
+fn in_four_tiers(at: Int) -> Int {
+  scattered(at) / match at {
+    0..2_000 => 1
+    2_000..20_000 => 10
+    20_000..100_000 => 100
+    else => 1_000
+  }
+}
+
+fn doubling(at: Int) -> Int { scattered(at) * 2.pow(at / 50_000) / 1_000 }
+fn heavy_tailed(at: Int) -> Int { 1_000_000_000 / (scattered(at) + 10) }
+
+// The orders that exports come in, with the answers that the package's owner worked out.
+fn check_exports() {
+  two = Truth { total: 7_464_786_294, top_fifth: 5_849_063_305, half: 4_971, gini: "0.770163" }
+  check_known("two tiers", in_two_tiers, all => summary_of(all), when_dropping, two)
+
+  four = Truth { total: 2_740_051_882, top_fifth: 2_388_092_660, half: 6_226, gini: "0.850554" }
+  check_known("four tiers", in_four_tiers, all => summary_of(all), when_dropping, four)
+  check_known("four tiers, merged in turn", in_four_tiers, merged_in_turn, when_dropping, four)
+  check_known("four tiers, merged in pairs", in_four_tiers, merged_in_pairs, when_dropping, four)
+
+  doubled = Truth {
+    total: 26_215_077_717_350,
+    top_fifth: 24_972_907_578_659,
+    half: 38_768,
+    gini: "0.877769",
+  }
+
+  check_known("doubling", doubling, all => summary_of(all), when_growing, doubled)
+
+  heavy = Truth { total: 11_563_267_932, top_fifth: 9_954_267_936, half: 3_073, gini: "0.827101" }
+  check_known("heavy-tailed", heavy_tailed, all => summary_of(all), when_added, heavy)
+}
+
+fn timed(name: Str, summarize: fn() -> Summary fails concentration.Refusal) -> Summary {
+  start = Clock.monotonic()
+  summary = summarize()
+  elapsed = Clock.monotonic() - start
+  Console.print("{name}: in {elapsed}")
+  if elapsed > 10s { fail Miss { what: "{name}: too slow" } }
+  summary
+}
+
+fn merged_into_16(large: Summary) -> Summary {
+  var summary = Summary.new(16)
+  summary.merge(large)
+  summary
+}
+
+// These would take minutes if each join looked at all the classes, or all those that overlap it.
+fn check_many_classes() {
+  many = timed("100,000 classes", () => summary_of(List.filled_by(members, scattered), 100_000))
+  if many.total != 499_999_547_508 or many.gini()?.decimal() != "0.3333 to 0.3334" {
+    fail Miss { what: "100,000 classes: answers" }
+  }
+
+  few = timed(
+    "200,000 classes into 16",
+    () => merged_into_16(summary_of(List.filled_by(200_000, at => at), 200_000)),
+  )
+  gini = few.gini() else fail Miss { what: "200,000 classes into 16: no Gini" }
+  if (few.classes().size, few.count, few.total) != (8, 200_000, 19_999_900_000)
+      or not (gini.low() <= 0.333335 <= gini.high()) {
+    fail Miss { what: "200,000 classes into 16: answers" }
+  }
+
+  // Each of these classes covers most of the range.
+  var rng = random.new(1), wide = Summary.new(100_000)
+  for _ in 0..100_000 {
+    wide.merge(summary_of(List.filled_by(6, _ => rng.below(1_000_000)), 1))
+  }
+
+  joined = timed("100,000 wide classes into 16", () => merged_into_16(wide))
+  if (joined.classes().size, joined.count, joined.total) != (8, wide.count, wide.total) {
+    fail Miss { what: "100,000 wide classes into 16: answers" }
+  }
 }
 
 fn main() {
@@ -102,9 +211,12 @@ fn main() {
 
   // The range of the amounts doubles every 50,000 members.
   growing = List.filled_by(members, at => rng.below(1 << (10 + at / 50_000)))
-  check("growing", growing.sorted().reversed(), when_growing, () => summary_of(growing))
+  _ = check("growing", growing.sorted().reversed(), when_growing, () => summary_of(growing))
 
   // After the first hundredth of the members, the amounts are 200 times smaller.
   dropping = List.filled_by(members, at => rng.below(if at < 10_000 { 1_000_000 } else { 5_000 }))
-  check("dropping", dropping.sorted().reversed(), when_dropping, () => summary_of(dropping))
+  _ = check("dropping", dropping.sorted().reversed(), when_dropping, () => summary_of(dropping))
+
+  check_exports()
+  check_many_classes()
 }
