@@ -1,3 +1,4 @@
+import codec
 import random
 import sim
 import ./model
@@ -317,6 +318,27 @@ test "summaries that were read back carry on as the originals do" (
   expect restored == kept
   expect restored.count == 2 * our_amounts.size + their_amounts.size
   expect restored.total == 2 * our_amounts.sum() + their_amounts.sum()
+}
+
+// Both forms, and the answers, are from the version that judged a join by its own two classes.
+test "a summary that an earlier version saved reads back with the same answers" {
+  saved_json = [
+    class_json(1_760, 4_384_037, 1, 4_997),
+    class_json(223, 606_002, 0, 23_757),
+    class_json(10, 673_115, 31_676, 102_947),
+    class_json(6, 783_981, 110_866, 150_461),
+    class_json(1, 4_150, 4_150, 4_150),
+  ]
+
+  hex = "829e148ad608a504e2624da745e4e6e71985130119e0061a25e54219cd5c0018df1a323f"
+    + "091a23920119bc7b0a1a5b450a1abd4b021a12b101061a6df60b19361019361001193610"
+  saved_bytes = codec.from_hex(hex) else panic("it's hex")
+  summary = bytes.try_decode<Summary>(saved_bytes) else panic("it reads back")
+  expect read_summary(8, saved_json) == summary and bytes.encode(summary) == saved_bytes
+  expect summary.count == 2_000 and summary.total == 6_451_285
+  expect summary.gini()?.decimal() == "0.2272 to 0.6687"
+  expect summary.held_by_top(400) == Bounds { low: 2_470_805, high: 3_852_024 }
+  expect summary.fewest_for_half() == Bounds { low: 275, high: 704 }
 }
 
 fn class_json(count: Int, sum: Int, smallest: Int, largest: Int) -> Text {
