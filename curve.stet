@@ -194,7 +194,10 @@ internal fn ExcessTable.of(take curve: Curve) -> ExcessTable {
 internal fn ExcessTable.over(self, threshold: Amount) -> Amount {
   claim result == excess(@amounts(), threshold)
 
-  above = @tops[@runs.partition_point(run => run.amount > threshold)]
+  at = @runs.partition_point(run => run.amount > threshold)
+  proof runs_give_excess(@runs, threshold)
+  proof excess_of_leading_runs(@runs, at, threshold)
+  above = @tops[at]
   above.held - above.members * threshold
 }
 

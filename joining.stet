@@ -1,7 +1,7 @@
 // Makes room among size classes, by joining the neighbors that cost them all the least certainty.
 import ./gaps { Gaps }
 import ./size_class {
-  SizeClass, count_of, covers, least_excess_of, most_excess_of, sum_of, totals_fit,
+  SizeClass, count_of, covers, gap_of, least_excess_of, most_excess_of, sum_of, totals_fit,
 }
 
 part proofs/joining
@@ -23,6 +23,10 @@ type Row {
   gaps: Gaps,
 }
   claim totals_fit(classes_in(@places))
+  claim every threshold: Int {
+    @gaps.exactly_at(threshold) <= gap_of(classes_in(@places), threshold)
+  }
+
   claim @links.size == @places.size
   claim every proposal in @proposals.items() { proposal.left < @places.size }
   claim every at, link in @links {
@@ -77,7 +81,8 @@ internal fn sort_by_size(edit classes: [SizeClass]) {
 // Estimates what a join costs the whole summary, at the amount where the joined class's gap is
 // widest. The gap is squared, so widening it costs more where other classes have made it wide.
 fn loss_of(first: SizeClass, second: SizeClass, gaps: Gaps) -> i128 {
-  proved require totals_fit([first, second])
+  proved require totals_fit([first, second]) and widening_fits(first, second, gaps)
+  claim result >= 0
 
   joined = first.joined(second)
   peak = joined.peak()
@@ -86,9 +91,10 @@ fn loss_of(first: SizeClass, second: SizeClass, gaps: Gaps) -> i128 {
   if widening == 0 { return 0 }
 
   // The two's own gap is the wider if they've grown by joins since `gaps` was measured.
-  before = i128(max(gaps.at(peak), own))
+  before = max(gaps.at(peak), own)
+  proof size_class.gap_is_within_sum([joined], peak)
   after = before + widening
-  after * after - before * before
+  i128(after) * after - i128(before) * before
 }
 
 // Small classes often join at no loss. The narrowest goes first then, as it'll lose least later.
@@ -126,6 +132,7 @@ fn Row.propose(edit self, left: Size) {
   }
 
   (first, second) = @pair_at(left) else return
+  proof any_widening_fits(self, left, @links[left].next else 0)
   joined = first.joined(second)
   loss = loss_of(first, second, @gaps)
   width = joined.largest - joined.smallest
@@ -196,6 +203,15 @@ fn join_places(edit places: [SizeClass?], left: Size, right: Size) {
   first = places[left].take() else panic("a pair has two classes")
   places[left] = first.joined(second)
   proof emptying_removes_one(places, left)
+}
+
+// Whether the summary's gap would still be an Int after this join.
+spec fn widening_fits(first: SizeClass, second: SizeClass, gaps: Gaps) -> Bool {
+  every threshold: Int {
+    threshold < 0
+      or gaps.exactly_at(threshold) + first.sum + second.sum - gap_of([first, second], threshold)
+        <= Int.max_value()
+  }
 }
 
 spec fn classes_in(places: [SizeClass?]) -> [SizeClass] { places.filter_map(place => place) }

@@ -139,3 +139,14 @@ proof fn runs_above_hold_more(runs: [Run], amount: Int) {
 
   if runs.size > 0 { runs_above_hold_more(runs[..runs.size - 1], amount) }
 }
+
+// Only the first `size` runs are above the threshold.
+proof fn excess_of_leading_runs(runs: [Run], size: Int, threshold: Int) {
+  require 0 <= size <= runs.size
+  require every at, run in runs { (run.amount > threshold) == (at < size) }
+  claim excess_in(runs, threshold) == total_in(runs[..size]) - count_in(runs[..size]) * threshold
+
+  if runs.size > 0 {
+    excess_of_leading_runs(runs[..runs.size - 1], min(size, runs.size - 1), threshold)
+  }
+}

@@ -53,3 +53,21 @@ proof fn two_classes_make_a_pair(row: Row) {
       and row.places[second] is not none
   }
 }
+
+// The other classes' gap is within their sum, which leaves these two's sum for the joined class's.
+proof fn any_widening_fits(row: Row, left: Int, right: Int) {
+  require left != right
+  claim if row.places.get(left) is some(some(first))
+      and row.places.get(right) is some(some(second)) {
+    widening_fits(first, second, row.gaps)
+  }
+
+  if 0 <= left < row.places.size and 0 <= right < row.places.size {
+    emptying_removes_one(row.places, left)
+    emptying_removes_one(row.places.with_item_at(left, none), right)
+    others = classes_in(row.places.with_item_at(left, none).with_item_at(right, none))
+    prove every threshold: Int { threshold < 0 or gap_of(others, threshold) <= sum_of(others) } by {
+      if threshold >= 0 { size_class.gap_is_within_sum(others, threshold) }
+    }
+  }
+}

@@ -72,3 +72,20 @@ proof fn least_excess_is_within_most(class: SizeClass, threshold: Int) {
 
   no_group_has_more_excess(class, threshold, class.count - 1, class.sum - class.smallest)
 }
+
+proof fn no_gap_outside(class: SizeClass, threshold: Int) {
+  claim if threshold <= class.smallest or threshold >= class.largest {
+    class.most_excess(threshold) == class.least_excess(threshold)
+  }
+}
+
+internal proof fn gap_is_within_sum(classes: [SizeClass], threshold: Int) {
+  require threshold >= 0
+  claim gap_of(classes, threshold) <= sum_of(classes)
+
+  if classes.last() is some(last) {
+    gap_is_within_sum(classes[..classes.size - 1], threshold)
+    most_excess_is_reached(last, threshold)
+    prove last.most_excess(threshold) <= last.sum and last.least_excess(threshold) >= 0
+  }
+}
