@@ -50,6 +50,10 @@ type Row {
     }
   }
 
+  // The heap is in order, and a proposal that passes for up to date has its pair's loss and width.
+  claim is_heap(@proposals.items(), is_cheaper)
+  claim every proposal in @proposals.items() { @is_sound(proposal) }
+
 // Joins classes until at most `target` are left.
 internal fn join_down_to(take classes: List<SizeClass>, target: Int) -> List<SizeClass> {
   require target >= 1
@@ -82,12 +86,13 @@ internal fn sort_by_size(edit classes: [SizeClass]) {
 // widest. The gap is squared, so widening it costs more where other classes have made it wide.
 fn loss_of(first: SizeClass, second: SizeClass, gaps: Gaps) -> i128 {
   proved require totals_fit([first, second]) and widening_fits(first, second, gaps)
-  claim result >= 0
+  claim result >= 0 and result == loss_by_rule(first, second, gaps)
 
   joined = first.joined(second)
   peak = joined.peak()
   own = first.gap_at(peak) + second.gap_at(peak)
   widening = joined.gap_at(peak) - own
+  prove own == gap_of([first, second], peak) and widening == gap_of([joined], peak) - own
   if widening == 0 { return 0 }
 
   // The two's own gap is the wider if they've grown by joins since `gaps` was measured.
@@ -105,6 +110,10 @@ fn is_cheaper(a: Proposal, b: Proposal) -> Bool {
 fn Row.of(classes: [SizeClass]) -> Row {
   proved require totals_fit(classes)
   claim classes_in(result.places) == classes
+  claim every threshold: Int {
+    result.gaps.exactly_at(threshold) == gap_of(classes, threshold)
+  }
+
   claim every at in 0..result.places.size { result.is_proposed(at) }
 
   links = List.filled_by(classes.size, at => Links {
@@ -125,7 +134,7 @@ fn Row.of(classes: [SizeClass]) -> Row {
 
 fn Row.propose(edit self, left: Size) {
   proved require left < @places.size
-  claim @places == old @places and @links == old @links
+  claim @places == old @places and @links == old @links and identical(@gaps, old @gaps)
   claim @is_proposed(left)
   claim every at in 0..@places.size {
     if (old self).is_proposed(at) { @is_proposed(at) }
@@ -155,8 +164,9 @@ fn Row.pair_at(self, left: Size) -> (SizeClass, SizeClass)? {
 fn Row.pop_cheapest(edit self) -> Size {
   proved require classes_in(@places).size >= 2
   proved require every at in 0..@places.size { @is_proposed(at) }
-  claim @places == old @places and @links == old @links
+  claim @places == old @places and @links == old @links and identical(@gaps, old @gaps)
   claim @count_of_pair(result) > 0
+  claim is_cheapest(@places, @links, @gaps, result)
   claim every at in 0..@places.size { at == result or @is_proposed(at) }
 
   proof two_classes_make_a_pair(self)
@@ -164,9 +174,13 @@ fn Row.pop_cheapest(edit self) -> Size {
     invariant every at in 0..@places.size { @is_proposed(at) }
     decreases @proposals.size
 
+    spec before = self
     proposal = @proposals.pop(is_cheaper) else panic("every two neighbors have a proposal")
     (first, second) = @pair_at(proposal.left) else continue
-    if first.count + second.count == proposal.count { return proposal.left }
+    if first.count + second.count == proposal.count {
+      proof first_proposal_is_cheapest(before, proposal)
+      return proposal.left
+    }
   }
 }
 
@@ -175,7 +189,15 @@ fn Row.join_cheapest(edit self) {
   proved require every at in 0..@places.size { @is_proposed(at) }
   claim every at in 0..@places.size { @is_proposed(at) }
   claim classes_in(@places).size == classes_in(old @places).size - 1
-  claim covers(classes_in(@places), classes_in(old @places))
+  claim covers(classes_in(@places), classes_in(old @places)) and identical(@gaps, old @gaps)
+  claim any first in 0..@places.size {
+    is_cheapest(old @places, old @links, @gaps, first)
+      and (old @links)[first].next is some(second)
+      and @places[second] is none
+      and every at in 0..@places.size {
+        at == first or at == second or @places[at] == (old @places)[at]
+      }
+  }
 
   left = @pop_cheapest()
   right = @links[left].next else panic("a pair has a right place")
@@ -183,6 +205,19 @@ fn Row.join_cheapest(edit self) {
 
   @links[left].next = @links[right].next
   if @links[left].next is some(next) { @links[next].previous = left }
+
+  // A pair that the join changed is gone, or has more members than it was proposed with.
+  prove every at in 0..@places.size {
+    @count_of_pair(at) == 0
+      or @count_of_pair(at) > (old self).count_of_pair(at) > 0
+      or (@count_of_pair(at) == (old self).count_of_pair(at)
+        and cost_at(@places, @links, @gaps, at) == cost_at(old @places, old @links, @gaps, at))
+  } by {
+    cases at == left
+    cases (old @links)[at].next == left
+    cases (old @links)[at].next == right
+  }
+
   if @links[left].previous is some(previous) { @propose(previous) }
   @propose(left)
 }
@@ -194,6 +229,12 @@ fn join_places(edit places: [SizeClass?], left: Size, right: Size) {
     and places[right] is not none
   claim places[left] is not none and places[right] is none
   claim every at in 0..places.size { at == left or at == right or places[at] == (old places)[at] }
+  claim if places[left] is some(joined)
+      and (old places)[left] is some(first)
+      and (old places)[right] is some(second) {
+    joined.count == first.count + second.count
+  }
+
   claim classes_in(places).size == classes_in(old places).size - 1
   claim covers(classes_in(places), classes_in(old places))
 
@@ -231,4 +272,50 @@ spec fn Row.is_proposed(self, left: Int) -> Bool {
 
 spec fn has_proposal(proposals: [Proposal], left: Int, count: Int) -> Bool {
   proposals.count(proposal => proposal.left == left and proposal.count == count) > 0
+}
+
+// Whether the proposal is for the pair as it is now, or else can be told apart by its count.
+spec fn Row.is_sound(self, proposal: Proposal) -> Bool {
+  count = @count_of_pair(proposal.left)
+  count == 0
+    or proposal.count < count
+    or (proposal.count == count
+      and cost_at(@places, @links, @gaps, proposal.left)
+        == Cost { loss: proposal.loss, width: proposal.width })
+}
+
+spec data Cost { loss: Int, width: Int }
+
+// What it would cost to join the class at `left` with its next neighbor, if there's such a pair.
+spec fn cost_at(places: [SizeClass?], links: [Links], gaps: Gaps, left: Int) -> Cost? {
+  some(some(first)) = places.get(left) else return none
+  some(right) = links.get(left)?.next else return none
+  some(some(second)) = places.get(right) else return none
+  width = max(first.largest, second.largest) - min(first.smallest, second.smallest)
+  Cost { loss: loss_by_rule(first, second, gaps), width }
+}
+
+spec fn is_cheapest(places: [SizeClass?], links: [Links], gaps: Gaps, left: Int) -> Bool {
+  opaque
+
+  cost_at(places, links, gaps, left) is some(cost) and every at in 0..places.size {
+    if cost_at(places, links, gaps, at) is some(other) {
+      (cost.loss, cost.width, left) <= (other.loss, other.width, at)
+    }
+  }
+}
+
+// The rule in NOTES.md.
+spec fn loss_by_rule(first: SizeClass, second: SizeClass, gaps: Gaps) -> Int {
+  opaque
+
+  if first.count + second.count > Int.max_value() or first.sum + second.sum > Int.max_value() {
+    return 0
+  }
+
+  joined = first.joined(second)
+  at = joined.peak()
+  before = max(gaps.exactly_at(at), gap_of([first, second], at))
+  after = before + gap_of([joined], at) - gap_of([first, second], at)
+  after * after - before * before
 }

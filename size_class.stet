@@ -164,6 +164,10 @@ internal fn SizeClass.gap_at(self, threshold: Amount) -> Amount {
 // The lowest threshold at which the gap is widest, if there's any gap. It's the mean of the members
 // between the extremes, rounded one way or the other.
 internal fn SizeClass.peak(self) -> Amount {
+  claim every threshold: Int { gap_of([self], threshold) <= gap_of([self], result) } by {
+    gap_is_widest_beside_mean(self, threshold)
+  }
+
   if @count <= 2 or @has_one_amount() { return @smallest }
   mean = (@sum - @smallest - @largest) / (@count - 2)
   if @gap_at(mean + 1) > @gap_at(mean) { mean + 1 } else { mean }

@@ -71,3 +71,22 @@ proof fn any_widening_fits(row: Row, left: Int, right: Int) {
     }
   }
 }
+
+// Every pair has a proposal with its real cost, so none can beat the first in the heap.
+proof fn first_proposal_is_cheapest(row: Row, first: Proposal) {
+  require every at in 0..row.places.size { row.is_proposed(at) }
+  require row.is_sound(first) and first.count == row.count_of_pair(first.left) > 0
+  require is_minimum(first, row.proposals.items(), is_cheaper)
+  claim is_cheapest(row.places, row.links, row.gaps, first.left)
+
+  prove every at in 0..row.places.size {
+    if cost_at(row.places, row.links, row.gaps, at) is some(other) {
+      (first.loss, first.width, first.left) <= (other.loss, other.width, at)
+    }
+  } by {
+    prove row.is_proposed(at)
+    prove any proposal in row.proposals.items() {
+      proposal.left == at and proposal.count == row.count_of_pair(at)
+    }
+  }
+}

@@ -89,3 +89,34 @@ internal proof fn gap_is_within_sum(classes: [SizeClass], threshold: Int) {
     prove last.most_excess(threshold) <= last.sum and last.least_excess(threshold) >= 0
   }
 }
+
+// The gap rises up to the mean of the members between the extremes, and falls after it.
+proof fn gap_is_widest_beside_mean(class: SizeClass, threshold: Int) {
+  spec mean = if class.count <= 2 {
+    0
+  } else {
+    (class.sum - class.smallest - class.largest) / (class.count - 2)
+  }
+
+  claim if class.count <= 2 or class.smallest == class.largest { gap_of([class], threshold) == 0 }
+  claim gap_of([class], threshold) <= max(gap_of([class], mean), gap_of([class], mean + 1))
+
+  least_excess_is_within_most(class, mean)
+  no_gap_outside(class, threshold)
+  if class.count > 2 and class.smallest < threshold < class.largest {
+    if threshold <= mean {
+      above = class.most_above(threshold)
+      most_excess_is_reached(class, threshold)
+      no_group_has_more_excess(class, mean, above, class.most_excess(threshold) + above * threshold)
+      prove above <= class.count - 1
+      prove above * (mean - threshold) <= (class.count - 1) * (mean - threshold)
+      prove class.least_excess(threshold) - class.least_excess(mean)
+        == (class.count - 1) * (mean - threshold)
+      prove class.most_excess(threshold) - class.most_excess(mean)
+        <= (class.count - 1) * (mean - threshold)
+    } else {
+      prove class.least_excess(mean + 1) - class.least_excess(threshold) == threshold - mean - 1
+      prove class.most_excess(mean + 1) - class.most_excess(threshold) >= threshold - mean - 1
+    }
+  }
+}
