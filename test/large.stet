@@ -21,8 +21,8 @@ Miss is Shown {
   fn text(self) -> Text { @what }
 }
 
-fn summary_of(amounts: [Int], max_classes: concentration.ClassLimit = 256) -> Summary {
-  var summary = Summary.new(max_classes)
+fn summary_of(amounts: [Int]) -> Summary {
+  var summary = Summary.new()
   for amount in amounts { summary.add(amount) }
   summary
 }
@@ -155,50 +155,6 @@ fn check_exports() {
   check_known("heavy-tailed", heavy_tailed, all => summary_of(all), when_added, heavy)
 }
 
-fn timed(name: Str, summarize: fn() -> Summary fails concentration.Refusal) -> Summary {
-  start = Clock.monotonic()
-  summary = summarize()
-  elapsed = Clock.monotonic() - start
-  Console.print("{name}: in {elapsed}")
-  if elapsed > 10s { fail Miss { what: "{name}: too slow" } }
-  summary
-}
-
-fn merged_into_16(large: Summary) -> Summary {
-  var summary = Summary.new(16)
-  summary.merge(large)
-  summary
-}
-
-// These would take minutes if each join looked at all the classes, or all those that overlap it.
-fn check_many_classes() {
-  many = timed("100,000 classes", () => summary_of(List.filled_by(members, scattered), 100_000))
-  if many.total != 499_999_547_508 or many.gini()?.decimal() != "0.3333 to 0.3334" {
-    fail Miss { what: "100,000 classes: answers" }
-  }
-
-  few = timed(
-    "200,000 classes into 16",
-    () => merged_into_16(summary_of(List.filled_by(200_000, at => at), 200_000)),
-  )
-  gini = few.gini() else fail Miss { what: "200,000 classes into 16: no Gini" }
-  if (few.classes().size, few.count, few.total) != (8, 200_000, 19_999_900_000)
-      or not (gini.low() <= 0.333335 <= gini.high()) {
-    fail Miss { what: "200,000 classes into 16: answers" }
-  }
-
-  // Each of these classes covers most of the range.
-  var rng = random.new(1), wide = Summary.new(100_000)
-  for _ in 0..100_000 {
-    wide.merge(summary_of(List.filled_by(6, _ => rng.below(1_000_000)), 1))
-  }
-
-  joined = timed("100,000 wide classes into 16", () => merged_into_16(wide))
-  if (joined.classes().size, joined.count, joined.total) != (8, wide.count, wide.total) {
-    fail Miss { what: "100,000 wide classes into 16: answers" }
-  }
-}
-
 fn main() {
   var rng = random.new(1)
   check_population("uniform", List.filled_by(members, _ => rng.below(1_000_000_000)))
@@ -218,5 +174,4 @@ fn main() {
   _ = check("dropping", dropping.sorted().reversed(), when_dropping, () => summary_of(dropping))
 
   check_exports()
-  check_many_classes()
 }

@@ -1,0 +1,63 @@
+// Makes room among very many classes. That would take minutes if each join looked at all the
+// classes, or at all those that overlap it.
+import concentration { ClassLimit, Summary }
+import random
+
+// A built program has 10 seconds. A script is built without optimizing, and runs beside the others.
+const time_limit = 30s
+
+data Miss { what: Text }
+
+Miss is Shown {
+  fn text(self) -> Text { @what }
+}
+
+fn summary_of(amounts: [Int], max_classes: ClassLimit) -> Summary {
+  var summary = Summary.new(max_classes)
+  for amount in amounts { summary.add(amount) }
+  summary
+}
+
+fn timed(name: Str, summarize: fn() -> Summary fails concentration.Refusal) -> Summary {
+  start = Clock.monotonic()
+  summary = summarize()
+  elapsed = Clock.monotonic() - start
+  Console.print("{name}: in {elapsed}")
+  if elapsed > time_limit { fail Miss { what: "{name}: too slow" } }
+  summary
+}
+
+fn merged_into_16(large: Summary) -> Summary {
+  var summary = Summary.new(16)
+  summary.merge(large)
+  summary
+}
+
+fn main() {
+  scattered = List.filled_by(1_000_000, at => at * 7_919 % 1_000_003)
+  many = timed("100,000 classes", () => summary_of(scattered, 100_000))
+  if many.total != 499_999_547_508 or many.gini()?.decimal() != "0.3333 to 0.3334" {
+    fail Miss { what: "100,000 classes: answers" }
+  }
+
+  few = timed(
+    "200,000 classes into 16",
+    () => merged_into_16(summary_of(List.filled_by(200_000, at => at), 200_000)),
+  )
+  gini = few.gini() else fail Miss { what: "200,000 classes into 16: no Gini" }
+  if (few.classes().size, few.count, few.total) != (8, 200_000, 19_999_900_000)
+      or not (gini.low() <= 0.333335 <= gini.high()) {
+    fail Miss { what: "200,000 classes into 16: answers" }
+  }
+
+  // Each of these classes covers most of the range.
+  var rng = random.new(1), wide = Summary.new(100_000)
+  for _ in 0..100_000 {
+    wide.merge(summary_of(List.filled_by(6, _ => rng.below(1_000_000)), 1))
+  }
+
+  joined = timed("100,000 wide classes into 16", () => merged_into_16(wide))
+  if (joined.classes().size, joined.count, joined.total) != (8, wide.count, wide.total) {
+    fail Miss { what: "100,000 wide classes into 16: answers" }
+  }
+}
