@@ -144,8 +144,6 @@ internal fn most_uneven_curve(classes: [SizeClass]) -> Curve {
 internal fn SizeClass.gap_at(self, threshold: Amount) -> Amount {
   claim result == @most_excess(threshold) - @least_excess(threshold)
 
-  proof least_excess_is_within_most(self, threshold)
-  proof no_gap_outside(self, threshold)
   if threshold <= @smallest or threshold >= @largest { return 0 }
 
   // From here on, amounts are measured from the smallest. The largest member is left out, as it's
@@ -156,8 +154,6 @@ internal fn SizeClass.gap_at(self, threshold: Amount) -> Amount {
   prove spare / width == @at_top() - 1 and spare % width == @left_over()
   uneven = spare / width * (width - level) + max(spare % width - level, 0)
   even = max(spare - i128(@count - 2) * level, 0)
-  prove @most_excess(threshold) == width - level + uneven
-  prove @least_excess(threshold) == width - level + even
   uneven - Int(even)
 }
 

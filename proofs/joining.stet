@@ -84,7 +84,6 @@ proof fn first_proposal_is_cheapest(row: Row, first: Proposal) {
       (first.loss, first.width, first.left) <= (other.loss, other.width, at)
     }
   } by {
-    prove row.is_proposed(at)
     prove any proposal in row.proposals.items() {
       proposal.left == at and proposal.count == row.count_of_pair(at)
     }

@@ -73,21 +73,11 @@ proof fn least_excess_is_within_most(class: SizeClass, threshold: Int) {
   no_group_has_more_excess(class, threshold, class.count - 1, class.sum - class.smallest)
 }
 
-proof fn no_gap_outside(class: SizeClass, threshold: Int) {
-  claim if threshold <= class.smallest or threshold >= class.largest {
-    class.most_excess(threshold) == class.least_excess(threshold)
-  }
-}
-
 internal proof fn gap_is_within_sum(classes: [SizeClass], threshold: Int) {
   require threshold >= 0
   claim gap_of(classes, threshold) <= sum_of(classes)
 
-  if classes.last() is some(last) {
-    gap_is_within_sum(classes[..classes.size - 1], threshold)
-    most_excess_is_reached(last, threshold)
-    prove last.most_excess(threshold) <= last.sum and last.least_excess(threshold) >= 0
-  }
+  if classes.last() is some(last) { gap_is_within_sum(classes[..classes.size - 1], threshold) }
 }
 
 // The gap rises up to the mean of the members between the extremes, and falls after it.
@@ -102,19 +92,14 @@ proof fn gap_is_widest_beside_mean(class: SizeClass, threshold: Int) {
   claim gap_of([class], threshold) <= max(gap_of([class], mean), gap_of([class], mean + 1))
 
   least_excess_is_within_most(class, mean)
-  no_gap_outside(class, threshold)
   if class.count > 2 and class.smallest < threshold < class.largest {
     if threshold <= mean {
+      // Here all but one of the even members are above the threshold, and no more of the uneven.
       above = class.most_above(threshold)
-      most_excess_is_reached(class, threshold)
-      no_group_has_more_excess(class, mean, above, class.most_excess(threshold) + above * threshold)
       prove above <= class.count - 1
       prove above * (mean - threshold) <= (class.count - 1) * (mean - threshold)
-      prove class.least_excess(threshold) - class.least_excess(mean)
-        == (class.count - 1) * (mean - threshold)
-      prove class.most_excess(threshold) - class.most_excess(mean)
-        <= (class.count - 1) * (mean - threshold)
     } else {
+      // Here only one of the even members is, and at least one of the uneven.
       prove class.least_excess(mean + 1) - class.least_excess(threshold) == threshold - mean - 1
       prove class.most_excess(mean + 1) - class.most_excess(threshold) >= threshold - mean - 1
     }
