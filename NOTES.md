@@ -23,10 +23,10 @@ None.
 - **Certainty** is measured by the gap between the curves. A class's *gap at an amount* is what its
   most uneven members have beyond that amount, less what its most even members have. A summary's is
   the sum of its classes', and the widest of those is the most that its two curves differ by.
-- **A join's loss** is estimated at one amount: the lowest at which the joined class's gap is widest.
-  There, *before* is the whole summary's gap as it was when it began to make room, or the two
-  classes' own gaps together if that's more. *After* is that, plus the joined class's gap, less the
-  two classes' own. The loss is after² - before².
+- **A join's loss** is estimated at one amount: the lowest at which the joined class's gap is
+  widest. There, *before* is the whole summary's gap as it was when it began to make room, or the
+  two classes' own gaps together if that's more. *After* is that, plus the joined class's gap, less
+  the two classes' own. The loss is after² - before².
 - **Only neighbors are joined,** one pair at a time. When making room begins, the classes are put in
   order of their largest amounts, then of their smallest, and then as the summary would save them. A
   joined class takes the place of its two.

@@ -53,20 +53,41 @@ demo/main.stet shows that, with summaries that are sent as JSON and merged.
 A class's members could share its sum as evenly as its extremes allow, or as unevenly. Doing the one
 in every class gives the lower curve, and the other gives the upper. Either could be the truth, so
 these classes allow no tighter bounds. When a summary has a class too many, it joins the neighbors
-that lose the least certainty, until half are left. Each join is judged by its own two classes.
+that cost the whole summary the least certainty, until half are left. So a join costs more where
+other classes overlap it. The cost is an estimate, whose rule is in NOTES.md.
 
-Here is how far apart the bounds were for a million members and 256 classes. Merging costs some
-certainty, since the two sides' classes overlap. Amounts that drift as they're added can cost much
-more. Adding a member took up to about 0.4 microseconds.
+Here is how far apart the bounds were for a million members. Each cell has the Gini's width, and
+then the widest top share's in percentage points. With 256 classes, adding a member took about a
+microsecond, and with 100,000 it took about 3 to 5. The summaries that were merged had the same
+limit as the whole, so with 1,024 classes each was exact.
 
-| Amounts | Gini | Top share, at its widest |
-|-|-|-|
-| Uniform, added one by one | 0.0002 | 0.02 points |
-| Uniform, merged from 1,000 summaries | 0.0006 | 0.03 points |
-| Heavy-tailed, added one by one | 0.0003 | 0.06 points |
-| Heavy-tailed, merged from 1,000 summaries | 0.003 | 3.4 points |
-| Added one by one, in a range that doubles every 50,000 | 0.005 | 5.3 points |
-| Added one by one, and 200 times smaller after the first 10,000 | 0.11 | 12 points |
+| Amounts | 256 classes | 32 classes | 1,024 classes |
+|-|-|-|-|
+| Uniform, added one by one | 0.0001, 0.01 | 0.004, 0.8 | under 0.0001, under 0.01 |
+| Uniform, merged from 1,000 summaries | 0.0005, 0.03 | 0.03, 2.1 | under 0.0001, under 0.01 |
+| Heavy-tailed, added one by one | 0.0002, 0.06 | 0.01, 4.0 | under 0.0001, 0.01 |
+| Heavy-tailed, merged from 1,000 summaries | 0.003, **3.4** | 0.08, 11 | under 0.0001, under 0.01 |
+| In a range that doubles every 50,000 | 0.0001, 0.11 | 0.005, 4.7 | under 0.0001, 0.01 |
+| 200 times smaller after the first 10,000 | 0.005, 0.5 | 0.24, 21 | 0.0002, 0.02 |
+| In four tiers, the largest first | 0.008, 0.8 | 0.20, 20 | 0.0003, 0.04 |
+| The same, merged in turn from 1,000 summaries | 0.004, 0.4 | 0.17, 17 | 0.0002, 0.02 |
+| Heavy-tailed, in sweeps (see below) | **0.44, 52** | 0.76, 80 | under 0.0001, 0.01 |
+
+**Where the bounds stay wide.** They always hold the truth, but they can be too wide to use:
+- **With few classes,** above all if the large members come first. The two tiers above were
+  uncertain by 3 points with 128 classes, and by 10 with 64.
+- **When heavy tails are merged.** The two sides' classes overlap, and the share of the top few
+  stays uncertain by about 3 points.
+- **In some orders.** A class can't be split again, so one that was joined while it had few members
+  stays wide when a crowd arrives there. The worst that we found is the last row. It takes every
+  thousandth member of a ranked list, from the top down, and then starts again one place lower.
+
+**What you can do.** Look at the bounds that you get, and if they're too wide, summarize the members
+again with a larger `max_classes`. In every row above, 1,024 was enough. Merging a finished summary
+into a larger one doesn't narrow its bounds, so give the parts more classes too.
+If you can't spare the classes, summarize a thousand members at a time, and merge those in pairs,
+then the pairs in pairs, and so on. With 256 classes, that took the tiers to under 0.1 points and
+the sweeps to 5.
 
 ## What's proved
 For any amounts, after any adds and merges:
@@ -86,8 +107,14 @@ For any amounts, after any adds and merges:
   exactly (1, 1). For a count and a total up to 2^53, they're the points divided by those.
 - The text of `percent` and `decimal` has the nearest numbers with that many places that enclose the
   bounds, so it still holds the truth.
+- Each join that makes room loses no more than any other two neighbors' would at that moment, by the
+  estimate in NOTES.md, which is taken where the joined class's gap is widest.
 - No call of this package panics or runs forever, even at the largest count and total. That leaves
   out running out of memory, and the code of `json` and `bytes` themselves.
+
+That last proof doesn't carry over to a program with its own `must not panic`, which is refused when
+it calls `add`, `merge`, `gini` or `fewest_for_half`, or asks for a curve or a top group. Write
+`must only panic explicitly` there, and it's accepted.
 
 These are checked at run time:
 - An argument outside its type panics in the caller: a negative `members`, a `max_classes` under 1,
@@ -96,8 +123,10 @@ These are checked at run time:
   summary that was altered into another possible one is believed.
 
 These are only tested:
-- that making room leaves half the classes, by the cheapest joins, which is compared with a plain
-  version. So how far apart the bounds then are, as in the table above, is only measured;
+- that making room as a whole follows NOTES.md, which is compared with a plain version. That covers
+  leaving half the classes, which of them are neighbors, and which amount is taken if a gap is
+  widest at several. How far apart the bounds then are, as in the table above, is only measured;
+- that a summary which an earlier version saved gives the same answers;
 - that the real members can be dealt into exactly the classes, extremes included;
 - that `low()` and `high()` are the nearest floats to the fractions, as are `shares()` beyond 2^53;
 - that the memory which a summary keeps goes by its `max_classes`, whatever was merged into it;
