@@ -6,18 +6,22 @@ None.
 ## Rules that must always hold
 1. The member count and the grand total are exact, after any adds and merges.
 2. What any top group really holds lies within the reported bounds, and so between the two curves.
-3. The real Gini coefficient, and the real number of members who make up half, lie within theirs.
+3. The truth lies within every other bound too: the Gini coefficient, the fewest who hold a fraction
+   of the total, the amount at a rank, those who have at least an amount, and all of the tier table.
 4. When every class holds a single distinct amount, the bounds meet.
 5. A summary never keeps more classes than I allowed. The memory that it keeps goes by that limit.
 6. An amount or a merge that is refused leaves my summary as it was.
 7. A summary stays exact until it has more distinct amounts than `max_classes`, unless an inexact
    one is merged into it.
-8. The bounds are never wider than the classes make necessary.
+8. The bounds are never wider than the classes make necessary. The one exception is the holding and
+   share of a tier with members both above and below it, whose limits are in README.md.
 9. A summary that I save reads back as it was.
 10. The text that I read still holds the truth, and the points that I draw make the whole curve.
 11. No call crashes on a valid summary.
 12. When an add or a merge needs room, the summary joins the neighbors that cost the whole summary
     the least certainty, by the rules below. The same calls always give the same answers.
+13. Every member is in exactly one tier.
+14. A fraction that I give is used exactly, or else refused with a reason that I can print.
 
 ## Other rules
 - **Certainty** is measured by the gap between the curves. A class's *gap at an amount* is what its
@@ -36,7 +40,10 @@ None.
 - Classes may overlap.
 - `low()`, `high()` and `shares()` are the nearest floats to their fractions, and aren't rounded
   outward. So exactly 80% is `0.8`, and a float can miss its fraction by half of its last bit.
-- A total of 0 has no shares, and so no Gini coefficient. It takes 0 members to make up half of it.
+- A total of 0 has no shares, and so no Gini coefficient. It takes 0 members to hold any of it.
+- An empty tier's share is exactly 0, unless the total is 0. Its running holding and share are those
+  of the tier above it.
+- If several cuts are wrong, the refusal is about the first of them.
 - A top group that's larger than the count is everybody.
 - Saved classes that have the same single amount are read as one class.
 - A merge keeps the receiving summary's `max_classes`.
