@@ -13,9 +13,11 @@ import json { Json }
 import ./bounds
 import ./class_set { ClassSet }
 import ./curve
+import ./fraction
 import ./joining
 import ./population {
-  are_amounts, excess, is_as_even, is_fewest_for_half, is_ranked, pair_differences, top,
+  are_amounts, excess, is_as_even, is_fewest_for, is_fewest_for_half, is_ranked, pair_differences,
+  top,
 }
 import ./size_class {
   can_be_dealt, count_of, covers, have_no_repeats, have_only, least_excess_of, most_excess_of,
@@ -30,6 +32,8 @@ pub type Point = curve.Point
 pub type Bounds = bounds.Bounds
 pub type RatioBounds = bounds.RatioBounds
 pub type Places = bounds.Places
+pub type Fraction = fraction.Fraction
+pub type FractionRefusal = fraction.FractionRefusal
 pub type ClassLimit = Int where it >= 1
 
 pub type Refusal = negative_amount(Int) | total_too_large | too_many_members
@@ -246,6 +250,17 @@ pub fn Summary.fewest_for_half(self) -> Bounds {
   claim is_fewest_for_half(@lower_curve().amounts(), result.high)
 
   Bounds { low: @upper_curve().fewest_for_half(), high: @lower_curve().fewest_for_half() }
+}
+
+// Bounds the fewest members who hold at least this share of the total.
+pub fn Summary.fewest_for(self, share: Fraction) -> Bounds fails FractionRefusal {
+  claim succeeds == share.is_valid()
+  claim if succeeds { is_fewest_for(@upper_curve().amounts(), result.low, share) }
+  claim if succeeds { is_fewest_for(@lower_curve().amounts(), result.high, share) }
+
+  share.check()
+  needed = share.part_of(@total)
+  Bounds { low: @upper_curve().fewest_to_hold(needed), high: @lower_curve().fewest_to_hold(needed) }
 }
 
 // Bounds the Gini coefficient, which is 0 if all the amounts are equal, and 1 - 1/count if one

@@ -465,3 +465,90 @@ test "the bounds are the least and the most that the classes allow" (seed: u32) 
   differences = range_of(possible.map(amounts => Int(model.pair_differences(amounts))))
   expect gini.low_numerator == differences.low and gini.high_numerator == differences.high
 }
+
+fn between(low: Int, high: Int) -> Bounds { Bounds { low, high } }
+fn exactly(truth: Int) -> Bounds { between(truth, truth) }
+
+fn ten_members() -> Summary {
+  summary_of([500, 120, 80, 9_000, 300, 0, 250, 7_000, 2_450, 300])
+}
+
+fn one_class() -> Summary { summary_of([10, 20, 30, 40, 50, 100], max_classes: 1) }
+
+fn two_overlapping_classes() -> Summary {
+  var summary = Summary.new(2)
+  summary.merge(summary_of([0, 2, 8, 10], max_classes: 1))
+  summary.merge(summary_of([4, 9, 13, 20], max_classes: 1))
+  summary
+}
+
+// As many members as there can be, with 1 each.
+fn largest_crowd() -> Summary {
+  var summary = Summary.new()
+  for doublings in 0..63 { summary.merge(crowd(1, doublings)) }
+  summary
+}
+
+// A summary that's small enough for `possible_populations`. Its classes often overlap.
+fn small_summary(seed: u32) -> Summary {
+  var rng = random.new(seed), summary = Summary.new(1 + rng.below(4))
+  for _ in 0..2 {
+    least = rng.below(3)
+    shard = List.filled_by(2 + rng.below(4), _ => least + rng.below(6))
+    summary.merge(summary_of(shard, 1 + rng.below(3)))
+  }
+
+  summary
+}
+
+test "the fewest who hold a fraction of the total" {
+  expect ten_members().fewest_for(Fraction(4, 5)) == exactly(2)
+  expect ten_members().fewest_for(Fraction(801, 1_000)) == exactly(3)
+  expect ten_members().fewest_for(Fraction(1, 1)) == exactly(9)
+  expect ten_members().fewest_for(Fraction(0, 1)) == exactly(0)
+  expect one_class().fewest_for(Fraction(4, 5)) == between(2, 4)
+  expect two_overlapping_classes().fewest_for(Fraction(1, 1)) == between(6, 7)
+  expect summary_of(List.filled(each(0, 3), 0)).fewest_for(Fraction(1, 1)) == exactly(0)
+}
+
+test "a fraction is used exactly, at the largest total and terms" {
+  most = Int.max_value()
+  summary = largest_crowd()
+  expect summary.fewest_for(Fraction(4, 5)) == exactly(7_378_697_629_483_820_646)
+  expect summary.fewest_for(Fraction(most - 1, most)) == exactly(most - 1)
+  expect summary.fewest_for(Fraction(most - 2, most - 1)) == exactly(most - 1)
+  expect summary.fewest_for(Fraction(1, most - 1)) == exactly(2)
+  expect summary.fewest_for(Fraction(most, most)) == exactly(most)
+}
+
+test "a fraction that's outside 0 to 1, or of less than 1, is refused with its reason" {
+  summary = summary_of(List.filled(each(0, 3), 5))
+  (refused, reason) = each(
+    (Fraction(3, 2), "the fraction 3 in 2 is outside 0 to 1"),
+    (Fraction(-1, 2), "the fraction -1 in 2 is outside 0 to 1"),
+    (Fraction(0, 0), "the fraction 0 in 0 has a second number under 1"),
+    (Fraction(-1, -2), "the fraction -1 in -2 has a second number under 1"),
+  )
+
+  expect (("{summary.fewest_for(refused)}") catch refusal { "{refusal}" }) == reason
+}
+
+test "the fewest for a fraction are within their bounds" (
+  steps: FewSteps,
+  limit: SmallLimit,
+  part: u8,
+) {
+  (summary, amounts) = after_steps(steps, limit)
+  fewest = summary.fewest_for(Fraction(part, 255))
+  expect fewest.low <= model.fewest_for(amounts, part, 255) <= fewest.high
+  expect summary.fewest_for(Fraction(1, 2)) == summary.fewest_for_half()
+}
+
+test "the bounds on the fewest for a fraction are what the classes allow" (seed: u32) {
+  summary = small_summary(seed)
+  possible = possible_populations(summary)
+  for sevenths in 0..=7 {
+    expect summary.fewest_for(Fraction(sevenths, 7))
+      == range_of(possible.map(amounts => model.fewest_for(amounts, sevenths, 7)))
+  }
+}

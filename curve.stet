@@ -1,8 +1,8 @@
 // A population whose amounts are all known, ranked from the largest amount to the smallest.
 import ./bounds { nearest_float }
 import ./population {
-  all_have, are_amounts, excess, is_corner, is_level, is_fewest_for_half, is_ranked,
-  pair_differences, top,
+  all_have, are_amounts, excess, is_corner, is_level, is_fewest_for_half, is_fewest_to_hold,
+  is_ranked, pair_differences, top,
 }
 
 part proofs/curve
@@ -127,7 +127,15 @@ pub fn Curve.shares(self) -> List<(F64, F64)>? {
 internal fn Curve.fewest_for_half(self) -> Count {
   claim is_fewest_for_half(@amounts(), result)
 
-  var members = 0, missing = @total - @total / 2
+  @fewest_to_hold(@total - @total / 2)
+}
+
+// Returns the fewest members who hold at least `needed` between them.
+internal fn Curve.fewest_to_hold(self, needed: Amount) -> Count {
+  proved require needed <= @total
+  claim is_fewest_to_hold(@amounts(), result, needed)
+
+  var members = 0, missing: Int = needed
   if missing == 0 { return 0 }
   for at, run in @runs {
     invariant members == count_in(@runs[..at])
@@ -135,7 +143,7 @@ internal fn Curve.fewest_for_half(self) -> Count {
     held = run.count * run.amount
     if held >= missing {
       taken = (missing - 1) / run.amount + 1
-      proof half_within_run(@runs, at, taken)
+      proof reached_within_run(@runs, at, taken, needed)
       return members + taken
     }
 

@@ -15,6 +15,17 @@ pub fn fewest_for_half(amounts: [Int]) -> Int {
   members
 }
 
+pub fn fewest_for(amounts: [Int], numerator: Int, denominator: Int) -> Int {
+  var members = 0, held: i128 = 0
+  for amount in amounts.sorted().reversed() {
+    if held * denominator >= i128(amounts.sum()) * numerator { break }
+    members += 1
+    held += amount
+  }
+
+  members
+}
+
 pub fn pair_differences(amounts: [Int]) -> i128 {
   var differences: i128 = 0
   for at, first in amounts {

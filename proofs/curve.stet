@@ -69,12 +69,12 @@ proof fn differences_through_run(runs: [Run], at: Int) {
   differences_with_run(amounts_in(runs[..at]), runs[at].amount, runs[at].count)
 }
 
-// Half is reached `taken` members into a run, if it isn't reached one member sooner.
-proof fn half_within_run(runs: [Run], at: Int, taken: Int) {
+// A holding is reached `taken` members into a run, if it isn't reached one member sooner.
+proof fn reached_within_run(runs: [Run], at: Int, taken: Int, needed: Int) {
   require 0 <= at < runs.size, 1 <= taken <= runs[at].count
-  require 2 * (total_in(runs[..at]) + taken * runs[at].amount) >= total_in(runs)
-  require 2 * (total_in(runs[..at]) + (taken - 1) * runs[at].amount) < total_in(runs)
-  claim is_fewest_for_half(amounts_in(runs), count_in(runs[..at]) + taken)
+  require total_in(runs[..at]) + taken * runs[at].amount >= needed
+  require total_in(runs[..at]) + (taken - 1) * runs[at].amount < needed
+  claim is_fewest_to_hold(amounts_in(runs), count_in(runs[..at]) + taken, needed)
 
   top_within_run(runs, at, taken)
   top_within_run(runs, at, taken - 1)
