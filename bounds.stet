@@ -4,6 +4,15 @@ pub data Bounds { low: Int, high: Int }
 
 pub fn Bounds.is_exact(self) -> Bool { @low == @high }
 
+// Returns the same bounds as a share of the total, or none if that's 0.
+internal fn Bounds.share_of(self, total: Int) -> RatioBounds? {
+  proved require 0 <= @low <= @high <= total
+  claim is_share(result, self, total)
+
+  if total == 0 { return none }
+  RatioBounds { low_numerator: @low, high_numerator: @high, denominator: total }
+}
+
 pub Bounds is Shown {
   fn text(self) -> Text { span("{@low}", "{@high}") }
 }
@@ -121,6 +130,14 @@ fn span(low: Str, high: Str) -> Text {
 
 // The claims are written in terms of these definitions, which are never compiled. They read the
 // text as a user would, and measure numbers in units of the last decimal place.
+
+// Whether the share is exactly `held` over the total. There's none of a total of 0.
+pub spec fn is_share(share: RatioBounds?, held: Bounds, total: Int) -> Bool {
+  ratio = share else return total == 0
+  ratio.low_numerator == held.low
+    and ratio.high_numerator == held.high
+    and ratio.denominator == total
+}
 
 // Whether the text has the nearest numbers that enclose these bounds, when 1 is written as `scale`.
 pub spec fn RatioBounds.is_rounded_outward_in(

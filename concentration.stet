@@ -19,6 +19,7 @@ import ./population {
   are_amounts, excess, is_as_even, is_fewest_for, is_fewest_for_half, is_ranked, pair_differences,
   top,
 }
+import ./ranks
 import ./size_class {
   can_be_dealt, count_of, covers, have_no_repeats, have_only, least_excess_of, most_excess_of,
   sum_of, totals_fit,
@@ -35,6 +36,9 @@ pub type Places = bounds.Places
 pub type Fraction = fraction.Fraction
 pub type FractionRefusal = fraction.FractionRefusal
 pub type ClassLimit = Int where it >= 1
+
+// The members who have at least some amount. There's no share of a total of 0.
+pub data Group { members: Bounds, held: Bounds, share: RatioBounds? }
 
 pub type Refusal = negative_amount(Int) | total_too_large | too_many_members
 
@@ -261,6 +265,18 @@ pub fn Summary.fewest_for(self, share: Fraction) -> Bounds fails FractionRefusal
   share.check()
   needed = share.part_of(@total)
   Bounds { low: @upper_curve().fewest_to_hold(needed), high: @lower_curve().fewest_to_hold(needed) }
+}
+
+// Bounds how many members have at least the amount, and what they hold together.
+pub fn Summary.with_at_least(self, amount: Int) -> Group {
+  fewest = ranks.at_least(@set.items, amount, :low)
+  most = ranks.at_least(@set.items, amount, :high)
+  held = Bounds { low: fewest.held, high: most.held }
+  Group {
+    members: Bounds { low: fewest.members, high: most.members },
+    held,
+    share: held.share_of(@total),
+  }
 }
 
 // Bounds the Gini coefficient, which is 0 if all the amounts are equal, and 1 - 1/count if one

@@ -552,3 +552,67 @@ test "the bounds on the fewest for a fraction are what the classes allow" (seed:
       == range_of(possible.map(amounts => model.fewest_for(amounts, sevenths, 7)))
   }
 }
+
+fn expect_share(share: RatioBounds?, held: Bounds, total: Int) {
+  expect (share is none) == (total == 0)
+  ratio = share else return
+  expect ratio.low_numerator == held.low and ratio.high_numerator == held.high
+  expect ratio.denominator == total
+}
+
+fn expect_group(summary: Summary, least: Int, members: Bounds, held: Bounds) {
+  group = summary.with_at_least(least)
+  expect group.members == members and group.held == held
+  expect_share(group.share, held, summary.total)
+}
+
+test "how many have at least an amount, and what they hold" {
+  expect_group(ten_members(), 300, exactly(6), exactly(19_550))
+  expect_group(ten_members(), 301, exactly(4), exactly(18_950))
+  expect_group(ten_members(), 9_001, exactly(0), exactly(0))
+  expect_group(one_class(), 30, between(2, 5), between(153, 240))
+  expect_group(one_class(), 50, between(1, 3), between(100, 220))
+  expect_group(two_overlapping_classes(), 8, between(3, 5), between(45, 62))
+}
+
+test "everyone has at least 0, or any negative amount" {
+  least = each(0, -5, Int.min_value())
+  expect_group(ten_members(), least, exactly(10), exactly(20_000))
+  expect_group(summary_of([0, 0, 0]), least, exactly(3), exactly(0))
+  expect_group(Summary.new(), least, exactly(0), exactly(0))
+}
+
+// One class with the largest count and total, whose amounts run from 0 to `largest`.
+fn largest_class(largest: Int) -> Summary {
+  most = Int.max_value()
+  read_summary(1, [class_json(most, most, 0, largest)]) else panic("it's a possible summary")
+}
+
+test "those with at least an amount are counted in the largest classes" {
+  most = Int.max_value()
+  half = most / 2
+  expect_group(largest_class(half), 1, between(3, half + 2), exactly(most))
+  expect_group(largest_class(half), half, between(1, 2), between(half, most - 1))
+  expect_group(largest_class(2), 2, between(1, half), between(2, most - 1))
+  expect_group(largest_class(most), most, exactly(1), exactly(most))
+}
+
+test "those with at least an amount are within their bounds" (steps: FewSteps, limit: SmallLimit) {
+  (summary, amounts) = after_steps(steps, limit)
+  for least in Set.of(amounts.flat_map(amount => [amount, amount + 1])) {
+    group = summary.with_at_least(least)
+    truth = model.with_at_least(amounts, least)
+    expect group.members.low <= truth.size <= group.members.high
+    expect group.held.low <= truth.sum() <= group.held.high
+  }
+}
+
+test "the bounds on those with at least an amount are what the classes allow" (seed: u32) {
+  summary = small_summary(seed)
+  possible = possible_populations(summary)
+  for least in -1..=8 {
+    groups = possible.map(amounts => model.with_at_least(amounts, least))
+    members = range_of(groups.map(group => Int(group.size)))
+    expect_group(summary, least, members, range_of(groups.map(group => group.sum())))
+  }
+}

@@ -26,6 +26,10 @@ pub fn fewest_for(amounts: [Int], numerator: Int, denominator: Int) -> Int {
   members
 }
 
+pub fn with_at_least(amounts: [Int], least: Int) -> List<Int> {
+  amounts.filter(amount => amount >= least)
+}
+
 pub fn pair_differences(amounts: [Int]) -> i128 {
   var differences: i128 = 0
   for at, first in amounts {
