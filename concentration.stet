@@ -267,6 +267,17 @@ pub fn Summary.fewest_for(self, share: Fraction) -> Bounds fails FractionRefusal
   Bounds { low: @upper_curve().fewest_to_hold(needed), high: @lower_curve().fewest_to_hold(needed) }
 }
 
+// Bounds the amount at a rank, where rank 1 has the largest. Returns none if nobody has that rank.
+pub fn Summary.amount_at(self, rank: Int) -> Bounds? {
+  claim (result is none) == (rank < 1 or rank > @count)
+
+  if not (1 <= rank <= @count) { return none }
+  Bounds {
+    low: ranks.amount_at(@set.items, rank, :low),
+    high: ranks.amount_at(@set.items, rank, :high),
+  }
+}
+
 // Bounds how many members have at least the amount, and what they hold together.
 pub fn Summary.with_at_least(self, amount: Int) -> Group {
   fewest = ranks.at_least(@set.items, amount, :low)

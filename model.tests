@@ -26,6 +26,8 @@ pub fn fewest_for(amounts: [Int], numerator: Int, denominator: Int) -> Int {
   members
 }
 
+pub fn amount_at(amounts: [Int], rank: Int) -> Int { amounts.sorted().reversed()[rank - 1] }
+
 pub fn with_at_least(amounts: [Int], least: Int) -> List<Int> {
   amounts.filter(amount => amount >= least)
 }

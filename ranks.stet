@@ -2,11 +2,20 @@
 //
 // The curves can't answer these. The members who put the fewest or the most at or above an amount
 // are neither the most even nor the most uneven, and they differ from one amount to the next.
-import ./curve { Point }
-import ./size_class { SizeClass, totals_fit }
+import ./curve { Amount, Point }
+import ./size_class { SizeClass, count_of, totals_fit }
 
 // Which end of the bounds is wanted.
 pub type End = low | high
+
+// Returns one end of the bounds on the amount at a rank. That's the largest amount which `rank`
+// members must have, or may have, so it's found by binary search.
+internal fn amount_at(classes: [SizeClass], rank: Int, end: End) -> Amount {
+  proved require totals_fit(classes) and 1 <= rank <= count_of(classes)
+
+  highest = classes.max_by(class => class.largest) else panic("somebody has this rank")
+  highest.largest.partition_point(amount => at_least(classes, amount + 1, end).members >= rank)
+}
 
 // Returns one end of the bounds on how many have at least the amount, and on what they hold. Each
 // class's members are independent of the others', so the ends add up even where classes overlap.
