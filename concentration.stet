@@ -13,7 +13,7 @@ import json { Json }
 import ./bounds
 import ./class_set { ClassSet }
 import ./curve
-import ./fraction
+import ./fraction { are_cuts }
 import ./joining
 import ./population {
   are_amounts, excess, is_as_even, is_fewest_for, is_fewest_for_half, is_ranked, pair_differences,
@@ -24,6 +24,7 @@ import ./size_class {
   can_be_dealt, count_of, covers, have_no_repeats, have_only, least_excess_of, most_excess_of,
   sum_of, totals_fit,
 }
+import ./tiers
 
 pub type Amount = curve.Amount
 pub type Count = curve.Count
@@ -35,6 +36,7 @@ pub type RatioBounds = bounds.RatioBounds
 pub type Places = bounds.Places
 pub type Fraction = fraction.Fraction
 pub type FractionRefusal = fraction.FractionRefusal
+pub type Tier = tiers.Tier
 pub type ClassLimit = Int where it >= 1
 
 // The members who have at least some amount. There's no share of a total of 0.
@@ -272,10 +274,7 @@ pub fn Summary.amount_at(self, rank: Int) -> Bounds? {
   claim (result is none) == (rank < 1 or rank > @count)
 
   if not (1 <= rank <= @count) { return none }
-  Bounds {
-    low: ranks.amount_at(@set.items, rank, :low),
-    high: ranks.amount_at(@set.items, rank, :high),
-  }
+  ranks.bounds_at(@set.items, rank)
 }
 
 // Bounds how many members have at least the amount, and what they hold together.
@@ -288,6 +287,15 @@ pub fn Summary.with_at_least(self, amount: Int) -> Group {
     held,
     share: held.share_of(@total),
   }
+}
+
+// Returns the tiers from the top down, one more than there are cuts. Each cut is a fraction of the
+// members, counted from the top and rounded up. They have to rise strictly, above 0 and below 1.
+pub fn Summary.tier_table(self, cuts: [Fraction]) -> List<Tier> fails FractionRefusal {
+  claim succeeds == are_cuts(cuts)
+
+  fraction.check_cuts(cuts)
+  tiers.table_of(@classes(), cuts)  // They're scanned many times, which is quicker in order.
 }
 
 // Bounds the Gini coefficient, which is 0 if all the amounts are equal, and 1 - 1/count if one

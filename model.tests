@@ -32,6 +32,18 @@ pub fn with_at_least(amounts: [Int], least: Int) -> List<Int> {
   amounts.filter(amount => amount >= least)
 }
 
+// Each tier's amounts, largest first. A member is below a cut once those above make up its
+// fraction.
+pub fn tiers(amounts: [Int], cuts: [(Int, Int)]) -> List<List<Int>> {
+  var tiers = List.filled(cuts.size + 1, List<Int>())
+  for above, amount in amounts.sorted().reversed() {
+    cuts_above = cuts.count(((part, whole)) => above * whole >= amounts.size * part)
+    tiers[cuts_above].push(amount)
+  }
+
+  tiers
+}
+
 pub fn pair_differences(amounts: [Int]) -> i128 {
   var differences: i128 = 0
   for at, first in amounts {

@@ -2,11 +2,18 @@
 //
 // The curves can't answer these. The members who put the fewest or the most at or above an amount
 // are neither the most even nor the most uneven, and they differ from one amount to the next.
+import ./bounds { Bounds }
 import ./curve { Amount, Point }
 import ./size_class { SizeClass, count_of, totals_fit }
 
 // Which end of the bounds is wanted.
 pub type End = low | high
+
+internal fn bounds_at(classes: [SizeClass], rank: Int) -> Bounds {
+  proved require totals_fit(classes) and 1 <= rank <= count_of(classes)
+
+  Bounds { low: amount_at(classes, rank, :low), high: amount_at(classes, rank, :high) }
+}
 
 // Returns one end of the bounds on the amount at a rank. That's the largest amount which `rank`
 // members must have, or may have, so it's found by binary search.
