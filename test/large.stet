@@ -1,6 +1,6 @@
 // Runs a million members through summaries in several orders and shapes of merge, and compares the
 // bounds with what sorting everyone gives. They have to hold the truth, and be tight enough to use.
-import concentration { Summary }
+import concentration { Fraction, Summary }
 import random
 
 const members = 1_000_000
@@ -155,6 +155,27 @@ fn check_exports() {
   check_known("heavy-tailed", heavy_tailed, all => summary_of(all), when_added, heavy)
 }
 
+// The owner's report on a heavy tail, with the bounds and the truths that they worked out.
+fn check_tier_table() {
+  summary = summary_of(List.filled_by(members, at => heavy_tailed(at)))
+  tiers = summary.tier_table([Fraction(1, 100), Fraction(1, 10), Fraction(1, 2)])
+  for at, truth in [6_959_532_484, 2_301_685_703, 1_609_162_045, 692_887_700] {
+    held = tiers[at].held
+    if not (held.low <= truth <= held.high) { fail Miss { what: "tier {at + 1} holds {held}" } }
+    share = tiers[at].share else fail Miss { what: "tier {at + 1} has no share" }
+    if share.high() - share.low() >= 0.0005 { fail Miss { what: "tier {at + 1}: loose share" } }
+  }
+
+  entries = tiers.filter_map(tier => tier.entry_amount?.text()).join(", ")
+  expect_text("the entry amounts", entries, "92895 to 103766, 9672 to 10200, 1990 to 2060, 999")
+  expect_text("4 in 5", summary.fewest_for(Fraction(4, 5)).text(), "98941 to 98978")
+  expect_text("at least 100,000", summary.with_at_least(100_000).members.text(), "9343 to 10517")
+}
+
+fn expect_text(name: Str, found: Str, expected: Str) {
+  if found != expected { fail Miss { what: "{name}: {found}, and not {expected}" } }
+}
+
 fn main() {
   var rng = random.new(1)
   check_population("uniform", List.filled_by(members, _ => rng.below(1_000_000_000)))
@@ -174,4 +195,5 @@ fn main() {
   _ = check("dropping", dropping.sorted().reversed(), when_dropping, () => summary_of(dropping))
 
   check_exports()
+  check_tier_table()
 }

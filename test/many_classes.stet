@@ -1,6 +1,6 @@
 // Makes room among very many classes. That would take minutes if each join looked at all the
-// classes, or at all those that overlap it.
-import concentration { ClassLimit, Summary }
+// classes, or at all those that overlap it. It also times their tier table.
+import concentration { ClassLimit, Fraction, Summary }
 import random
 
 // A built program has 10 seconds. A script is built without optimizing, and runs beside the others.
@@ -21,10 +21,14 @@ fn summary_of(amounts: [Int], max_classes: ClassLimit) -> Summary {
 fn timed(name: Str, summarize: fn() -> Summary fails concentration.Refusal) -> Summary {
   start = Clock.monotonic()
   summary = summarize()
+  check_time(name, start)
+  summary
+}
+
+fn check_time(name: Str, start: MonotonicTime) {
   elapsed = Clock.monotonic() - start
   Console.print("{name}: in {elapsed}")
   if elapsed > time_limit { fail Miss { what: "{name}: too slow" } }
-  summary
 }
 
 fn merged_into_16(large: Summary) -> Summary {
@@ -33,12 +37,37 @@ fn merged_into_16(large: Summary) -> Summary {
   summary
 }
 
+fn check_percentiles(summary: Summary, ranked: [Int]) {
+  start = Clock.monotonic()
+  tiers = summary.tier_table(List.filled_by(99, at => Fraction(at + 1, 100)))
+  check_time("100 tiers", start)
+
+  real = ranked.chunks(10_000).map(amounts => (amounts.sum(), amounts[9_999]))
+  if tiers.size != 100
+      or real[0] != (9_950_022_918, 990_002)
+      or real[49] != (5_049_995_000, 500_000) {
+    fail Miss { what: "100 tiers: not the owner's case" }
+  }
+
+  for at, tier in tiers {
+    (held, last) = real[at]
+    entry = tier.entry_amount else fail Miss { what: "tier {at + 1} is empty" }
+    if tier.members != 10_000
+        or not (tier.held.low <= held <= tier.held.high)
+        or not (entry.low <= last <= entry.high) {
+      fail Miss { what: "tier {at + 1} misses the truth" }
+    }
+  }
+}
+
 fn main() {
   scattered = List.filled_by(1_000_000, at => at * 7_919 % 1_000_003)
   many = timed("100,000 classes", () => summary_of(scattered, 100_000))
   if many.total != 499_999_547_508 or many.gini()?.decimal() != "0.3333 to 0.3334" {
     fail Miss { what: "100,000 classes: answers" }
   }
+
+  check_percentiles(many, scattered.sorted().reversed())
 
   few = timed(
     "200,000 classes into 16",
