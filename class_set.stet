@@ -1,6 +1,6 @@
 // The classes of a summary. Members who have the same amount share a class, at no loss.
 import ./joining
-import ./size_class { SizeClass, covers, have_no_repeats, have_only, totals_fit }
+import ./size_class { SizeClass, covers, have_no_repeats, have_only, is_as_coarse, totals_fit }
 
 pub type ClassSet {
   pub readonly items: List<SizeClass> = [],  // These are in no particular order.
@@ -20,6 +20,7 @@ internal fn ClassSet.insert_all(edit self, classes: [SizeClass]) {
   proved require totals_fit(@items + classes)
   claim covers(@items, old @items + classes) and @items.size <= old @items.size + classes.size
   claim covers(old @items + classes, @items)  // No certainty is lost.
+  claim is_as_coarse(@items, old @items + classes)
   claim if have_no_repeats(old @items + classes) { @items == old @items + classes }
   claim every distinct: List<Int> {
     if have_only(old @items, distinct) and have_only(classes, distinct) {
@@ -30,6 +31,7 @@ internal fn ClassSet.insert_all(edit self, classes: [SizeClass]) {
   for at, class in classes {
     invariant covers(@items, old @items + classes[..at]) and @items.size <= old @items.size + at
     invariant covers(old @items + classes[..at], @items)
+    invariant is_as_coarse(@items, old @items + classes[..at])
     invariant if have_no_repeats(old @items + classes) { @items == old @items + classes[..at] }
     invariant every distinct: List<Int> {
       if have_only(old @items, distinct) and have_only(classes, distinct) {
@@ -40,6 +42,13 @@ internal fn ClassSet.insert_all(edit self, classes: [SizeClass]) {
     // Without these steps, the proof needs a long search.
     prove covers(@items + [class], old @items + classes[..at + 1])
     prove covers(old @items + classes[..at + 1], @items + [class])
+    prove (old @items + classes[..at + 1]).without(old @items.size + at)
+      == old @items + classes[..at]
+    proof size_class.coarser_but_for_one(
+      @items,
+      old @items + classes[..at + 1],
+      old @items.size + at,
+    )
     @insert(class)
   }
 }
@@ -48,6 +57,7 @@ fn ClassSet.insert(edit self, class: SizeClass) {
   proved require totals_fit(@items + [class])
   claim covers(@items, old @items + [class]) and @items.size <= old @items.size + 1
   claim covers(old @items + [class], @items)
+  claim is_as_coarse(@items, old @items + [class])
   claim if have_no_repeats(old @items + [class]) { @items == old @items + [class] }
   claim every distinct: List<Int> {
     if have_only(old @items, distinct) and have_only([class], distinct) {
@@ -58,6 +68,7 @@ fn ClassSet.insert(edit self, class: SizeClass) {
   if class.has_one_amount() {
     at = @place_of_amount.get_or_insert(class.smallest, @items.size)
     if at < @items.size {
+      proof joining_in_place_is_coarser(@items, at, class, @items[at].joined(class))
       @items[at] = @items[at].joined(class)
       return
     }
@@ -72,6 +83,7 @@ internal fn ClassSet.make_room(edit self, max_classes: Int) {
   require max_classes >= 1
   proved require totals_fit(@items)
   claim covers(@items, old @items) and @items.size <= max_classes
+  claim is_as_coarse(@items, old @items)
   claim if old @items.size <= max_classes { identical(self, old self) }
   claim every distinct: List<Int> {
     if distinct.size <= max_classes and have_only(old @items, distinct) {
@@ -92,4 +104,19 @@ proof fn each_amount_has_one_class(set: ClassSet, distinct: [Int]) {
   claim set.items.size <= distinct.size
 
   pigeonhole(set.items, class => Int(class.smallest), distinct)
+}
+
+proof fn joining_in_place_is_coarser(
+  items: [SizeClass],
+  at: Int,
+  class: SizeClass,
+  joined: SizeClass,
+) {
+  require 0 <= at < items.size, size_class.is_join(joined, items[at], class)
+  claim is_as_coarse(items.with_item_at(at, joined), items + [class])
+
+  others = items.without(at)
+  size_class.reordering_is_as_coarse(others + [items[at]] + [class], items + [class])
+  size_class.joining_is_coarser(others, items[at], class, joined)
+  size_class.reordering_is_as_coarse(items.with_item_at(at, joined), others + [joined])
 }

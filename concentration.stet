@@ -16,13 +16,13 @@ import ./curve
 import ./fraction { are_cuts }
 import ./joining
 import ./population {
-  are_amounts, excess, is_as_even, is_fewest_for, is_fewest_for_half, is_ranked, pair_differences,
-  top,
+  Members, are_amounts, excess, is_as_even, is_fewest_for, is_fewest_for_half, is_ranked,
+  pair_differences, top,
 }
 import ./ranks
 import ./size_class {
-  can_be_dealt, count_of, covers, have_no_repeats, have_only, least_excess_of, most_excess_of,
-  sum_of, totals_fit,
+  can_be_dealt, count_of, covers, have_no_repeats, have_only, is_as_coarse, least_excess_of,
+  most_excess_of, sum_of, totals_fit,
 }
 import ./tiers
 
@@ -69,6 +69,7 @@ pub type Summary {
 pub fn Summary.new(max_classes: ClassLimit = 256) -> Summary {
   claim result.count == 0 and result.total == 0 and result.max_classes == max_classes
   claim result.describes([])
+  claim result.could_be([]) by { size_class.dealing_nobody([], result.set.items) }
   claim every distinct: List<Int> { result.is_exact_among(distinct) }
 
   Summary { max_classes, count: 0, total: 0, set: ClassSet.new() }
@@ -81,6 +82,15 @@ pub fn Summary.add(edit self, amount: Int) fails Refusal {
   claim if succeeds { @count == old @count + 1 and @total == old @total + amount }
   claim every amounts: List<Int> {
     if succeeds and (old self).describes(amounts) { @describes(amounts + [amount]) }
+  }
+
+  claim every ours: Members {
+    if succeeds and (old self).could_be(ours.amounts) { @could_be(ours.amounts + [amount]) }
+  } by {
+    spec class = SizeClass.of_one(amount)
+    size_class.dealing_one_member(amount, class)
+    size_class.dealing_both(ours.amounts, old @set.items, [amount], [class])
+    size_class.dealing_into_coarser(ours.amounts + [amount], @set.items, old @set.items + [class])
   }
 
   // Certainty is only given up when room is needed.
@@ -117,6 +127,21 @@ pub fn Summary.merge(edit self, other: Summary) fails Refusal {
     }
   }
 
+  claim every ours: Members {
+    every theirs: Members {
+      if succeeds and (old self).could_be(ours.amounts) and other.could_be(theirs.amounts) {
+        @could_be(ours.amounts + theirs.amounts)
+      }
+    }
+  } by {
+    size_class.dealing_both(ours.amounts, old @set.items, theirs.amounts, other.set.items)
+    size_class.dealing_into_coarser(
+      ours.amounts + theirs.amounts,
+      @set.items,
+      old @set.items + other.set.items,
+    )
+  }
+
   // Certainty is only given up when room is needed.
   claim every distinct: List<Int> {
     if distinct.size <= @max_classes
@@ -136,6 +161,7 @@ pub fn Summary.merge(edit self, other: Summary) fails Refusal {
 fn Summary.add_classes(edit self, classes: [SizeClass], count: Count, total: Amount) fails Refusal {
   proved require count == count_of(classes) and total == sum_of(classes)
   claim if succeeds { covers(@set.items, old @set.items + classes) }
+  claim if succeeds { is_as_coarse(@set.items, old @set.items + classes) }
 
   new_count = @count.checked_add(count) else fail :too_many_members
   new_total = @total.checked_add(total) else fail :total_too_large
@@ -389,7 +415,8 @@ pub spec fn Summary.describes(self, amounts: [Int]) -> Bool {
     }
 }
 
-// Whether members with these amounts could be dealt into exactly the summary's classes.
+// Whether members with these amounts could be dealt into exactly the summary's classes. `new`,
+// `add` and `merge` keep that true too. The curves alone don't bound the amount at a rank.
 pub spec fn Summary.could_be(self, amounts: [Int]) -> Bool { can_be_dealt(amounts, @set.items) }
 
 // Whether the summary is exact, and has no amounts but these.

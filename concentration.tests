@@ -442,7 +442,6 @@ fn possible_populations(summary: Summary) -> List<List<Int>> {
   populations
 }
 
-// The claims only say that the classes bound the real amounts.
 test "the real members can be dealt into exactly the classes" (seed: u32) {
   var rng = random.new(seed)
   amounts = List.filled_by(10, _ => rng.below(7))

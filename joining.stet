@@ -1,7 +1,8 @@
 // Makes room among size classes, by joining the neighbors that cost them all the least certainty.
 import ./gaps { Gaps }
 import ./size_class {
-  SizeClass, count_of, covers, gap_of, least_excess_of, most_excess_of, sum_of, totals_fit,
+  SizeClass, count_of, covers, gap_of, is_as_coarse, least_excess_of, most_excess_of, sum_of,
+  totals_fit,
 }
 
 part proofs/joining
@@ -59,13 +60,15 @@ internal fn join_down_to(take classes: List<SizeClass>, target: Int) -> List<Siz
   require target >= 1
   proved require totals_fit(classes)
   claim result.size == min((old classes).size, target)
-  claim covers(result, old classes)
+  claim covers(result, old classes) and is_as_coarse(result, old classes)
 
   sort_by_size(edit classes)
+  proof size_class.reordering_is_as_coarse(classes, old classes)
   var row = Row.of(classes)
   for joins in 0..classes.size - target {
     invariant classes_in(row.places).size == classes.size - joins
       and covers(classes_in(row.places), classes)
+    invariant is_as_coarse(classes_in(row.places), classes)
 
     // So the heap can't run out while there are two classes.
     invariant every at in 0..row.places.size { row.is_proposed(at) }
@@ -190,6 +193,7 @@ fn Row.join_cheapest(edit self) {
   claim every at in 0..@places.size { @is_proposed(at) }
   claim classes_in(@places).size == classes_in(old @places).size - 1
   claim covers(classes_in(@places), classes_in(old @places)) and identical(@gaps, old @gaps)
+  claim is_as_coarse(classes_in(@places), classes_in(old @places))
   claim any first in 0..@places.size {
     is_cheapest(old @places, old @links, @gaps, first)
       and (old @links)[first].next is some(second)
@@ -237,13 +241,19 @@ fn join_places(edit places: [SizeClass?], left: Size, right: Size) {
 
   claim classes_in(places).size == classes_in(old places).size - 1
   claim covers(classes_in(places), classes_in(old places))
+  claim is_as_coarse(classes_in(places), classes_in(old places))
 
   proof emptying_removes_one(places, right)
   second = places[right].take() else panic("a pair has two classes")
   proof emptying_removes_one(places, left)
   first = places[left].take() else panic("a pair has two classes")
-  places[left] = first.joined(second)
+  spec others = classes_in(places)
+  joined = first.joined(second)
+  places[left] = joined
   proof emptying_removes_one(places, left)
+  proof size_class.reordering_is_as_coarse(others + [first] + [second], classes_in(old places))
+  proof size_class.joining_is_coarser(others, first, second, joined)
+  proof size_class.reordering_is_as_coarse(classes_in(places), others + [joined])
 }
 
 // Whether the summary's gap would still be an Int after this join.

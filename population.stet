@@ -7,6 +7,9 @@ import ./fraction { Fraction }
 
 part proofs/population
 
+// For an `every` or an `any` that covers more members than a real list has room for.
+pub spec data Members { amounts: List<Int> }
+
 // What the members have beyond the threshold, all together.
 pub spec fn excess(amounts: [Int], threshold: Int) -> Int {
   amounts.sum(amount => max(amount - threshold, 0))

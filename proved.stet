@@ -3,12 +3,15 @@
 import bytes
 import json
 import ./concentration { Bounds, ClassLimit, Count, Curve, RatioBounds, Summary }
-import ./population { are_amounts, excess, is_fewest_for_half, is_ranked, pair_differences, top }
+import ./population {
+  Members, are_amounts, excess, is_fewest_for_half, is_ranked, pair_differences, top,
+}
 
 // Summarizes each shard by itself, and merges the results.
 pub fn summarize(shards: [List<Int>], max_classes: ClassLimit) -> Summary {
   claim if can_be_summarized(everyone(shards)) { succeeds }
   claim if succeeds { result.describes(everyone(shards)) }
+  claim if succeeds { result.could_be(everyone(shards)) }
 
   // It's exact if there are no more distinct amounts than classes.
   claim every distinct: List<Int> {
@@ -20,6 +23,7 @@ pub fn summarize(shards: [List<Int>], max_classes: ClassLimit) -> Summary {
   var whole = Summary.new(max_classes)
   for done, shard in shards {
     invariant whole.describes(everyone(shards[..done]))
+    invariant whole.could_be(everyone(shards[..done]))
     invariant whole.max_classes == max_classes
     invariant every distinct: List<Int> {
       if distinct.size <= max_classes and are_among(shards, distinct) {
@@ -31,6 +35,7 @@ pub fn summarize(shards: [List<Int>], max_classes: ClassLimit) -> Summary {
     var part = Summary.new(max_classes)
     for at, amount in shard {
       invariant part.describes(shard[..at])
+      invariant part.could_be(shard[..at])
       invariant part.max_classes == max_classes
       invariant every distinct: List<Int> {
         if distinct.size <= max_classes and are_among(shards, distinct) {
@@ -147,6 +152,14 @@ pub fn send_and_merge(edit whole: Summary, part: Summary) {
     }
   }
 
+  claim every ours: Members {
+    every theirs: Members {
+      if succeeds and (old whole).could_be(ours.amounts) and part.could_be(theirs.amounts) {
+        whole.could_be(ours.amounts + theirs.amounts)
+      }
+    }
+  }
+
   whole.merge(json.decode<Summary>(json.encode(part)))
 }
 
@@ -169,6 +182,7 @@ spec fn is_unchanged(after: Summary, before: Summary) -> Bool {
     and after.count == before.count
     and after.total == before.total
     and every amounts: List<Int> { after.describes(amounts) == before.describes(amounts) }
+    and every amounts: List<Int> { after.could_be(amounts) == before.could_be(amounts) }
 }
 
 spec fn everyone(shards: [List<Int>]) -> [Int] { shards.flat_map(shard => shard) }

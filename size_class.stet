@@ -5,7 +5,7 @@
 import bytes { Bytes }
 import json { Json }
 import ./curve { Amount, Count, Curve, Run, amounts_in, count_in, excess_in, total_in }
-import ./population { excess }
+import ./population { Members, excess }
 
 part proofs/size_class, proofs/dealing
 
@@ -232,6 +232,15 @@ internal spec fn can_be_dealt(amounts: [Int], classes: [SizeClass]) -> Bool {
   any deal: Deal { deal.is_of(amounts, classes) }
 }
 
+// Whether any members who could make exactly the classes `before` could make those `after` too.
+internal spec fn is_as_coarse(after: [SizeClass], before: [SizeClass]) -> Bool {
+  opaque
+
+  every members: Members {
+    if can_be_dealt(members.amounts, before) { can_be_dealt(members.amounts, after) }
+  }
+}
+
 spec data Deal { groups: List<List<Int>> }
 
 spec fn Deal.is_of(self, amounts: [Int], classes: [SizeClass]) -> Bool {
@@ -267,7 +276,7 @@ spec fn SizeClass.left_over(self) -> Int {
   if @smallest == @largest { 0 } else { (@sum - @count * @smallest) % (@largest - @smallest) }
 }
 
-spec fn is_join(joined: SizeClass, a: SizeClass, b: SizeClass) -> Bool {
+internal spec fn is_join(joined: SizeClass, a: SizeClass, b: SizeClass) -> Bool {
   joined.count == a.count + b.count
     and joined.sum == a.sum + b.sum
     and joined.smallest == min(a.smallest, b.smallest)

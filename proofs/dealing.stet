@@ -1,4 +1,4 @@
-// Why the most even members, and the most uneven, could really have made their classes.
+// Why the real members, the most even and the most uneven can all be dealt into the classes.
 part of size_class
 
 proof fn runs_could_be_class(runs: [Run], class: SizeClass) {
@@ -37,4 +37,145 @@ proof fn dealing_more_runs(runs: [Run], classes: [SizeClass], more: [Run], class
 
   curve.amounts_follow_runs(runs, more)
   dealing_one_more(amounts_in(runs), classes, amounts_in(more), class)
+}
+
+internal proof fn dealing_nobody(amounts: [Int], classes: [SizeClass]) {
+  require classes.size == 0
+  claim can_be_dealt(amounts, classes) == (amounts.size == 0)
+
+  if amounts.size == 0 { dealing_by(Deal { groups: [] }, amounts, classes) }
+}
+
+internal proof fn dealing_one_member(amount: Int, class: SizeClass) {
+  require class.count == 1, class.sum == amount
+  claim can_be_dealt([amount], [class])
+
+  dealing_by(Deal { groups: [[amount]] }, [amount], [class])
+}
+
+internal proof fn dealing_both(a: [Int], a_classes: [SizeClass], b: [Int], b_classes: [SizeClass]) {
+  require can_be_dealt(a, a_classes), can_be_dealt(b, b_classes)
+  claim can_be_dealt(a + b, a_classes + b_classes)
+
+  prove every first: Deal {
+    every second: Deal {
+      if first.is_of(a, a_classes) and second.is_of(b, b_classes) {
+        can_be_dealt(a + b, a_classes + b_classes)
+      }
+    }
+  } by {
+    dealing_by(Deal { groups: first.groups + second.groups }, a + b, a_classes + b_classes)
+  }
+}
+
+internal proof fn dealing_in_any_order(amounts: [Int], reordered: [Int], classes: [SizeClass]) {
+  require can_be_dealt(amounts, classes), is_permutation(amounts, reordered)
+  claim can_be_dealt(reordered, classes)
+
+  prove every deal: Deal {
+    if deal.is_of(amounts, classes) { can_be_dealt(reordered, classes) }
+  } by {
+    dealing_by(deal, reordered, classes)
+  }
+}
+
+// The members of one class, and those of all the others.
+internal spec data Split { others: List<Int>, group: List<Int> }
+
+internal spec fn Split.is_of(self, amounts: [Int], others: [SizeClass], class: SizeClass) -> Bool {
+  is_permutation(@others + @group, amounts)
+    and can_be_dealt(@others, others)
+    and class.could_be(@group)
+}
+
+internal proof fn taking_one_out(
+  amounts: [Int],
+  classes: [SizeClass],
+  at: Int,
+  others: [SizeClass],
+) {
+  require can_be_dealt(amounts, classes), 0 <= at < classes.size, others == classes.without(at)
+  claim any split: Split { split.is_of(amounts, others, classes[at]) }
+
+  prove every deal: Deal {
+    if deal.is_of(amounts, classes) {
+      any split: Split { split.is_of(amounts, others, classes[at]) }
+    }
+  } by {
+    rest = Deal { groups: deal.groups[..at] + deal.groups[at + 1..] }
+    found = Split { others: rest.groups.flat_map(group => group), group: deal.groups[at] }
+    prove deal.groups == deal.groups[..at] + [deal.groups[at]] + deal.groups[at + 1..]
+    dealing_by(rest, found.others, others)
+    prove found.is_of(amounts, others, classes[at])
+  }
+}
+
+// Setting one class aside, and making the others coarser, makes them all coarser.
+internal proof fn coarser_but_for_one(others: [SizeClass], before: [SizeClass], at: Int) {
+  require 0 <= at < before.size, is_as_coarse(others, before.without(at))
+  claim is_as_coarse(others + [before[at]], before)
+
+  after = others + [before[at]]
+  prove every members: Members {
+    if can_be_dealt(members.amounts, before) { can_be_dealt(members.amounts, after) }
+  } by {
+    taking_one_out(members.amounts, before, at, before.without(at))
+    prove every split: Split {
+      if split.is_of(members.amounts, before.without(at), before[at]) {
+        can_be_dealt(members.amounts, after)
+      }
+    } by {
+      dealing_into_coarser(split.others, others, before.without(at))
+      dealing_one_more(split.others, others, split.group, before[at])
+      dealing_in_any_order(split.others + split.group, members.amounts, after)
+    }
+  }
+}
+
+internal proof fn dealing_into_coarser(amounts: [Int], after: [SizeClass], before: [SizeClass]) {
+  require can_be_dealt(amounts, before), is_as_coarse(after, before)
+  claim can_be_dealt(amounts, after)
+
+  prove can_be_dealt(Members { amounts }.amounts, after)
+}
+
+internal proof fn reordering_is_as_coarse(after: [SizeClass], before: [SizeClass]) {
+  require is_permutation(after, before)
+  claim is_as_coarse(after, before)
+
+  if after.last() is some(last) and before.find(last) is some(at) {
+    others = after[..after.size - 1]
+    prove after == others + [last]
+    reordering_is_as_coarse(others, before.without(at))
+    coarser_but_for_one(others, before, at)
+  }
+}
+
+// The members of two classes make exactly their join.
+internal proof fn joining_is_coarser(
+  others: [SizeClass],
+  a: SizeClass,
+  b: SizeClass,
+  joined: SizeClass,
+) {
+  require is_join(joined, a, b)
+  claim is_as_coarse(others + [joined], others + [a] + [b])
+
+  after = others + [joined]
+  prove every members: Members {
+    if can_be_dealt(members.amounts, others + [a] + [b]) { can_be_dealt(members.amounts, after) }
+  } by {
+    taking_one_out(members.amounts, others + [a] + [b], others.size + 1, others + [a])
+    prove every of_b: Split {
+      if of_b.is_of(members.amounts, others + [a], b) { can_be_dealt(members.amounts, after) }
+    } by {
+      taking_one_out(of_b.others, others + [a], others.size, others)
+      prove every of_a: Split {
+        if of_a.is_of(of_b.others, others, a) { can_be_dealt(members.amounts, after) }
+      } by {
+        dealing_one_more(of_a.others, others, of_a.group + of_b.group, joined)
+        dealing_in_any_order(of_a.others + (of_a.group + of_b.group), members.amounts, after)
+      }
+    }
+  }
 }

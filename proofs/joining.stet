@@ -3,6 +3,7 @@ part of joining
 
 spec fn adds_up(all: [SizeClass], others: [SizeClass], class: SizeClass) -> Bool {
   all.size == others.size + 1
+    and is_permutation(all, others + [class])
     and count_of(all) == count_of(others) + class.count
     and sum_of(all) == sum_of(others) + class.sum
     and every threshold: Int {
