@@ -10,14 +10,14 @@ must terminate
 
 import bytes { Bytes }
 import json { Json }
-import ./bounds
+import ./bounds { is_share }
 import ./class_set { ClassSet }
 import ./curve
 import ./fraction { are_cuts }
 import ./joining
 import ./population {
-  Members, are_amounts, excess, is_as_even, is_fewest_for, is_fewest_for_half, is_ranked,
-  pair_differences, top,
+  Members, are_amounts, count_from, excess, has_group, held_from, is_as_even, is_fewest_for,
+  is_fewest_for_half, is_ranked, pair_differences, top,
 }
 import ./ranks
 import ./size_class {
@@ -305,6 +305,22 @@ pub fn Summary.amount_at(self, rank: Int) -> Bounds? {
 
 // Bounds how many members have at least the amount, and what they hold together.
 pub fn Summary.with_at_least(self, amount: Int) -> Group {
+  claim is_share(result.share, result.held, @total)
+  claim every all: Members {
+    if @could_be(all.amounts) {
+      result.members.low <= count_from(all.amounts, amount) <= result.members.high
+        and result.held.low <= held_from(all.amounts, amount) <= result.held.high
+    }
+  }
+
+  claim any all: Members {
+    @could_be(all.amounts) and has_group(all.amounts, amount, result.members.low, result.held.low)
+  }
+
+  claim any all: Members {
+    @could_be(all.amounts) and has_group(all.amounts, amount, result.members.high, result.held.high)
+  }
+
   fewest = ranks.at_least(@set.items, amount, :low)
   most = ranks.at_least(@set.items, amount, :high)
   held = Bounds { low: fewest.held, high: most.held }

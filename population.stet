@@ -19,6 +19,24 @@ pub spec fn are_amounts(amounts: [Int]) -> Bool {
   every amount in amounts { 0 <= amount <= Int.max_value() }
 }
 
+pub spec fn are_within(amounts: [Int], least: Int, most: Int) -> Bool {
+  every amount in amounts { least <= amount <= most }
+}
+
+// How many members have at least `least`.
+pub spec fn count_from(amounts: [Int], least: Int) -> Int {
+  amounts.count(amount => amount >= least)
+}
+
+// What those members hold together.
+pub spec fn held_from(amounts: [Int], least: Int) -> Int {
+  amounts.sum(amount => if amount >= least { amount } else { 0 })
+}
+
+pub spec fn has_group(amounts: [Int], least: Int, members: Int, held: Int) -> Bool {
+  count_from(amounts, least) == members and held_from(amounts, least) == held
+}
+
 // Whether the amounts go from the largest to the smallest.
 pub spec fn is_ranked(amounts: [Int]) -> Bool {
   every i in 0..amounts.size {

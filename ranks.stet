@@ -4,7 +4,10 @@
 // are neither the most even nor the most uneven, and they differ from one amount to the next.
 import ./bounds { Bounds }
 import ./curve { Amount, Point }
-import ./size_class { SizeClass, count_of, totals_fit }
+import ./population { Members, are_within, count_from, has_group, held_from }
+import ./size_class { SizeClass, Split, can_be_dealt, count_of, sum_of, totals_fit }
+
+part proofs/ranks
 
 // Which end of the bounds is wanted.
 pub type End = low | high
@@ -28,10 +31,22 @@ internal fn amount_at(classes: [SizeClass], rank: Int, end: End) -> Amount {
 // class's members are independent of the others', so the ends add up even where classes overlap.
 internal fn at_least(classes: [SizeClass], amount: Int, end: End) -> Point {
   proved require totals_fit(classes)
+  claim never panics
+  claim result.held <= sum_of(classes)
+  claim is_never_passed(classes, amount, end, result.members, result.held)
+  claim is_reached(classes, amount, result.members, result.held)
 
   var members = 0, held = 0
-  for class in classes {
+  proof no_classes_have_nobody(classes[..0], amount, end)
+  for at, class in classes {
+    invariant 0 <= members <= count_of(classes[..at]) and 0 <= held <= sum_of(classes[..at])
+    invariant is_never_passed(classes[..at], amount, end, members, held)
+    invariant is_reached(classes[..at], amount, members, held)
+
     group = at_least_in(class, amount, end)
+    prove classes[..at + 1] == classes[..at] + [class]
+    proof limits_add_up(classes[..at], class, amount, end, Point { members, held }, group)
+    proof groups_add_up(classes[..at], class, amount, Point { members, held }, group)
     members += group.members
     held += group.held
   }
@@ -40,6 +55,9 @@ internal fn at_least(classes: [SizeClass], amount: Int, end: End) -> Point {
 }
 
 fn at_least_in(class: SizeClass, amount: Int, end: End) -> Point {
+  claim result.members <= class.count and result.held <= class.sum
+  claim is_end_in(class, amount, end, result.members, result.held)
+
   if amount > class.largest { return Point { members: 0, held: 0 } }
   if amount <= class.smallest { return Point { members: class.count, held: class.sum } }
 
@@ -65,6 +83,14 @@ fn at_least_in(class: SizeClass, amount: Int, end: End) -> Point {
 // level, and what's left over goes to as few as can take it.
 fn fewest_reaching(level: Int, count: Int, sum: Int, most: Int) -> Point {
   proved require 1 <= level <= most and count >= 0 and 0 <= sum <= count * most
+  claim can_reach(level, count, sum, most, result.members, result.held)
+  claim every members: Int {
+    every held: Int {
+      if can_reach(level, count, sum, most, members, held) {
+        result.members <= members and result.held <= held
+      }
+    }
+  }
 
   under = i128(count) * (level - 1)
   if under >= sum { return Point { members: 0, held: 0 } }
@@ -77,7 +103,55 @@ fn fewest_reaching(level: Int, count: Int, sum: Int, most: Int) -> Point {
 // the level, and then all of the rest that they have room for.
 fn most_reaching(level: Int, count: Int, sum: Int, most: Int) -> Point {
   proved require 1 <= level <= most and count >= 0 and 0 <= sum <= count * most
+  claim can_reach(level, count, sum, most, result.members, result.held)
+  claim every members: Int {
+    every held: Int {
+      if can_reach(level, count, sum, most, members, held) {
+        result.members >= members and result.held >= held
+      }
+    }
+  }
 
   members = min(sum / level, count)
   Point { members, held: Int(min(i128(members) * most, sum)) }
+}
+
+// The claims are written in terms of these definitions, which are never compiled.
+
+// Whether the truth is on the right side of this end of its bounds.
+internal spec fn End.allows(self, bound: Int, truth: Int) -> Bool {
+  if self is :low { bound <= truth } else { truth <= bound }
+}
+
+spec fn End.allows_group(self, members: Int, held: Int, amounts: [Int], least: Int) -> Bool {
+  @allows(members, count_from(amounts, least)) and @allows(held, held_from(amounts, least))
+}
+
+// Whether this end of the bounds holds for any members who would make exactly these classes.
+internal spec fn is_never_passed(
+  classes: [SizeClass],
+  amount: Int,
+  end: End,
+  members: Int,
+  held: Int,
+) -> Bool {
+  opaque
+
+  every all: Members {
+    if can_be_dealt(all.amounts, classes) { end.allows_group(members, held, all.amounts, amount) }
+  }
+}
+
+// Whether it's the true answer for some of those members.
+internal spec fn is_reached(classes: [SizeClass], amount: Int, members: Int, held: Int) -> Bool {
+  opaque
+
+  any all: Members {
+    can_be_dealt(all.amounts, classes) and has_group(all.amounts, amount, members, held)
+  }
+}
+
+// Whether just `members` of the `count` can have at least the level, and hold `held` of the sum.
+spec fn can_reach(level: Int, count: Int, sum: Int, most: Int, members: Int, held: Int) -> Bool {
+  can_share(members, held, level, most) and can_share(count - members, sum - held, 0, level - 1)
 }

@@ -15,7 +15,12 @@ proof fn runs_could_be_class(runs: [Run], class: SizeClass) {
   curve.runs_give_range(runs, class.smallest, class.largest)
 }
 
-proof fn dealing_one_more(amounts: [Int], classes: [SizeClass], group: [Int], class: SizeClass) {
+internal proof fn dealing_one_more(
+  amounts: [Int],
+  classes: [SizeClass],
+  group: [Int],
+  class: SizeClass,
+) {
   require can_be_dealt(amounts, classes), class.could_be(group)
   claim can_be_dealt(amounts + group, classes + [class])
 

@@ -1,0 +1,179 @@
+// Why no members pass an end of the bounds, and how to make some who reach it.
+part of ranks
+
+// Whether the class can be parted into `members` who have at least the amount and hold `held`, and
+// others who have less. The largest member is among the first, and the smallest among the others.
+spec fn can_part(class: SizeClass, amount: Int, members: Int, held: Int) -> Bool {
+  if amount > class.largest { return members == 0 and held == 0 }
+  if amount <= class.smallest { return members == class.count and held == class.sum }
+  others = class.count - members
+  can_share(members - 1, held - class.largest, amount, class.largest)
+    and can_share(others - 1, class.sum - held - class.smallest, class.smallest, amount - 1)
+}
+
+// Whether `count` members can share the sum, if each has from `least` to `most`.
+spec fn can_share(count: Int, sum: Int, least: Int, most: Int) -> Bool {
+  count >= 0 and count * least <= sum <= count * most
+}
+
+spec fn shared_out(count: Int, sum: Int, least: Int, most: Int) -> [Int] {
+  claim if can_share(count, sum, least, most) {
+    result.size == count and result.sum() == sum and are_within(result, least, most)
+  }
+
+  if count <= 0 { return [] }
+  last = min(most, sum - (count - 1) * least)
+  shared_out(count - 1, sum - last, least, most) + [last]
+}
+
+proof fn parting_shares_the_sum(amounts: [Int], amount: Int, least: Int, most: Int) {
+  require are_within(amounts, least, most)
+
+  spec members = count_from(amounts, amount)
+  spec held = held_from(amounts, amount)
+  claim can_share(members, held, amount, most)
+  claim can_share(amounts.size - members, amounts.sum() - held, least, amount - 1)
+  claim if amount > most { members == 0 and held == 0 }
+  claim if amount <= least { members == amounts.size and held == amounts.sum() }
+
+  if amounts.size > 0 {
+    parting_shares_the_sum(amounts[..amounts.size - 1], amount, least, most)
+  }
+}
+
+proof fn members_part_their_class(group: [Int], class: SizeClass, amount: Int) {
+  require class.could_be(group)
+  claim can_part(class, amount, count_from(group, amount), held_from(group, amount))
+
+  parting_shares_the_sum(group, amount, class.smallest, class.largest)
+  if class.smallest < amount <= class.largest and group.find(class.smallest) is some(first) {
+    rest = group.without(first)
+    prove rest.has(class.largest)
+    if rest.find(class.largest) is some(second) {
+      parting_shares_the_sum(rest.without(second), amount, class.smallest, class.largest)
+    }
+  }
+}
+
+proof fn any_parting_has_members(class: SizeClass, amount: Int, members: Int, held: Int) {
+  require can_part(class, amount, members, held)
+  claim any group: Members {
+    class.could_be(group.amounts) and has_group(group.amounts, amount, members, held)
+  }
+
+  if class.smallest < amount <= class.largest {
+    above = shared_out(members - 1, held - class.largest, amount, class.largest)
+    rest = class.sum - held - class.smallest
+    below = shared_out(class.count - members - 1, rest, class.smallest, amount - 1)
+    parting_shares_the_sum(above, amount, amount, class.largest)
+    parting_shares_the_sum(below, amount, class.smallest, amount - 1)
+    found = Members { amounts: above + below + [class.largest, class.smallest] }
+    prove class.could_be(found.amounts) and has_group(found.amounts, amount, members, held)
+  } else {
+    found = Members { amounts: curve.amounts_in(class.most_even()) }
+    members_part_their_class(found.amounts, class, amount)
+    prove class.could_be(found.amounts) and has_group(found.amounts, amount, members, held)
+  }
+}
+
+spec fn is_end_in(class: SizeClass, amount: Int, end: End, members: Int, held: Int) -> Bool {
+  opaque
+
+  can_part(class, amount, members, held) and every other_members: Int {
+    every other_held: Int {
+      if can_part(class, amount, other_members, other_held) {
+        end.allows(members, other_members) and end.allows(held, other_held)
+      }
+    }
+  }
+}
+
+proof fn no_classes_have_nobody(classes: [SizeClass], amount: Int, end: End) {
+  require classes.size == 0
+  claim is_never_passed(classes, amount, end, 0, 0) and is_reached(classes, amount, 0, 0)
+
+  nobody = Members { amounts: [] }
+  size_class.dealing_nobody(nobody.amounts, classes)
+  prove has_group(nobody.amounts, amount, 0, 0)
+  prove every all: Members {
+    if can_be_dealt(all.amounts, classes) { all.amounts.size == 0 }
+  } by {
+    size_class.dealing_nobody(all.amounts, classes)
+  }
+}
+
+proof fn limits_add_up(
+  classes: [SizeClass],
+  class: SizeClass,
+  amount: Int,
+  end: End,
+  ours: Point,
+  its: Point,
+) {
+  require is_never_passed(classes, amount, end, ours.members, ours.held)
+  require is_end_in(class, amount, end, its.members, its.held)
+  claim is_never_passed(
+    classes + [class],
+    amount,
+    end,
+    ours.members + its.members,
+    ours.held + its.held,
+  )
+
+  members = ours.members + its.members
+  held = ours.held + its.held
+  prove every all: Members {
+    if can_be_dealt(all.amounts, classes + [class]) {
+      end.allows_group(members, held, all.amounts, amount)
+    }
+  } by {
+    size_class.taking_one_out(all.amounts, classes + [class], classes.size, classes)
+    prove every split: Split {
+      if split.is_of(all.amounts, classes, class) {
+        end.allows_group(members, held, all.amounts, amount)
+      }
+    } by {
+      members_part_their_class(split.group, class, amount)
+      prove 0 <= count_from(split.group, amount) <= class.count
+      prove 0 <= held_from(split.group, amount) <= class.sum
+      prove end.allows_group(its.members, its.held, split.group, amount)
+      prove end.allows_group(
+        ours.members,
+        ours.held,
+        Members { amounts: split.others }.amounts,
+        amount,
+      )
+    }
+  }
+}
+
+proof fn groups_add_up(
+  classes: [SizeClass],
+  class: SizeClass,
+  amount: Int,
+  ours: Point,
+  its: Point,
+) {
+  require is_reached(classes, amount, ours.members, ours.held)
+  require can_part(class, amount, its.members, its.held)
+  claim is_reached(classes + [class], amount, ours.members + its.members, ours.held + its.held)
+
+  members = ours.members + its.members
+  held = ours.held + its.held
+  any_parting_has_members(class, amount, its.members, its.held)
+  prove every others: Members {
+    every group: Members {
+      if can_be_dealt(others.amounts, classes)
+          and has_group(others.amounts, amount, ours.members, ours.held)
+          and class.could_be(group.amounts)
+          and has_group(group.amounts, amount, its.members, its.held) {
+        is_reached(classes + [class], amount, members, held)
+      }
+    }
+  } by {
+    all = Members { amounts: others.amounts + group.amounts }
+    size_class.dealing_one_more(others.amounts, classes, group.amounts, class)
+    prove can_be_dealt(all.amounts, classes + [class])
+      and has_group(all.amounts, amount, members, held)
+  }
+}
