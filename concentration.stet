@@ -16,7 +16,7 @@ import ./curve
 import ./fraction { are_cuts }
 import ./joining
 import ./population {
-  Members, are_amounts, count_from, excess, has_group, held_from, is_as_even, is_fewest_for,
+  are_amounts, count_from, excess, has_group, held_from, is_as_even, is_fewest_for,
   is_fewest_for_half, is_ranked, pair_differences, top,
 }
 import ./ranks
@@ -25,6 +25,8 @@ import ./size_class {
   most_excess_of, sum_of, totals_fit,
 }
 import ./tiers
+
+pub type Members = population.Members
 
 pub type Amount = curve.Amount
 pub type Count = curve.Count
@@ -298,6 +300,15 @@ pub fn Summary.fewest_for(self, share: Fraction) -> Bounds fails FractionRefusal
 // Bounds the amount at a rank, where rank 1 has the largest. Returns none if nobody has that rank.
 pub fn Summary.amount_at(self, rank: Int) -> Bounds? {
   claim (result is none) == (rank < 1 or rank > @count)
+  claim every ranked: Members {
+    if result is some(amount) and @could_rank(ranked) {
+      ranked.amounts.get(rank - 1) is some(truth) and amount.low <= truth <= amount.high
+    }
+  }
+
+  claim if result is some(amount) {
+    @could_have_at(rank, amount.low) and @could_have_at(rank, amount.high)
+  }
 
   if not (1 <= rank <= @count) { return none }
   ranks.bounds_at(@set.items, rank)
@@ -434,6 +445,18 @@ pub spec fn Summary.describes(self, amounts: [Int]) -> Bool {
 // Whether members with these amounts could be dealt into exactly the summary's classes. `new`,
 // `add` and `merge` keep that true too. The curves alone don't bound the amount at a rank.
 pub spec fn Summary.could_be(self, amounts: [Int]) -> Bool { can_be_dealt(amounts, @set.items) }
+
+// Whether they could, and are in order of rank.
+pub spec fn Summary.could_rank(self, ranked: Members) -> Bool {
+  @could_be(ranked.amounts) and is_ranked(ranked.amounts)
+}
+
+// Whether some members who would make exactly the summary's classes have this amount at this rank.
+pub spec fn Summary.could_have_at(self, rank: Int, amount: Int) -> Bool {
+  any ranked: Members {
+    @could_rank(ranked) and ranked.amounts.get(rank - 1) == amount
+  }
+}
 
 // Whether the summary is exact, and has no amounts but these.
 pub spec fn Summary.is_exact_among(self, distinct: [Int]) -> Bool {

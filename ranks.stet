@@ -4,7 +4,7 @@
 // are neither the most even nor the most uneven, and they differ from one amount to the next.
 import ./bounds { Bounds }
 import ./curve { Amount, Point }
-import ./population { Members, are_within, count_from, has_group, held_from }
+import ./population { Members, are_within, count_from, has_group, held_from, is_ranked }
 import ./size_class { SizeClass, Split, can_be_dealt, count_of, sum_of, totals_fit }
 
 part proofs/ranks
@@ -22,9 +22,13 @@ internal fn bounds_at(classes: [SizeClass], rank: Int) -> Bounds {
 // members must have, or may have, so it's found by binary search.
 internal fn amount_at(classes: [SizeClass], rank: Int, end: End) -> Amount {
   proved require totals_fit(classes) and 1 <= rank <= count_of(classes)
+  claim is_end_at_rank(classes, rank, end, result)
 
-  highest = classes.max_by(class => class.largest) else panic("somebody has this rank")
-  highest.largest.partition_point(amount => at_least(classes, amount + 1, end).members >= rank)
+  var highest = 0
+  for class in classes { highest = max(highest, class.largest) }
+  found = highest.partition_point(amount => at_least(classes, amount + 1, end).members >= rank)
+  proof search_finds_the_end(classes, rank, end, found, highest)
+  found
 }
 
 // Returns one end of the bounds on how many have at least the amount, and on what they hold. Each
@@ -148,6 +152,24 @@ internal spec fn is_reached(classes: [SizeClass], amount: Int, members: Int, hel
 
   any all: Members {
     can_be_dealt(all.amounts, classes) and has_group(all.amounts, amount, members, held)
+  }
+}
+
+// Whether this end of the bounds holds for any members who would make exactly these classes, and is
+// the true answer for some.
+internal spec fn is_end_at_rank(classes: [SizeClass], rank: Int, end: End, amount: Int) -> Bool {
+  opaque
+
+  holds = every all: Members {
+    if can_be_dealt(all.amounts, classes) and is_ranked(all.amounts) {
+      all.amounts.get(rank - 1) is some(truth) and end.allows(amount, truth)
+    }
+  }
+
+  holds and any all: Members {
+    can_be_dealt(all.amounts, classes)
+      and is_ranked(all.amounts)
+      and all.amounts.get(rank - 1) == amount
   }
 }
 

@@ -20,6 +20,7 @@ pub data Tier {
 
 // The classes with their two curves, which are built once for a whole table.
 type Ranking { classes: [SizeClass], lower: Curve, upper: Curve }
+  claim totals_fit(@classes)
 
 internal fn table_of(classes: [SizeClass], cuts: [Fraction]) -> List<Tier> {
   proved require totals_fit(classes) and are_cuts(cuts)

@@ -184,3 +184,25 @@ internal proof fn joining_is_coarser(
     }
   }
 }
+
+internal proof fn dealing_keeps_the_totals(amounts: [Int], classes: [SizeClass], most: Int) {
+  require can_be_dealt(amounts, classes), every class in classes { class.largest <= most }
+  decreases classes.size
+
+  spec is_kept = amounts.size == count_of(classes)
+    and amounts.sum() == sum_of(classes)
+    and population.are_within(amounts, 0, most)
+  claim is_kept
+
+  if classes.last() is some(last) {
+    others = classes[..classes.size - 1]
+    taking_one_out(amounts, classes, others.size, others)
+    prove every split: Split {
+      if split.is_of(amounts, others, last) { is_kept }
+    } by {
+      dealing_keeps_the_totals(split.others, others, most)
+    }
+  } else {
+    dealing_nobody(amounts, classes)
+  }
+}

@@ -84,3 +84,34 @@ pub proof fn top_rises_evenly(ranked: [Int], start: Int, end: Int, amount: Int) 
 
   if start < end { top_rises_evenly(ranked, start, end - 1, amount) }
 }
+
+// The member at a rank has an amount just if at least that many members do.
+pub proof fn rank_goes_by_count(ranked: [Int], rank: Int, least: Int) {
+  require is_ranked(ranked), 1 <= rank <= ranked.size
+  claim (ranked[rank - 1] >= least) == (count_from(ranked, least) >= rank)
+
+  if ranked[rank - 1] >= least {
+    prove count_from(ranked[..rank], least) == rank
+  } else {
+    prove count_from(ranked[rank - 1..], least) == 0
+  }
+}
+
+// An insertion sort, for any number of members.
+pub spec fn in_rank_order(amounts: [Int]) -> [Int] {
+  claim is_ranked(result) and is_permutation(amounts, result)
+
+  last = amounts.last() else return []
+  with_member(in_rank_order(amounts[..amounts.size - 1]), last)
+}
+
+spec fn with_member(ranked: [Int], amount: Int) -> [Int] {
+  claim is_permutation(ranked + [amount], result)
+  claim if is_ranked(ranked) { is_ranked(result) }
+
+  if ranked.last() is some(last) and last < amount {
+    return with_member(ranked[..ranked.size - 1], amount) + [last]
+  }
+
+  ranked + [amount]
+}

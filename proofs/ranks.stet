@@ -177,3 +177,62 @@ proof fn groups_add_up(
       and has_group(all.amounts, amount, members, held)
   }
 }
+
+// Where `rank` members have the amount at this end of the bounds, but not 1 more.
+proof fn search_finds_the_end(classes: [SizeClass], rank: Int, end: End, found: Int, most: Int) {
+  require totals_fit(classes), 1 <= rank <= count_of(classes), classes.size <= 1 << 48
+  require 0 <= found <= most <= Int.max_value(), every class in classes { class.largest <= most }
+  require found == 0 or at_least(classes, found, end).members >= rank
+  require found == most or at_least(classes, found + 1, end).members < rank
+  claim is_end_at_rank(classes, rank, end, found)
+
+  here = at_least(classes, found, end)
+  next = at_least(classes, min(found + 1, most), end)
+  prove every all: Members {
+    if can_be_dealt(all.amounts, classes) and is_ranked(all.amounts) {
+      all.amounts.get(rank - 1) is some(truth) and end.allows(found, truth)
+    }
+  } by {
+    size_class.dealing_keeps_the_totals(all.amounts, classes, most)
+    population.rank_goes_by_count(all.amounts, rank, found)
+    population.rank_goes_by_count(all.amounts, rank, found + 1)
+  }
+
+  // The low end is reached by putting the fewest above it, and the high by putting the most at it.
+  amount = if end is :low { min(found + 1, most) } else { found }
+  group = if end is :low { next } else { here }
+  ranked_members_reach_it(classes, amount, group.members, group.held)
+  prove every all: Members {
+    if can_be_dealt(all.amounts, classes)
+        and is_ranked(all.amounts)
+        and count_from(all.amounts, amount) == group.members {
+      all.amounts.get(rank - 1) == found
+    }
+  } by {
+    size_class.dealing_keeps_the_totals(all.amounts, classes, most)
+    population.rank_goes_by_count(all.amounts, rank, amount)
+  }
+}
+
+proof fn ranked_members_reach_it(classes: [SizeClass], amount: Int, members: Int, held: Int) {
+  require is_reached(classes, amount, members, held)
+
+  spec is_found = any all: Members {
+    can_be_dealt(all.amounts, classes)
+      and is_ranked(all.amounts)
+      and count_from(all.amounts, amount) == members
+  }
+
+  claim is_found
+
+  prove every all: Members {
+    if can_be_dealt(all.amounts, classes) and has_group(all.amounts, amount, members, held) {
+      is_found
+    }
+  } by {
+    ranked = population.in_rank_order(all.amounts)
+    prove count_from(ranked, amount) == members
+    size_class.dealing_in_any_order(all.amounts, ranked, classes)
+    prove can_be_dealt(Members { amounts: ranked }.amounts, classes)
+  }
+}
