@@ -289,17 +289,43 @@ pub fn Summary.fewest_for_half(self) -> Bounds {
 // Bounds the fewest members who hold at least this share of the total.
 pub fn Summary.fewest_for(self, share: Fraction) -> Bounds fails FractionRefusal {
   claim succeeds == share.is_valid()
+  claim if succeeds and @is_exact() { result.low == result.high } by {
+    exact_curves_meet(self)
+    population.more_even_top_holds_less(
+      @upper_curve().amounts(),
+      @lower_curve().amounts(),
+      result.low,
+    )
+    population.more_even_top_holds_less(
+      @lower_curve().amounts(),
+      @upper_curve().amounts(),
+      result.high,
+    )
+  }
+
+  claim every ranked: Members {
+    every members: Int {
+      if succeeds and @could_rank(ranked) and is_fewest_for(ranked.amounts, members, share) {
+        result.low <= members <= result.high
+      }
+    }
+  } by {
+    possible_members_are_described(self, ranked.amounts)
+    population.more_even_top_holds_less(ranked.amounts, @upper_curve().amounts(), members)
+    population.more_even_top_holds_less(@lower_curve().amounts(), ranked.amounts, result.high)
+  }
+
   claim if succeeds { is_fewest_for(@upper_curve().amounts(), result.low, share) }
   claim if succeeds { is_fewest_for(@lower_curve().amounts(), result.high, share) }
 
   share.check()
-  needed = share.part_of(@total)
-  Bounds { low: @upper_curve().fewest_to_hold(needed), high: @lower_curve().fewest_to_hold(needed) }
+  Bounds { low: @upper_curve().fewest_for(share), high: @lower_curve().fewest_for(share) }
 }
 
 // Bounds the amount at a rank, where rank 1 has the largest. Returns none if nobody has that rank.
 pub fn Summary.amount_at(self, rank: Int) -> Bounds? {
   claim (result is none) == (rank < 1 or rank > @count)
+  claim if @is_exact() and result is some(amount) { amount.low == amount.high }
   claim every ranked: Members {
     if result is some(amount) and @could_rank(ranked) {
       ranked.amounts.get(rank - 1) is some(truth) and amount.low <= truth <= amount.high
@@ -317,6 +343,10 @@ pub fn Summary.amount_at(self, rank: Int) -> Bounds? {
 // Bounds how many members have at least the amount, and what they hold together.
 pub fn Summary.with_at_least(self, amount: Int) -> Group {
   claim is_share(result.share, result.held, @total)
+  claim if @is_exact() {
+    result.members.low == result.members.high and result.held.low == result.held.high
+  }
+
   claim every all: Members {
     if @could_be(all.amounts) {
       result.members.low <= count_from(all.amounts, amount) <= result.members.high
@@ -491,5 +521,20 @@ proof fn exact_curves_meet(summary: Summary) {
     least_excess_of(summary.set.items, threshold) == most_excess_of(summary.set.items, threshold)
   } by {
     size_class.single_amounts_leave_no_gap(summary.set.items, threshold)
+  }
+}
+
+proof fn possible_members_are_described(summary: Summary, amounts: [Int]) {
+  require summary.could_be(amounts)
+  claim summary.describes(amounts)
+
+  classes = summary.set.items
+  size_class.dealing_keeps_the_totals(amounts, classes, Int.max_value())
+  prove every threshold: Int {
+    least_excess_of(classes, threshold)
+      <= excess(amounts, threshold)
+      <= most_excess_of(classes, threshold)
+  } by {
+    size_class.dealt_excess_is_within_limits(amounts, classes, threshold)
   }
 }

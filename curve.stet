@@ -1,8 +1,9 @@
 // A population whose amounts are all known, ranked from the largest amount to the smallest.
 import ./bounds { nearest_float }
+import ./fraction { Fraction }
 import ./population {
-  all_have, are_amounts, excess, is_corner, is_level, is_fewest_for_half, is_fewest_to_hold,
-  is_ranked, pair_differences, top,
+  all_have, are_amounts, excess, is_corner, is_level, is_fewest_for, is_fewest_for_half,
+  is_fewest_to_hold, is_ranked, pair_differences, top,
 }
 
 part proofs/curve
@@ -130,8 +131,18 @@ internal fn Curve.fewest_for_half(self) -> Count {
   @fewest_to_hold(@total - @total / 2)
 }
 
+// Returns the fewest members who hold at least this share of the total.
+internal fn Curve.fewest_for(self, share: Fraction) -> Count {
+  proved require share.is_valid()
+  claim is_fewest_for(@amounts(), result, share) by {
+    population.holdings_are_whole(@amounts(), result, share, share.part_of(@total))
+  }
+
+  @fewest_to_hold(share.part_of(@total))
+}
+
 // Returns the fewest members who hold at least `needed` between them.
-internal fn Curve.fewest_to_hold(self, needed: Amount) -> Count {
+fn Curve.fewest_to_hold(self, needed: Amount) -> Count {
   proved require needed <= @total
   claim is_fewest_to_hold(@amounts(), result, needed)
 

@@ -23,6 +23,11 @@ pub spec fn are_within(amounts: [Int], least: Int, most: Int) -> Bool {
   every amount in amounts { least <= amount <= most }
 }
 
+// Whether `count` members can share the sum, if each has from `least` to `most`.
+pub spec fn can_share(count: Int, sum: Int, least: Int, most: Int) -> Bool {
+  count >= 0 and count * least <= sum <= count * most
+}
+
 // How many members have at least `least`.
 pub spec fn count_from(amounts: [Int], least: Int) -> Int {
   amounts.count(amount => amount >= least)

@@ -4,8 +4,10 @@
 // are neither the most even nor the most uneven, and they differ from one amount to the next.
 import ./bounds { Bounds }
 import ./curve { Amount, Point }
-import ./population { Members, are_within, count_from, has_group, held_from, is_ranked }
-import ./size_class { SizeClass, Split, can_be_dealt, count_of, sum_of, totals_fit }
+import ./population { Members, are_within, can_share, count_from, has_group, held_from, is_ranked }
+import ./size_class {
+  SizeClass, Split, can_be_dealt, count_of, have_single_amounts, sum_of, totals_fit,
+}
 
 part proofs/ranks
 
@@ -14,6 +16,13 @@ pub type End = low | high
 
 internal fn bounds_at(classes: [SizeClass], rank: Int) -> Bounds {
   proved require totals_fit(classes) and 1 <= rank <= count_of(classes)
+  claim is_end_at_rank(classes, rank, :low, result.low)
+  claim is_end_at_rank(classes, rank, :high, result.high)
+  claim if have_single_amounts(classes) { result.low == result.high } by {
+    spec lower = size_class.most_even_curve(classes)
+    spec upper = size_class.most_uneven_curve(classes)
+    single_amounts_settle_a_rank(classes, lower, upper, rank, result)
+  }
 
   Bounds { low: amount_at(classes, rank, :low), high: amount_at(classes, rank, :high) }
 }
@@ -39,6 +48,9 @@ internal fn at_least(classes: [SizeClass], amount: Int, end: End) -> Point {
   claim result.held <= sum_of(classes)
   claim is_never_passed(classes, amount, end, result.members, result.held)
   claim is_reached(classes, amount, result.members, result.held)
+  claim if have_single_amounts(classes) {
+    is_whole_classes(classes, amount, result.members, result.held)
+  }
 
   var members = 0, held = 0
   proof no_classes_have_nobody(classes[..0], amount, end)
@@ -46,6 +58,9 @@ internal fn at_least(classes: [SizeClass], amount: Int, end: End) -> Point {
     invariant 0 <= members <= count_of(classes[..at]) and 0 <= held <= sum_of(classes[..at])
     invariant is_never_passed(classes[..at], amount, end, members, held)
     invariant is_reached(classes[..at], amount, members, held)
+    invariant if have_single_amounts(classes) {
+      is_whole_classes(classes[..at], amount, members, held)
+    }
 
     group = at_least_in(class, amount, end)
     prove classes[..at + 1] == classes[..at] + [class]
@@ -171,6 +186,17 @@ internal spec fn is_end_at_rank(classes: [SizeClass], rank: Int, end: End, amoun
       and is_ranked(all.amounts)
       and all.amounts.get(rank - 1) == amount
   }
+}
+
+// Whether the group is just the classes whose members all have at least the amount.
+internal spec fn is_whole_classes(
+  classes: [SizeClass],
+  amount: Int,
+  members: Int,
+  held: Int,
+) -> Bool {
+  whole = classes.filter(class => class.smallest >= amount)
+  members == count_of(whole) and held == sum_of(whole)
 }
 
 // Whether just `members` of the `count` can have at least the level, and hold `held` of the sum.

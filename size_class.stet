@@ -5,7 +5,7 @@
 import bytes { Bytes }
 import json { Json }
 import ./curve { Amount, Count, Curve, Run, amounts_in, count_in, excess_in, total_in }
-import ./population { Members, excess }
+import ./population { Members, excess, top }
 
 part proofs/size_class, proofs/dealing
 
@@ -196,6 +196,22 @@ internal spec fn covers(after: [SizeClass], before: [SizeClass]) -> Bool {
     least_excess_of(after, threshold) <= least_excess_of(before, threshold)
       and most_excess_of(after, threshold) >= most_excess_of(before, threshold)
   }
+}
+
+// Whether these are the curves of the classes' most even members, and of their most uneven.
+internal spec fn are_curves_of(lower: Curve, upper: Curve, classes: [SizeClass]) -> Bool {
+  lower.count == upper.count == count_of(classes)
+    and lower.total == upper.total == sum_of(classes)
+    and can_be_dealt(lower.amounts(), classes)
+    and can_be_dealt(upper.amounts(), classes)
+    and every threshold: Int {
+      excess(lower.amounts(), threshold) == least_excess_of(classes, threshold)
+        and excess(upper.amounts(), threshold) == most_excess_of(classes, threshold)
+    }
+}
+
+internal spec fn have_single_amounts(classes: [SizeClass]) -> Bool {
+  every class in classes { class.smallest == class.largest }
 }
 
 // Whether each class has a single amount, which is one of these.

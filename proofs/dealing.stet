@@ -206,3 +206,88 @@ internal proof fn dealing_keeps_the_totals(amounts: [Int], classes: [SizeClass],
     dealing_nobody(amounts, classes)
   }
 }
+
+proof fn real_excess_is_within_limits(group: [Int], class: SizeClass, threshold: Int) {
+  require class.could_be(group)
+  claim class.least_excess(threshold) <= excess(group, threshold) <= class.most_excess(threshold)
+
+  members = population.count_from(group, threshold)
+  held = population.held_from(group, threshold)
+  population.excess_is_the_groups(group, threshold)
+  population.parting_shares_the_sum(group, threshold, class.smallest, class.largest)
+  no_group_has_more_excess(class, threshold, members, held)
+
+  population.excess_limits(group, threshold)
+  if class.smallest < class.largest and group.find(class.smallest) is some(first) {
+    rest = group.without(first)
+    prove rest.has(class.largest)
+    if rest.find(class.largest) is some(second) {
+      population.excess_limits(rest.without(second), threshold)
+    }
+  }
+}
+
+// Any members who would make exactly the classes lie between the two curves.
+internal proof fn dealt_excess_is_within_limits(
+  amounts: [Int],
+  classes: [SizeClass],
+  threshold: Int,
+) {
+  require can_be_dealt(amounts, classes)
+  decreases classes.size
+
+  spec is_within = least_excess_of(classes, threshold)
+    <= excess(amounts, threshold)
+    <= most_excess_of(classes, threshold)
+  claim is_within
+
+  if classes.last() is some(last) {
+    others = classes[..classes.size - 1]
+    taking_one_out(amounts, classes, others.size, others)
+    prove every split: Split {
+      if split.is_of(amounts, others, last) { is_within }
+    } by {
+      dealt_excess_is_within_limits(split.others, others, threshold)
+      real_excess_is_within_limits(split.group, last, threshold)
+    }
+  } else {
+    dealing_nobody(amounts, classes)
+  }
+}
+
+internal proof fn dealt_top_is_between_curves(
+  ranked: [Int],
+  classes: [SizeClass],
+  lower: Curve,
+  upper: Curve,
+  members: Int,
+) {
+  require can_be_dealt(ranked, classes),
+    population.is_ranked(ranked),
+    are_curves_of(lower, upper, classes)
+  claim top(lower.amounts(), members) <= top(ranked, members) <= top(upper.amounts(), members)
+  claim if have_single_amounts(classes) {
+    top(lower.amounts(), members) == top(upper.amounts(), members)
+  }
+
+  dealing_keeps_the_totals(ranked, classes, Int.max_value())
+  prove every threshold: Int {
+    least_excess_of(classes, threshold)
+      <= excess(ranked, threshold)
+      <= most_excess_of(classes, threshold)
+  } by {
+    dealt_excess_is_within_limits(ranked, classes, threshold)
+  }
+
+  population.more_even_top_holds_less(lower.amounts(), ranked, members)
+  population.more_even_top_holds_less(ranked, upper.amounts(), members)
+  if have_single_amounts(classes) {
+    prove every threshold: Int {
+      least_excess_of(classes, threshold) == most_excess_of(classes, threshold)
+    } by {
+      single_amounts_leave_no_gap(classes, threshold)
+    }
+
+    population.more_even_top_holds_less(upper.amounts(), lower.amounts(), members)
+  }
+}

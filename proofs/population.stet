@@ -115,3 +115,35 @@ spec fn with_member(ranked: [Int], amount: Int) -> [Int] {
 
   ranked + [amount]
 }
+
+pub proof fn parting_shares_the_sum(amounts: [Int], amount: Int, least: Int, most: Int) {
+  require are_within(amounts, least, most)
+
+  spec members = count_from(amounts, amount)
+  spec held = held_from(amounts, amount)
+  claim can_share(members, held, amount, most)
+  claim can_share(amounts.size - members, amounts.sum() - held, least, amount - 1)
+  claim if amount > most { members == 0 and held == 0 }
+  claim if amount <= least { members == amounts.size and held == amounts.sum() }
+
+  if amounts.size > 0 {
+    parting_shares_the_sum(amounts[..amounts.size - 1], amount, least, most)
+  }
+}
+
+pub proof fn excess_is_the_groups(amounts: [Int], least: Int) {
+  claim excess(amounts, least) == held_from(amounts, least) - count_from(amounts, least) * least
+
+  if amounts.size > 0 { excess_is_the_groups(amounts[..amounts.size - 1], least) }
+}
+
+// Holding a fraction of the total means holding that part of it, rounded up.
+pub proof fn holdings_are_whole(ranked: [Int], members: Int, share: Fraction, needed: Int) {
+  require share.is_valid(), share.rounds_up_to(needed, ranked.sum())
+  require is_fewest_to_hold(ranked, members, needed)
+  claim is_fewest_for(ranked, members, share)
+
+  prove every fewer in 0..members {
+    top(ranked, fewer) * share.denominator <= (needed - 1) * share.denominator
+  }
+}

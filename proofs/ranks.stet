@@ -11,11 +11,6 @@ spec fn can_part(class: SizeClass, amount: Int, members: Int, held: Int) -> Bool
     and can_share(others - 1, class.sum - held - class.smallest, class.smallest, amount - 1)
 }
 
-// Whether `count` members can share the sum, if each has from `least` to `most`.
-spec fn can_share(count: Int, sum: Int, least: Int, most: Int) -> Bool {
-  count >= 0 and count * least <= sum <= count * most
-}
-
 spec fn shared_out(count: Int, sum: Int, least: Int, most: Int) -> [Int] {
   claim if can_share(count, sum, least, most) {
     result.size == count and result.sum() == sum and are_within(result, least, most)
@@ -26,31 +21,16 @@ spec fn shared_out(count: Int, sum: Int, least: Int, most: Int) -> [Int] {
   shared_out(count - 1, sum - last, least, most) + [last]
 }
 
-proof fn parting_shares_the_sum(amounts: [Int], amount: Int, least: Int, most: Int) {
-  require are_within(amounts, least, most)
-
-  spec members = count_from(amounts, amount)
-  spec held = held_from(amounts, amount)
-  claim can_share(members, held, amount, most)
-  claim can_share(amounts.size - members, amounts.sum() - held, least, amount - 1)
-  claim if amount > most { members == 0 and held == 0 }
-  claim if amount <= least { members == amounts.size and held == amounts.sum() }
-
-  if amounts.size > 0 {
-    parting_shares_the_sum(amounts[..amounts.size - 1], amount, least, most)
-  }
-}
-
 proof fn members_part_their_class(group: [Int], class: SizeClass, amount: Int) {
   require class.could_be(group)
   claim can_part(class, amount, count_from(group, amount), held_from(group, amount))
 
-  parting_shares_the_sum(group, amount, class.smallest, class.largest)
+  population.parting_shares_the_sum(group, amount, class.smallest, class.largest)
   if class.smallest < amount <= class.largest and group.find(class.smallest) is some(first) {
     rest = group.without(first)
     prove rest.has(class.largest)
     if rest.find(class.largest) is some(second) {
-      parting_shares_the_sum(rest.without(second), amount, class.smallest, class.largest)
+      population.parting_shares_the_sum(rest.without(second), amount, class.smallest, class.largest)
     }
   }
 }
@@ -65,8 +45,8 @@ proof fn any_parting_has_members(class: SizeClass, amount: Int, members: Int, he
     above = shared_out(members - 1, held - class.largest, amount, class.largest)
     rest = class.sum - held - class.smallest
     below = shared_out(class.count - members - 1, rest, class.smallest, amount - 1)
-    parting_shares_the_sum(above, amount, amount, class.largest)
-    parting_shares_the_sum(below, amount, class.smallest, amount - 1)
+    population.parting_shares_the_sum(above, amount, amount, class.largest)
+    population.parting_shares_the_sum(below, amount, class.smallest, amount - 1)
     found = Members { amounts: above + below + [class.largest, class.smallest] }
     prove class.could_be(found.amounts) and has_group(found.amounts, amount, members, held)
   } else {
@@ -234,5 +214,31 @@ proof fn ranked_members_reach_it(classes: [SizeClass], amount: Int, members: Int
     prove count_from(ranked, amount) == members
     size_class.dealing_in_any_order(all.amounts, ranked, classes)
     prove can_be_dealt(Members { amounts: ranked }.amounts, classes)
+  }
+}
+
+// The amount at a rank is the difference of two top groups' holdings, which are both known.
+proof fn single_amounts_settle_a_rank(
+  classes: [SizeClass],
+  lower: curve.Curve,
+  upper: curve.Curve,
+  rank: Int,
+  amount: Bounds,
+) {
+  require have_single_amounts(classes), size_class.are_curves_of(lower, upper, classes)
+  require is_end_at_rank(classes, rank, :low, amount.low)
+  require is_end_at_rank(classes, rank, :high, amount.high)
+  claim amount.low == amount.high
+
+  known = population.top(lower.amounts(), rank) - population.top(lower.amounts(), rank - 1)
+  prove every all: Members {
+    if can_be_dealt(all.amounts, classes)
+        and is_ranked(all.amounts)
+        and 1 <= rank <= all.amounts.size {
+      all.amounts[rank - 1] == known
+    }
+  } by {
+    size_class.dealt_top_is_between_curves(all.amounts, classes, lower, upper, rank)
+    size_class.dealt_top_is_between_curves(all.amounts, classes, lower, upper, rank - 1)
   }
 }
