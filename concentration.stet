@@ -24,7 +24,7 @@ import ./size_class {
   can_be_dealt, count_of, covers, have_no_repeats, have_only, is_as_coarse, least_excess_of,
   most_excess_of, sum_of, totals_fit,
 }
-import ./tiers
+import ./tiers { are_cut_at, members_in }
 
 pub type Members = population.Members
 
@@ -376,9 +376,24 @@ pub fn Summary.with_at_least(self, amount: Int) -> Group {
 // members, counted from the top and rounded up. They have to rise strictly, above 0 and below 1.
 pub fn Summary.tier_table(self, cuts: [Fraction]) -> List<Tier> fails FractionRefusal {
   claim succeeds == are_cuts(cuts)
+  claim if succeeds { are_cut_at(result, cuts, @count) }
+  claim if succeeds {
+    every at, tier in result { tier.is_right_for(@set.items, members_in(result[..at])) }
+  }
+
+  // The harm in subtracting bounds by hand: a tier that holds less than nothing, or more than all.
+  claim if succeeds {
+    every tier in result { 0 <= tier.held.low <= tier.held.high <= @total }
+  }
 
   fraction.check_cuts(cuts)
-  tiers.table_of(@classes(), cuts)  // They're scanned many times, which is quicker in order.
+  classes = @classes()  // They're scanned many times, which is quicker in order.
+  found = tiers.table_of(classes, cuts)
+  prove every at, tier in found { tier.is_right_for(@set.items, members_in(found[..at])) } by {
+    tiers.order_of_classes_is_ignored(tier, classes, @set.items, members_in(found[..at]))
+  }
+
+  found
 }
 
 // Bounds the Gini coefficient, which is 0 if all the amounts are equal, and 1 - 1/count if one
@@ -500,6 +515,15 @@ spec fn Summary.is_read_from(self, max_classes: Int, classes: [SizeClass]) -> Bo
     and covers(@set.items, classes)
     and covers(classes, @set.items)
     and (not have_no_repeats(classes) or @set.items == classes)
+}
+
+// This takes a caller's proof from what `add` and `merge` claim to what the answers need.
+pub proof fn members_can_be_ranked(summary: Summary, amounts: [Int], ranked: Members) {
+  require summary.could_be(amounts)
+  require is_permutation(amounts, ranked.amounts), is_ranked(ranked.amounts)
+  claim summary.could_rank(ranked)
+
+  size_class.dealing_in_any_order(amounts, ranked.amounts, summary.set.items)
 }
 
 proof fn curves_are_in_order(summary: Summary) {

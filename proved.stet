@@ -2,10 +2,12 @@
 // only here for its proofs, and the package's users can't import it.
 import bytes
 import json
-import ./concentration { Bounds, ClassLimit, Count, Curve, RatioBounds, Summary }
+import ./concentration { Bounds, ClassLimit, Count, Curve, Fraction, RatioBounds, Summary, Tier }
+import ./fraction { are_cuts }
 import ./population {
   Members, are_amounts, excess, is_fewest_for_half, is_ranked, pair_differences, top,
 }
+import ./tiers { are_cut_at, members_in }
 
 // Summarizes each shard by itself, and merges the results.
 pub fn summarize(shards: [List<Int>], max_classes: ClassLimit) -> Summary {
@@ -98,6 +100,24 @@ pub fn half_holds_the_truth(shards: [List<Int>], ranked: [Int], max_classes: Cla
   summary = summarize(shards, max_classes)
   prove summary.describes(ranked)  // Without this step, the proof needs a long search.
   summary.fewest_for_half()
+}
+
+pub fn tiers_hold_the_truth(
+  shards: [List<Int>],
+  ranked: [Int],
+  max_classes: ClassLimit,
+  cuts: [Fraction],
+) -> List<Tier> {
+  proved require ranks(ranked, shards)
+  claim if can_be_summarized(everyone(shards)) and are_cuts(cuts) { succeeds }
+  claim if succeeds { are_cut_at(result, cuts, ranked.size) }
+  claim if succeeds {
+    every at, tier in result { tier.holds_the_truth(ranked, members_in(result[..at])) }
+  }
+
+  summary = summarize(shards, max_classes)
+  proof concentration.members_can_be_ranked(summary, everyone(shards), Members { amounts: ranked })
+  summary.tier_table(cuts)
 }
 
 // The harm that must never happen, with no ranking in it: however a group is picked from the

@@ -4,9 +4,9 @@
 // are neither the most even nor the most uneven, and they differ from one amount to the next.
 import ./bounds { Bounds }
 import ./curve { Amount, Point }
-import ./population { Members, are_within, can_share, count_from, has_group, held_from, is_ranked }
+import ./population { Members, are_within, can_share, count_from, has_group, held_from }
 import ./size_class {
-  SizeClass, Split, can_be_dealt, count_of, have_single_amounts, sum_of, totals_fit,
+  SizeClass, Split, can_be_dealt, could_rank, count_of, have_single_amounts, sum_of, totals_fit,
 }
 
 part proofs/ranks
@@ -19,9 +19,7 @@ internal fn bounds_at(classes: [SizeClass], rank: Int) -> Bounds {
   claim is_end_at_rank(classes, rank, :low, result.low)
   claim is_end_at_rank(classes, rank, :high, result.high)
   claim if have_single_amounts(classes) { result.low == result.high } by {
-    spec lower = size_class.most_even_curve(classes)
-    spec upper = size_class.most_uneven_curve(classes)
-    single_amounts_settle_a_rank(classes, lower, upper, rank, result)
+    single_amounts_settle_a_rank(classes, rank, result)
   }
 
   Bounds { low: amount_at(classes, rank, :low), high: amount_at(classes, rank, :high) }
@@ -176,15 +174,13 @@ internal spec fn is_end_at_rank(classes: [SizeClass], rank: Int, end: End, amoun
   opaque
 
   holds = every all: Members {
-    if can_be_dealt(all.amounts, classes) and is_ranked(all.amounts) {
+    if could_rank(classes, all) {
       all.amounts.get(rank - 1) is some(truth) and end.allows(amount, truth)
     }
   }
 
   holds and any all: Members {
-    can_be_dealt(all.amounts, classes)
-      and is_ranked(all.amounts)
-      and all.amounts.get(rank - 1) == amount
+    could_rank(classes, all) and all.amounts.get(rank - 1) == amount
   }
 }
 

@@ -248,6 +248,11 @@ internal spec fn can_be_dealt(amounts: [Int], classes: [SizeClass]) -> Bool {
   any deal: Deal { deal.is_of(amounts, classes) }
 }
 
+// Whether these members can, and are in order of rank.
+internal spec fn could_rank(classes: [SizeClass], ranked: Members) -> Bool {
+  can_be_dealt(ranked.amounts, classes) and population.is_ranked(ranked.amounts)
+}
+
 // Whether any members who could make exactly the classes `before` could make those `after` too.
 internal spec fn is_as_coarse(after: [SizeClass], before: [SizeClass]) -> Bool {
   opaque

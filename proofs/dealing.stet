@@ -266,9 +266,6 @@ internal proof fn dealt_top_is_between_curves(
     population.is_ranked(ranked),
     are_curves_of(lower, upper, classes)
   claim top(lower.amounts(), members) <= top(ranked, members) <= top(upper.amounts(), members)
-  claim if have_single_amounts(classes) {
-    top(lower.amounts(), members) == top(upper.amounts(), members)
-  }
 
   dealing_keeps_the_totals(ranked, classes, Int.max_value())
   prove every threshold: Int {
@@ -281,13 +278,25 @@ internal proof fn dealt_top_is_between_curves(
 
   population.more_even_top_holds_less(lower.amounts(), ranked, members)
   population.more_even_top_holds_less(ranked, upper.amounts(), members)
-  if have_single_amounts(classes) {
-    prove every threshold: Int {
-      least_excess_of(classes, threshold) == most_excess_of(classes, threshold)
-    } by {
-      single_amounts_leave_no_gap(classes, threshold)
-    }
+}
 
-    population.more_even_top_holds_less(upper.amounts(), lower.amounts(), members)
+internal proof fn single_amounts_settle_the_top(
+  a: Members,
+  b: Members,
+  classes: [SizeClass],
+  members: Int,
+) {
+  require have_single_amounts(classes), could_rank(classes, a), could_rank(classes, b)
+  claim a.amounts.size == b.amounts.size and top(a.amounts, members) == top(b.amounts, members)
+
+  dealing_keeps_the_totals(a.amounts, classes, Int.max_value())
+  dealing_keeps_the_totals(b.amounts, classes, Int.max_value())
+  prove every threshold: Int { excess(a.amounts, threshold) == excess(b.amounts, threshold) } by {
+    dealt_excess_is_within_limits(a.amounts, classes, threshold)
+    dealt_excess_is_within_limits(b.amounts, classes, threshold)
+    single_amounts_leave_no_gap(classes, threshold)
   }
+
+  population.more_even_top_holds_less(a.amounts, b.amounts, members)
+  population.more_even_top_holds_less(b.amounts, a.amounts, members)
 }

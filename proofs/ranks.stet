@@ -169,7 +169,7 @@ proof fn search_finds_the_end(classes: [SizeClass], rank: Int, end: End, found: 
   here = at_least(classes, found, end)
   next = at_least(classes, min(found + 1, most), end)
   prove every all: Members {
-    if can_be_dealt(all.amounts, classes) and is_ranked(all.amounts) {
+    if could_rank(classes, all) {
       all.amounts.get(rank - 1) is some(truth) and end.allows(found, truth)
     }
   } by {
@@ -183,9 +183,7 @@ proof fn search_finds_the_end(classes: [SizeClass], rank: Int, end: End, found: 
   group = if end is :low { next } else { here }
   ranked_members_reach_it(classes, amount, group.members, group.held)
   prove every all: Members {
-    if can_be_dealt(all.amounts, classes)
-        and is_ranked(all.amounts)
-        and count_from(all.amounts, amount) == group.members {
+    if could_rank(classes, all) and count_from(all.amounts, amount) == group.members {
       all.amounts.get(rank - 1) == found
     }
   } by {
@@ -198,9 +196,7 @@ proof fn ranked_members_reach_it(classes: [SizeClass], amount: Int, members: Int
   require is_reached(classes, amount, members, held)
 
   spec is_found = any all: Members {
-    can_be_dealt(all.amounts, classes)
-      and is_ranked(all.amounts)
-      and count_from(all.amounts, amount) == members
+    could_rank(classes, all) and count_from(all.amounts, amount) == members
   }
 
   claim is_found
@@ -218,27 +214,20 @@ proof fn ranked_members_reach_it(classes: [SizeClass], amount: Int, members: Int
 }
 
 // The amount at a rank is the difference of two top groups' holdings, which are both known.
-proof fn single_amounts_settle_a_rank(
-  classes: [SizeClass],
-  lower: curve.Curve,
-  upper: curve.Curve,
-  rank: Int,
-  amount: Bounds,
-) {
-  require have_single_amounts(classes), size_class.are_curves_of(lower, upper, classes)
+proof fn single_amounts_settle_a_rank(classes: [SizeClass], rank: Int, amount: Bounds) {
+  require have_single_amounts(classes)
   require is_end_at_rank(classes, rank, :low, amount.low)
   require is_end_at_rank(classes, rank, :high, amount.high)
   claim amount.low == amount.high
 
-  known = population.top(lower.amounts(), rank) - population.top(lower.amounts(), rank - 1)
-  prove every all: Members {
-    if can_be_dealt(all.amounts, classes)
-        and is_ranked(all.amounts)
-        and 1 <= rank <= all.amounts.size {
-      all.amounts[rank - 1] == known
+  prove every a: Members {
+    every b: Members {
+      if could_rank(classes, a) and could_rank(classes, b) {
+        a.amounts.get(rank - 1) == b.amounts.get(rank - 1)
+      }
     }
   } by {
-    size_class.dealt_top_is_between_curves(all.amounts, classes, lower, upper, rank)
-    size_class.dealt_top_is_between_curves(all.amounts, classes, lower, upper, rank - 1)
+    size_class.single_amounts_settle_the_top(a, b, classes, rank)
+    size_class.single_amounts_settle_the_top(a, b, classes, rank - 1)
   }
 }
