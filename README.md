@@ -2,7 +2,8 @@
 Does a fifth of your customers bring in most of your revenue? Finding out normally means sorting
 everyone. This package takes one whole, nonnegative amount for each member, in any order, and keeps
 only the count, sum and extremes of a few hundred size classes. From those it bounds the share held
-by the top few, how many make up half the total, and the Gini coefficient. Summaries can be merged.
+by the top few, how many make up half the total, the Gini coefficient, and a whole table of tiers.
+Summaries can be merged.
 
 Add it to a program with `stet add PATH/TO/THIS/FOLDER stats/concentration`, and then:
 
@@ -35,6 +36,10 @@ demo/main.stet shows that, with summaries that are sent as JSON and merged.
 | `held_by_top(members)` | Bounds what the top `members` hold, as `low` and `high`. |
 | `share_of_top(members)` | Bounds the same as a share of the total. |
 | `fewest_for_half()` | Bounds the fewest members who hold at least half of the total. |
+| `fewest_for(Fraction(4, 5))` | Bounds the fewest who hold at least any fraction of it. |
+| `amount_at(rank)` | Bounds the amount at a rank, or is none if nobody has that rank. |
+| `with_at_least(amount)` | Bounds the `members` who have that much, what's `held` by them, and their `share`. |
+| `tier_table(cuts)` | Cuts the members into tiers, as below. |
 | `gini()` | Bounds the Gini coefficient: 0 if all are equal, 1 - 1/count if one has everything. |
 | `lower_curve()`, `upper_curve()` | The least and the most that every top group can hold. |
 | `classes()`, `is_exact()` | The size classes, and whether each holds a single distinct amount. |
@@ -42,12 +47,49 @@ demo/main.stet shows that, with summaries that are sent as JSON and merged.
 - **Shares and the Gini coefficient** are exact fractions. `low()` and `high()` give the nearest
   floats. `percent(places)` and `decimal(places)` give text that's rounded outward, so even an exact
   two thirds reads `66.6% to 66.7%`.
+- **Ranks** start from 1, the largest first. Equal amounts take consecutive ranks.
 - **A curve** starts from the largest amounts, so it's a Lorenz curve turned half a circle. It has
   `held_by_top(members)`, its corners as `points()`, and those as cumulative `shares()`.
 - **`add` and `merge` fail** with a `Refusal` if an amount is negative, or if the count or the total
   would pass 2^63 - 1.
+- **`fewest_for` and `tier_table` fail** with a `FractionRefusal` if a fraction is outside 0 to 1 or
+  its second number is under 1, or if the cuts don't rise strictly, above 0 and below 1. Either kind
+  of refusal prints its reason, as in `catch refusal { Log.line("{refusal}") }`.
 - **To save or send a summary,** use `json.encode` or `bytes.encode`, and read it with `json.decode`
   or either `try_decode`. A class that no members could make is rejected.
+
+## The tier table
+```stet
+import stats/concentration { Fraction, Summary }
+
+fn main() {
+  var summary = Summary.new()
+  for i in 0..1_000_000 { summary.add(1_000_000_000 / (i * 7_919 % 1_000_003 + 10)) }
+
+  for tier in summary.tier_table([Fraction(1, 100), Fraction(1, 10), Fraction(1, 2)]) {
+    share = tier.share?.percent(2) else "-"
+    running = tier.running_share?.percent(2) else "-"
+    entry = tier.entry_amount?.text() else "-"
+    Console.print("{tier.members} | {tier.held} | {share} | {running} | {entry}")
+  }
+}
+```
+
+| Tier | `members` | `held` | `share` | `running_share` | `entry_amount` |
+|-|-|-|-|-|-|
+| Top 1% | 10000 | 6958311115 to 6962688917 | 60.17% to 60.22% | 60.17% to 60.22% | 92895 to 103766 |
+| Next 9% | 90000 | 2297942298 to 2303107327 | 19.87% to 19.92% | 80.08% to 80.10% | 9672 to 10200 |
+| Next 40% | 400000 | 1608810516 to 1609760220 | 13.91% to 13.93% | 94.00% to 94.01% | 1990 to 2060 |
+| Bottom half | 500000 | 692876497 to 693038974 | 5.99% to 6.00% | 100.00% | 999 |
+
+- **A cut** is a fraction of the members, counted from the top. It falls after rank count × fraction,
+  rounded up, and may part equal amounts. There's one more tier than there are cuts.
+- **`running_held` and `running_share`** are for the tier and all those above it.
+- **The entry amount** is the amount at the tier's last rank.
+- **A tier that rounding leaves empty** stays in the table, holds 0 and has no entry amount. A total
+  of 0 has a table, but no shares.
+- **The time** goes by the cuts times the classes. A hundred tiers took 4 ms with 256 classes. With
+  100,000 they took 1.5 s, and 7.5 s when the amounts were huge and all the classes overlapped.
 
 ## How tight the bounds are
 A class's members could share its sum as evenly as its extremes allow, or as unevenly. Doing the one
@@ -73,6 +115,28 @@ limit as the whole, so with 1,024 classes each was exact.
 | The same, merged in turn from 1,000 summaries | 0.004, 0.4 | 0.17, 17 | 0.0002, 0.02 |
 | Heavy-tailed, in sweeps (see below) | **0.44, 52** | 0.76, 80 | under 0.0001, 0.01 |
 
+Each end of a bound is the truth for some members who would make exactly the summary's classes. The
+one exception is the holding and share of a tier with members both above and below it, which may be
+wider. They lie within both of these:
+- its running holding less that of the tier above, going by the bounds on the two;
+- its members times the least amount at its last rank, up to its members times the most at its first.
+
+**Entry amounts are much less certain than shares,** as are `amount_at` and `with_at_least`. An entry
+amount is about as wide as the classes around it, and those are joined to keep the shares tight. Low
+tiers hold little, so their bounds can be wider than the amount itself. Here is each width, as a
+percentage of the real entry amount, for a million members in 256 classes and then in 1,024. The
+lowest tier's is exact, since it's the smallest amount.
+
+| Amounts | Top 1% | Top 10% | Top half | Top 90% | Top 99% |
+|-|-|-|-|-|-|
+| Uniform, added one by one | 0.5, 0.2 | 0.7, 0.1 | 0.9, 0.4 | 6, 1.4 | **58, 26** |
+| Uniform, merged from 1,000 summaries | 0.8, 0.1 | 1.3, 0.1 | 2.7, 0.3 | 13, 1.1 | **101, 25** |
+| Heavy-tailed, added one by one | 11, 2.2 | 5, 2.5 | 3.5, 1.2 | 8.5, 1.8 | 7, 0.9 |
+| Heavy-tailed, merged from 1,000 summaries | **58**, 1.4 | 27, 1.6 | 19, 1.1 | 22, 1.1 | 14, 2.1 |
+| 200 times smaller after the first 10,000 | **60, 31** | 17, 2.6 | 17, 3.2 | **118**, 18 | **786, 162** |
+
+In the last cell, it really takes 50 to get in, and 256 classes say 0 to 393.
+
 **Where the bounds stay wide.** They always hold the truth, but they can be too wide to use:
 - **With few classes,** above all if the large members come first. The two tiers above were
   uncertain by 3 points with 128 classes, and by 10 with 64.
@@ -93,9 +157,15 @@ the sweeps to 5.
 For any amounts, after any adds and merges:
 - The count and the total are exact, and there are never more than `max_classes` classes.
 - What any top group really holds, and its share, lie within their bounds and between the curves.
-- The real Gini coefficient, and the real number who make up half, lie within their bounds.
-- The classes allow no tighter bounds. Each bound is the exact answer for one of the two curves, and
-  either curve's members can be dealt into groups that make exactly the summary's classes.
+- The real members can be dealt into groups that make exactly the summary's classes.
+- The real Gini coefficient lies within its bounds. So do the fewest who hold half or any other
+  fraction, the amount at any rank, and the number, holding and share of those with at least an amount.
+- Every member is in exactly one tier, and each cut falls exactly where it should. A tier's real
+  holding, running holding, shares and entry amount lie within their bounds. Only an empty tier has
+  no entry amount, and no tier's bounds go below 0 or above the total.
+- The classes allow no tighter bounds, but for the holding and share of a tier with members above and
+  below it. Each end is the exact answer for some members who can be dealt into exactly the classes.
+- A fraction or a list of cuts is refused just for the reasons above.
 - When every class holds a single distinct amount, the bounds meet. A summary stays that way until
   it has more distinct amounts than `max_classes`, or an inexact one is merged into it. Even after
   that, an add or a merge loses no certainty if there's a free place for each class that it brings.
@@ -113,8 +183,8 @@ For any amounts, after any adds and merges:
   out running out of memory, and the code of `json` and `bytes` themselves.
 
 That last proof doesn't carry over to a program with its own `must not panic`, which is refused when
-it calls `add`, `merge`, `gini` or `fewest_for_half`, or asks for a curve or a top group. Write
-`must only panic explicitly` there, and it's accepted.
+it calls `add` or `merge`, or asks for a curve or any bounds. Write `must only panic explicitly`
+there, and it's accepted.
 
 These are checked at run time:
 - An argument outside its type panics in the caller: a negative `members`, a `max_classes` under 1,
@@ -125,9 +195,9 @@ These are checked at run time:
 These are only tested:
 - that making room as a whole follows NOTES.md, which is compared with a plain version. That covers
   leaving half the classes, which of them are neighbors, and which amount is taken if a gap is
-  widest at several. How far apart the bounds then are, as in the table above, is only measured;
+  widest at several. How far apart the bounds then are, as in the tables above, is only measured;
 - that a summary which an earlier version saved gives the same answers;
-- that the real members can be dealt into exactly the classes, extremes included;
+- that a middle tier's holding is no wider than the two limits above;
 - that `low()` and `high()` are the nearest floats to the fractions, as are `shares()` beyond 2^53;
 - that the memory which a summary keeps goes by its `max_classes`, whatever was merged into it;
 - an answer's own `is_exact()`, the text of whole-number bounds, the order of `classes()`, and which
