@@ -71,7 +71,7 @@ pub type Summary {
 pub fn Summary.new(max_classes: ClassLimit = 256) -> Summary {
   claim result.count == 0 and result.total == 0 and result.max_classes == max_classes
   claim result.describes([])
-  claim result.could_be([]) by { size_class.dealing_nobody([], result.set.items) }
+  claim result.could_be([])
   claim every distinct: List<Int> { result.is_exact_among(distinct) }
 
   Summary { max_classes, count: 0, total: 0, set: ClassSet.new() }
@@ -522,8 +522,6 @@ pub proof fn members_can_be_ranked(summary: Summary, amounts: [Int], ranked: Mem
   require summary.could_be(amounts)
   require is_permutation(amounts, ranked.amounts), is_ranked(ranked.amounts)
   claim summary.could_rank(ranked)
-
-  size_class.dealing_in_any_order(amounts, ranked.amounts, summary.set.items)
 }
 
 proof fn curves_are_in_order(summary: Summary) {

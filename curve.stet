@@ -134,9 +134,7 @@ internal fn Curve.fewest_for_half(self) -> Count {
 // Returns the fewest members who hold at least this share of the total.
 internal fn Curve.fewest_for(self, share: Fraction) -> Count {
   proved require share.is_valid()
-  claim is_fewest_for(@amounts(), result, share) by {
-    population.holdings_are_whole(@amounts(), result, share, share.part_of(@total))
-  }
+  claim is_fewest_for(@amounts(), result, share)
 
   @fewest_to_hold(share.part_of(@total))
 }

@@ -51,14 +51,15 @@ internal fn at_least(classes: [SizeClass], amount: Int, end: End) -> Point {
   }
 
   var members = 0, held = 0
-  proof no_classes_have_nobody(classes[..0], amount, end)
   for at, class in classes {
     invariant 0 <= members <= count_of(classes[..at]) and 0 <= held <= sum_of(classes[..at])
-    invariant is_never_passed(classes[..at], amount, end, members, held)
-    invariant is_reached(classes[..at], amount, members, held)
     invariant if have_single_amounts(classes) {
       is_whole_classes(classes[..at], amount, members, held)
     }
+
+    // No members of the classes so far pass this end, and some reach it.
+    invariant is_never_passed(classes[..at], amount, end, members, held)
+      and is_reached(classes[..at], amount, members, held)
 
     group = at_least_in(class, amount, end)
     prove classes[..at + 1] == classes[..at] + [class]

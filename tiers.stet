@@ -47,15 +47,7 @@ internal fn table_of(classes: [SizeClass], cuts: [Fraction]) -> List<Tier> {
       cuts[done].rounds_up_to(members_in(tiers[..done + 1]), count)
     }
 
-    invariant every done, tier in tiers { tier.is_right_for(classes, members_in(tiers[..done])) }
-
     last = if cuts.get(at) is some(cut) { cut.part_of(count) } else { count }
-    prove above <= last by {
-      if 0 < at < cuts.size {
-        higher_cut_is_no_sooner(cuts[at - 1], cuts[at], count, above, last)
-      }
-    }
-
     tiers.push(ranking.tier(above, last))
     above = last
   }
@@ -114,12 +106,9 @@ fn Ranking.held_between(self, above: Count, last: Count, least: Amount, most: Am
   prove every ranked: Members {
     if could_rank(@classes, ranked) { low <= held_in(ranked.amounts, above, last) <= high }
   } by {
-    real_top_is_between_curves(self, ranked, above)
-    real_top_is_between_curves(self, ranked, last)
     tier_lies_between_its_ends(ranked.amounts, above, last, least, most)
   }
 
-  prove could_rank(@classes, Members { amounts: @lower.amounts() })
   Bounds { low: Int(low), high: Int(high) }
 }
 

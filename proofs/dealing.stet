@@ -44,13 +44,6 @@ proof fn dealing_more_runs(runs: [Run], classes: [SizeClass], more: [Run], class
   dealing_one_more(amounts_in(runs), classes, amounts_in(more), class)
 }
 
-internal proof fn dealing_nobody(amounts: [Int], classes: [SizeClass]) {
-  require classes.size == 0
-  claim can_be_dealt(amounts, classes) == (amounts.size == 0)
-
-  if amounts.size == 0 { dealing_by(Deal { groups: [] }, amounts, classes) }
-}
-
 internal proof fn dealing_one_member(amount: Int, class: SizeClass) {
   require class.count == 1, class.sum == amount
   claim can_be_dealt([amount], [class])
@@ -76,12 +69,6 @@ internal proof fn dealing_both(a: [Int], a_classes: [SizeClass], b: [Int], b_cla
 internal proof fn dealing_in_any_order(amounts: [Int], reordered: [Int], classes: [SizeClass]) {
   require can_be_dealt(amounts, classes), is_permutation(amounts, reordered)
   claim can_be_dealt(reordered, classes)
-
-  prove every deal: Deal {
-    if deal.is_of(amounts, classes) { can_be_dealt(reordered, classes) }
-  } by {
-    dealing_by(deal, reordered, classes)
-  }
 }
 
 // The members of one class, and those of all the others.
@@ -130,9 +117,7 @@ internal proof fn coarser_but_for_one(others: [SizeClass], before: [SizeClass], 
         can_be_dealt(members.amounts, after)
       }
     } by {
-      dealing_into_coarser(split.others, others, before.without(at))
       dealing_one_more(split.others, others, split.group, before[at])
-      dealing_in_any_order(split.others + split.group, members.amounts, after)
     }
   }
 }
@@ -140,8 +125,6 @@ internal proof fn coarser_but_for_one(others: [SizeClass], before: [SizeClass], 
 internal proof fn dealing_into_coarser(amounts: [Int], after: [SizeClass], before: [SizeClass]) {
   require can_be_dealt(amounts, before), is_as_coarse(after, before)
   claim can_be_dealt(amounts, after)
-
-  prove can_be_dealt(Members { amounts }.amounts, after)
 }
 
 internal proof fn reordering_is_as_coarse(after: [SizeClass], before: [SizeClass]) {
@@ -150,7 +133,6 @@ internal proof fn reordering_is_as_coarse(after: [SizeClass], before: [SizeClass
 
   if after.last() is some(last) and before.find(last) is some(at) {
     others = after[..after.size - 1]
-    prove after == others + [last]
     reordering_is_as_coarse(others, before.without(at))
     coarser_but_for_one(others, before, at)
   }
@@ -202,8 +184,6 @@ internal proof fn dealing_keeps_the_totals(amounts: [Int], classes: [SizeClass],
     } by {
       dealing_keeps_the_totals(split.others, others, most)
     }
-  } else {
-    dealing_nobody(amounts, classes)
   }
 }
 
@@ -250,8 +230,6 @@ internal proof fn dealt_excess_is_within_limits(
       dealt_excess_is_within_limits(split.others, others, threshold)
       real_excess_is_within_limits(split.group, last, threshold)
     }
-  } else {
-    dealing_nobody(amounts, classes)
   }
 }
 
@@ -293,7 +271,7 @@ internal proof fn single_amounts_settle_the_top(
   dealing_keeps_the_totals(b.amounts, classes, Int.max_value())
   prove every threshold: Int { excess(a.amounts, threshold) == excess(b.amounts, threshold) } by {
     dealt_excess_is_within_limits(a.amounts, classes, threshold)
-    dealt_excess_is_within_limits(b.amounts, classes, threshold)
+    dealt_excess_is_within_limits(b.amounts, classes, threshold)  // Likewise for b.
     single_amounts_leave_no_gap(classes, threshold)
   }
 

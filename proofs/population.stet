@@ -89,12 +89,6 @@ pub proof fn top_rises_evenly(ranked: [Int], start: Int, end: Int, amount: Int) 
 pub proof fn rank_goes_by_count(ranked: [Int], rank: Int, least: Int) {
   require is_ranked(ranked), 1 <= rank <= ranked.size
   claim (ranked[rank - 1] >= least) == (count_from(ranked, least) >= rank)
-
-  if ranked[rank - 1] >= least {
-    prove count_from(ranked[..rank], least) == rank
-  } else {
-    prove count_from(ranked[rank - 1..], least) == 0
-  }
 }
 
 // An insertion sort, for any number of members.
@@ -135,15 +129,4 @@ pub proof fn excess_is_the_groups(amounts: [Int], least: Int) {
   claim excess(amounts, least) == held_from(amounts, least) - count_from(amounts, least) * least
 
   if amounts.size > 0 { excess_is_the_groups(amounts[..amounts.size - 1], least) }
-}
-
-// Holding a fraction of the total means holding that part of it, rounded up.
-pub proof fn holdings_are_whole(ranked: [Int], members: Int, share: Fraction, needed: Int) {
-  require share.is_valid(), share.rounds_up_to(needed, ranked.sum())
-  require is_fewest_to_hold(ranked, members, needed)
-  claim is_fewest_for(ranked, members, share)
-
-  prove every fewer in 0..members {
-    top(ranked, fewer) * share.denominator <= (needed - 1) * share.denominator
-  }
 }

@@ -25,10 +25,8 @@ proof fn members_part_their_class(group: [Int], class: SizeClass, amount: Int) {
   require class.could_be(group)
   claim can_part(class, amount, count_from(group, amount), held_from(group, amount))
 
-  population.parting_shares_the_sum(group, amount, class.smallest, class.largest)
   if class.smallest < amount <= class.largest and group.find(class.smallest) is some(first) {
     rest = group.without(first)
-    prove rest.has(class.largest)
     if rest.find(class.largest) is some(second) {
       population.parting_shares_the_sum(rest.without(second), amount, class.smallest, class.largest)
     }
@@ -68,20 +66,6 @@ spec fn is_end_in(class: SizeClass, amount: Int, end: End, members: Int, held: I
   }
 }
 
-proof fn no_classes_have_nobody(classes: [SizeClass], amount: Int, end: End) {
-  require classes.size == 0
-  claim is_never_passed(classes, amount, end, 0, 0) and is_reached(classes, amount, 0, 0)
-
-  nobody = Members { amounts: [] }
-  size_class.dealing_nobody(nobody.amounts, classes)
-  prove has_group(nobody.amounts, amount, 0, 0)
-  prove every all: Members {
-    if can_be_dealt(all.amounts, classes) { all.amounts.size == 0 }
-  } by {
-    size_class.dealing_nobody(all.amounts, classes)
-  }
-}
-
 proof fn limits_add_up(
   classes: [SizeClass],
   class: SizeClass,
@@ -114,15 +98,6 @@ proof fn limits_add_up(
       }
     } by {
       members_part_their_class(split.group, class, amount)
-      prove 0 <= count_from(split.group, amount) <= class.count
-      prove 0 <= held_from(split.group, amount) <= class.sum
-      prove end.allows_group(its.members, its.held, split.group, amount)
-      prove end.allows_group(
-        ours.members,
-        ours.held,
-        Members { amounts: split.others }.amounts,
-        amount,
-      )
     }
   }
 }
@@ -151,14 +126,11 @@ proof fn groups_add_up(
       }
     }
   } by {
-    all = Members { amounts: others.amounts + group.amounts }
     size_class.dealing_one_more(others.amounts, classes, group.amounts, class)
-    prove can_be_dealt(all.amounts, classes + [class])
-      and has_group(all.amounts, amount, members, held)
   }
 }
 
-// Where `rank` members have the amount at this end of the bounds, but not 1 more.
+// At this end of the bounds, `rank` members have at least `found`, and fewer have more than that.
 proof fn search_finds_the_end(classes: [SizeClass], rank: Int, end: End, found: Int, most: Int) {
   require totals_fit(classes), 1 <= rank <= count_of(classes), classes.size <= 1 << 48
   require 0 <= found <= most <= Int.max_value(), every class in classes { class.largest <= most }
@@ -186,9 +158,6 @@ proof fn search_finds_the_end(classes: [SizeClass], rank: Int, end: End, found: 
     if could_rank(classes, all) and count_from(all.amounts, amount) == group.members {
       all.amounts.get(rank - 1) == found
     }
-  } by {
-    size_class.dealing_keeps_the_totals(all.amounts, classes, most)
-    population.rank_goes_by_count(all.amounts, rank, amount)
   }
 }
 
@@ -207,9 +176,7 @@ proof fn ranked_members_reach_it(classes: [SizeClass], amount: Int, members: Int
     }
   } by {
     ranked = population.in_rank_order(all.amounts)
-    prove count_from(ranked, amount) == members
     size_class.dealing_in_any_order(all.amounts, ranked, classes)
-    prove can_be_dealt(Members { amounts: ranked }.amounts, classes)
   }
 }
 

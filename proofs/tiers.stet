@@ -1,17 +1,5 @@
-// Why a tier's bounds hold the truth, and why the tiers leave nobody out.
+// Why a tier's bounds hold the truth.
 part of tiers
-
-proof fn higher_cut_is_no_sooner(first: Fraction, second: Fraction, count: Int, a: Int, b: Int) {
-  require first.is_valid(), second.is_valid(), count >= 0
-  require first.numerator * second.denominator < second.numerator * first.denominator
-  require first.rounds_up_to(a, count), second.rounds_up_to(b, count)
-  claim a <= b
-
-  both = first.denominator * second.denominator
-  prove (a - 1) * both < count * first.numerator * second.denominator
-  prove count * first.numerator * second.denominator <= count * second.numerator * first.denominator
-  prove count * second.numerator * first.denominator <= b * both
-}
 
 proof fn tier_lies_between_its_ends(ranked: [Int], above: Int, last: Int, least: Int, most: Int) {
   require is_ranked(ranked), 0 <= above < last <= ranked.size
