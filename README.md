@@ -82,8 +82,8 @@ fn main() {
 | Next 40% | 400000 | 1608810516 to 1609760220 | 13.91% to 13.93% | 94.00% to 94.01% | 1990 to 2060 |
 | Bottom half | 500000 | 692876497 to 693038974 | 5.99% to 6.00% | 100.00% | 999 |
 
-- **A cut** is a fraction of the members, counted from the top. It falls after rank count × fraction,
-  rounded up, and may part equal amounts. There's one more tier than there are cuts.
+- **A cut** is a fraction of the members, counted from the top. It falls after rank count ×
+  fraction, rounded up, and may part equal amounts. There's one more tier than there are cuts.
 - **`running_held` and `running_share`** are for the tier and all those above it.
 - **The entry amount** is the amount at the tier's last rank.
 - **A tier that rounding leaves empty** stays in the table, holds 0 and has no entry amount. A total
@@ -115,28 +115,6 @@ limit as the whole, so with 1,024 classes each was exact.
 | The same, merged in turn from 1,000 summaries | 0.004, 0.4 | 0.17, 17 | 0.0002, 0.02 |
 | Heavy-tailed, in sweeps (see below) | **0.44, 52** | 0.76, 80 | under 0.0001, 0.01 |
 
-Each end of a bound is the truth for some members who would make exactly the summary's classes. The
-one exception is the holding and share of a tier with members both above and below it, which may be
-wider. They lie within both of these:
-- its running holding less that of the tier above, going by the bounds on the two;
-- its members times the least amount at its last rank, up to its members times the most at its first.
-
-**Entry amounts are much less certain than shares,** as are `amount_at` and `with_at_least`. An entry
-amount is about as wide as the classes around it, and those are joined to keep the shares tight. Low
-tiers hold little, so their bounds can be wider than the amount itself. Here is each width, as a
-percentage of the real entry amount, for a million members in 256 classes and then in 1,024. The
-lowest tier's is exact, since it's the smallest amount.
-
-| Amounts | Top 1% | Top 10% | Top half | Top 90% | Top 99% |
-|-|-|-|-|-|-|
-| Uniform, added one by one | 0.5, 0.2 | 0.7, 0.1 | 0.9, 0.4 | 6, 1.4 | **58, 26** |
-| Uniform, merged from 1,000 summaries | 0.8, 0.1 | 1.3, 0.1 | 2.7, 0.3 | 13, 1.1 | **101, 25** |
-| Heavy-tailed, added one by one | 11, 2.2 | 5, 2.5 | 3.5, 1.2 | 8.5, 1.8 | 7, 0.9 |
-| Heavy-tailed, merged from 1,000 summaries | **58**, 1.4 | 27, 1.6 | 19, 1.1 | 22, 1.1 | 14, 2.1 |
-| 200 times smaller after the first 10,000 | **60, 31** | 17, 2.6 | 17, 3.2 | **118**, 18 | **786, 162** |
-
-In the last cell, it really takes 50 to get in, and 256 classes say 0 to 393.
-
 **Where the bounds stay wide.** They always hold the truth, but they can be too wide to use:
 - **With few classes,** above all if the large members come first. The two tiers above were
   uncertain by 3 points with 128 classes, and by 10 with 64.
@@ -153,18 +131,44 @@ If you can't spare the classes, summarize a thousand members at a time, and merg
 then the pairs in pairs, and so on. With 256 classes, that took the tiers to under 0.1 points and
 the sweeps to 5.
 
+## How tight the tiers are
+Each end of a bound is the truth for some members who would make exactly the summary's classes. The
+one exception is the holding and share of a tier with members both above and below it, which may be
+wider. They lie within both of these:
+- its running holding less that of the tier above, going by the bounds on the two;
+- its members times the least amount at its last rank, up to its members times the most at its
+  first.
+
+**Entry amounts are much less certain than shares,** as are `amount_at` and `with_at_least`. An
+entry amount is about as wide as the classes around it, and those are joined to keep the shares
+tight. Low tiers hold little, so their bounds can be wider than the amount itself. Here is each
+width, as a percentage of the real entry amount, for a million members in 256 classes and then in
+1,024. The lowest tier's is exact, since it's the smallest amount.
+
+| Amounts | Top 1% | Top 10% | Top half | Top 90% | Top 99% |
+|-|-|-|-|-|-|
+| Uniform, added one by one | 0.5, 0.2 | 0.7, 0.1 | 0.9, 0.4 | 6, 1.4 | **58, 26** |
+| Uniform, merged from 1,000 summaries | 0.8, 0.1 | 1.3, 0.1 | 2.7, 0.3 | 13, 1.1 | **101, 25** |
+| Heavy-tailed, added one by one | 11, 2.2 | 5, 2.5 | 3.5, 1.2 | 8.5, 1.8 | 7, 0.9 |
+| Heavy-tailed, merged from 1,000 summaries | **58**, 1.4 | 27, 1.6 | 19, 1.1 | 22, 1.1 | 14, 2.1 |
+| 200 times smaller after the first 10,000 | **60, 31** | 17, 2.6 | 17, 3.2 | **118**, 18 | **786, 162** |
+
+In the last cell, it really takes 50 to get in, and 256 classes say 0 to 393.
+
 ## What's proved
 For any amounts, after any adds and merges:
 - The count and the total are exact, and there are never more than `max_classes` classes.
 - What any top group really holds, and its share, lie within their bounds and between the curves.
 - The real members can be dealt into groups that make exactly the summary's classes.
 - The real Gini coefficient lies within its bounds. So do the fewest who hold half or any other
-  fraction, the amount at any rank, and the number, holding and share of those with at least an amount.
+  fraction, the amount at any rank, and the number, holding and share of those with at least an
+  amount.
 - Every member is in exactly one tier, and each cut falls exactly where it should. A tier's real
   holding, running holding, shares and entry amount lie within their bounds. Only an empty tier has
   no entry amount, and no tier's bounds go below 0 or above the total.
-- The classes allow no tighter bounds, but for the holding and share of a tier with members above and
-  below it. Each end is the exact answer for some members who can be dealt into exactly the classes.
+- The classes allow no tighter bounds, but for the holding and share of a tier with members above
+  and below it. Each end is the exact answer for some members who can be dealt into exactly the
+  classes.
 - A fraction or a list of cuts is refused just for the reasons above.
 - When every class holds a single distinct amount, the bounds meet. A summary stays that way until
   it has more distinct amounts than `max_classes`, or an inexact one is merged into it. Even after
