@@ -1,7 +1,10 @@
 # Notes
 
 ## Open questions about the spec
-None.
+- **Should a summary with a `max_classes` of 1 keep those who have nothing apart?** That would take
+  two classes, so rule 15 clashes with rule 5 there. For now rule 5 wins, and everyone is joined
+  into the one class. So its payers may only be bounded, as may those of a summary that it's merged
+  into.
 
 ## Rules that must always hold
 1. The member count and the grand total are exact, after any adds and merges.
@@ -19,9 +22,13 @@ None.
 10. The text that I read still holds the truth, and the points that I draw make the whole curve.
 11. No call crashes on a valid summary.
 12. When an add or a merge needs room, the summary joins the neighbors that cost the whole summary
-    the least certainty, by the rules below. The same calls always give the same answers.
+    the least certainty, by rule 15 and the rules below. The same calls always give the same
+    answers.
 13. Every member is in exactly one tier.
 14. A fraction that I give is used exactly, or else refused with a reason that I can print.
+15. Making room keeps the class of those who have nothing apart from the rest, if I allowed at least
+    2 classes.
+16. A summary in which nobody has 0 gets the same classes and answers as it would without rule 15.
 
 ## Other rules
 - **Certainty** is measured by the gap between the curves. A class's *gap at an amount* is what its
@@ -36,7 +43,11 @@ None.
   joined class takes the place of its two.
 - **Of joins that lose the same,** the one with the narrowest range is made, and then the first in
   that order.
-- Making room leaves half of `max_classes`, rounded up, even where one join at no loss would do.
+- **The class of 0,** in which everyone has 0, is set aside while room is made, and then put back as
+  the first class. It counts toward `max_classes`, and later members with 0 go into it.
+- A class that mixes 0 with larger amounts isn't split or set aside, and is joined like any other.
+- Making room leaves half of `max_classes`, rounded up, even where one join at no loss would do. A
+  class of 0 that was set aside comes on top of those, so a summary of 2 or 3 classes is still full.
 - Classes may overlap.
 - `low()`, `high()` and `shares()` are the nearest floats to their fractions, and aren't rounded
   outward. So exactly 80% is `0.8`, and a float can miss its fraction by half of its last bit.
