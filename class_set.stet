@@ -78,7 +78,8 @@ fn ClassSet.insert(edit self, class: SizeClass) {
 }
 
 // If there are more than `max_classes`, joins them down to half as many. Freeing just one place
-// would mean ranking the joins again for each new amount.
+// would mean ranking the joins again for each new amount. The class of 0 is kept beside that half,
+// unless only one class is allowed.
 internal fn ClassSet.make_room(edit self, max_classes: Int) {
   require max_classes >= 1
   proved require totals_fit(@items)
@@ -94,7 +95,13 @@ internal fn ClassSet.make_room(edit self, max_classes: Int) {
   }
 
   if @items.size <= max_classes { return }
-  kept = joining.join_down_to(replace(edit @items, []), max_classes.ceil_div(2))
+  target = max_classes.ceil_div(2)
+  kept = if max_classes >= 2 and @place_of_amount.get(0) is some(at) {
+    joining.join_all_but(replace(edit @items, []), at, target)
+  } else {
+    joining.join_down_to(replace(edit @items, []), target)
+  }
+
   @place_of_amount = Map()  // Clearing it would keep all the memory that a large merge took.
   @insert_all(kept)
 }

@@ -79,6 +79,22 @@ internal fn join_down_to(take classes: List<SizeClass>, target: Int) -> List<Siz
   row.places.filter_map(place => place)
 }
 
+// Sets the class at `at` aside, joins the others down to `target`, and puts it back before them.
+internal fn join_all_but(take classes: List<SizeClass>, at: Size, target: Int) -> List<SizeClass> {
+  require target >= 1
+  proved require totals_fit(classes) and at < classes.size
+  claim result.size == 1 + min((old classes).size - 1, target) and result[0] == (old classes)[at]
+  claim covers(result, old classes) and is_as_coarse(result, old classes)
+
+  aside = classes.remove(at)  // The others have to stay in order, since that settles ties.
+  var kept = join_down_to(classes, target)
+  spec others = kept
+  kept.insert(0, aside)
+  proof size_class.coarser_but_for_one(others, old classes, at)
+  proof size_class.reordering_is_as_coarse(kept, others + [aside])
+  kept
+}
+
 // Where amounts thin out toward the top, as they usually do, a class's largest says most about its
 // width. Sorting by the smallest would put wide classes beside crowded ones.
 internal fn sort_by_size(edit classes: [SizeClass]) {

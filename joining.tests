@@ -58,6 +58,12 @@ fn plain_join_down_to(classes: [SizeClass], target: Int) -> List<SizeClass> {
   row
 }
 
+fn plain_make_room(classes: [SizeClass], max_classes: Int) -> List<SizeClass> {
+  if max_classes == 1 { return plain_join_down_to(classes, 1) }
+  others = plain_join_down_to(classes.filter(class => class.sum > 0), (max_classes + 1) / 2)
+  classes.filter(class => class.sum == 0) + others
+}
+
 test "a crowd stays apart from its close neighbor, while a few distant members are joined" {
   crowds = [class_of(List.filled(500, 10)), class_of(List.filled(500, 12))]
   few = [class_of([900, 900, 900]), class_of([700, 700, 700])]
@@ -114,7 +120,7 @@ test "room is made by the plain version's joins, however large the amounts" (see
     set.insert_all([class_of(List.filled_by(1 + rng.below(5), _ => rng.below(12) << shift))])
   }
 
-  expected = plain_join_down_to(set.items, (max_classes + 1) / 2)
+  expected = plain_make_room(set.items, max_classes)
   set.make_room(max_classes)
   expect set.items == expected
 }

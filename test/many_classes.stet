@@ -74,7 +74,8 @@ fn main() {
     () => merged_into_16(summary_of(List.filled_by(200_000, at => at), 200_000)),
   )
   gini = few.gini() else fail Miss { what: "200,000 classes into 16: no Gini" }
-  if (few.classes().size, few.count, few.total) != (8, 200_000, 19_999_900_000)
+  if (few.classes().size, few.count, few.total) != (9, 200_000, 19_999_900_000)
+      or few.classes()[0].largest != 0
       or not (gini.low() <= 0.333335 <= gini.high()) {
     fail Miss { what: "200,000 classes into 16: answers" }
   }
