@@ -172,6 +172,22 @@ fn check_tier_table() {
   expect_text("at least 100,000", summary.with_at_least(100_000).members.text(), "9343 to 10517")
 }
 
+// The owner's month in which only 4 in 10 paid.
+fn check_payers(name: Str, summarize: fn([Int]) -> Summary fails concentration.Refusal) {
+  amounts = List.filled_by(members, at => if at % 10 < 6 { 0 } else { 1 + scattered(at) })
+  summary = summarize(amounts)
+  payers = summary.with_at_least(1)
+  expect_text("{name}, the payers", payers.members.text(), "400000")
+  expect_text("{name}, their holding", payers.held.text(), "200000590496")
+  expect_text("{name}, the whole total", summary.fewest_for(Fraction(1, 1)).text(), "400000")
+  expect_text("{name}, rank 400,001", summary.amount_at(400_001)?.text() else "none", "0")
+  expect_text("{name}, Gini", summary.gini()?.decimal() else "none", "0.7333 to 0.7334")
+
+  halves = summary.tier_table([Fraction(1, 2)])
+  expect_text("{name}, the top half's entry", halves[0].entry_amount?.text() else "none", "0")
+  expect_text("{name}, the bottom half", halves[1].held.text(), "0")
+}
+
 fn expect_text(name: Str, found: Str, expected: Str) {
   if found != expected { fail Miss { what: "{name}: {found}, and not {expected}" } }
 }
@@ -196,4 +212,6 @@ fn main() {
 
   check_exports()
   check_tier_table()
+  check_payers("added", all => summary_of(all))
+  check_payers("merged in turn", merged_in_turn)
 }
