@@ -1,6 +1,9 @@
 // The classes of a summary. Members who have the same amount share a class, at no loss.
 import ./joining
-import ./size_class { SizeClass, covers, have_no_repeats, have_only, is_as_coarse, totals_fit }
+import ./size_class {
+  SizeClass, adds_no_zeros, are_unmixed, covers, have_no_repeats, have_only, is_as_coarse,
+  keeps_zeros_apart, totals_fit,
+}
 
 pub type ClassSet {
   pub readonly items: List<SizeClass> = [],  // These are in no particular order.
@@ -21,6 +24,7 @@ internal fn ClassSet.insert_all(edit self, classes: [SizeClass]) {
   claim covers(@items, old @items + classes) and @items.size <= old @items.size + classes.size
   claim covers(old @items + classes, @items)  // No certainty is lost.
   claim is_as_coarse(@items, old @items + classes)
+  claim keeps_zeros_apart(@items, old @items + classes)
   claim if have_no_repeats(old @items + classes) { @items == old @items + classes }
   claim every distinct: List<Int> {
     if have_only(old @items, distinct) and have_only(classes, distinct) {
@@ -32,6 +36,7 @@ internal fn ClassSet.insert_all(edit self, classes: [SizeClass]) {
     invariant covers(@items, old @items + classes[..at]) and @items.size <= old @items.size + at
     invariant covers(old @items + classes[..at], @items)
     invariant is_as_coarse(@items, old @items + classes[..at])
+    invariant keeps_zeros_apart(@items, old @items + classes[..at])
     invariant if have_no_repeats(old @items + classes) { @items == old @items + classes[..at] }
     invariant every distinct: List<Int> {
       if have_only(old @items, distinct) and have_only(classes, distinct) {
@@ -58,6 +63,7 @@ fn ClassSet.insert(edit self, class: SizeClass) {
   claim covers(@items, old @items + [class]) and @items.size <= old @items.size + 1
   claim covers(old @items + [class], @items)
   claim is_as_coarse(@items, old @items + [class])
+  claim keeps_zeros_apart(@items, old @items + [class])
   claim if have_no_repeats(old @items + [class]) { @items == old @items + [class] }
   claim every distinct: List<Int> {
     if have_only(old @items, distinct) and have_only([class], distinct) {
@@ -85,6 +91,7 @@ internal fn ClassSet.make_room(edit self, max_classes: Int) {
   proved require totals_fit(@items)
   claim covers(@items, old @items) and @items.size <= max_classes
   claim is_as_coarse(@items, old @items)
+  claim if max_classes >= 2 { keeps_zeros_apart(@items, old @items) }
   claim if old @items.size <= max_classes { identical(self, old self) }
   claim every distinct: List<Int> {
     if distinct.size <= max_classes and have_only(old @items, distinct) {
@@ -102,6 +109,10 @@ internal fn ClassSet.make_room(edit self, max_classes: Int) {
     joining.join_down_to(replace(edit @items, []), target)
   }
 
+  prove if max_classes >= 2 { keeps_zeros_apart(kept, old @items) } by {
+    setting_aside_keeps_zeros_apart(old self, kept)
+  }
+
   @place_of_amount = Map()  // Clearing it would keep all the memory that a large merge took.
   @insert_all(kept)
 }
@@ -111,6 +122,35 @@ proof fn each_amount_has_one_class(set: ClassSet, distinct: [Int]) {
   claim set.items.size <= distinct.size
 
   pigeonhole(set.items, class => Int(class.smallest), distinct)
+}
+
+// There's at most one class of 0, so none is among those that are joined.
+proof fn setting_aside_keeps_zeros_apart(set: ClassSet, kept: [SizeClass]) {
+  require if set.place_of_amount.get(0) is some(at) {
+    kept.first() == set.items[at] and adds_no_zeros(kept[1..], set.items.without(at))
+  } else {
+    adds_no_zeros(kept, set.items)
+  }
+
+  claim keeps_zeros_apart(kept, set.items)
+
+  if set.place_of_amount.get(0) is some(at) {
+    joining_others_mixes_nobody(kept[1..], set.items.without(at))
+    prove kept == [set.items[at]] + kept[1..]
+  } else {
+    joining_others_mixes_nobody(kept, set.items)
+  }
+}
+
+proof fn joining_others_mixes_nobody(joined: [SizeClass], others: [SizeClass]) {
+  require adds_no_zeros(joined, others), every class in others { class.largest > 0 }
+  claim keeps_zeros_apart(joined, others)
+
+  prove others.count(class => class.largest == 0) == 0
+  prove every class in joined { class.largest > 0 }
+  prove size_class.zeros_apart_in(joined) == 0
+  prove size_class.zeros_apart_in(others) == 0
+  prove if are_unmixed(others) { others.count(class => class.smallest == 0) == 0 }
 }
 
 proof fn joining_in_place_is_coarser(

@@ -21,8 +21,8 @@ import ./population {
 }
 import ./ranks
 import ./size_class {
-  can_be_dealt, count_of, covers, have_no_repeats, have_only, is_as_coarse, least_excess_of,
-  most_excess_of, sum_of, totals_fit,
+  are_unmixed, can_be_dealt, count_of, covers, have_no_repeats, have_only, is_as_coarse,
+  keeps_zeros_apart, least_excess_of, most_excess_of, sum_of, totals_fit, zeros_apart_in,
 }
 import ./tiers { are_cut_at, members_in }
 
@@ -72,6 +72,7 @@ pub fn Summary.new(max_classes: ClassLimit = 256) -> Summary {
   claim result.count == 0 and result.total == 0 and result.max_classes == max_classes
   claim result.describes([])
   claim result.could_be([])
+  claim result.zeros_apart() == 0 and result.is_unmixed()
   claim every distinct: List<Int> { result.is_exact_among(distinct) }
 
   Summary { max_classes, count: 0, total: 0, set: ClassSet.new() }
@@ -107,6 +108,13 @@ pub fn Summary.add(edit self, amount: Int) fails Refusal {
   claim if succeeds and old @set.items.size < @max_classes {
     covers(old @set.items + [SizeClass.of_one(amount)], @set.items)
   }
+
+  // A member with 0 goes into the class of 0, which is never joined to another.
+  claim if succeeds and @max_classes >= 2 {
+    @zeros_apart() == (old self).zeros_apart() + if amount == 0 { 1 } else { 0 }
+  }
+
+  claim if @max_classes >= 2 and (old self).is_unmixed() { @is_unmixed() }
 
   if amount < 0 { fail :negative_amount(amount) }
   @add_classes([SizeClass.of_one(amount)], 1, amount)
@@ -157,6 +165,13 @@ pub fn Summary.merge(edit self, other: Summary) fails Refusal {
     covers(old @set.items + other.set.items, @set.items)
   }
 
+  // The two classes of 0 become one, which is never joined to another.
+  claim if succeeds and @max_classes >= 2 {
+    @zeros_apart() == (old self).zeros_apart() + other.zeros_apart()
+  }
+
+  claim if @max_classes >= 2 and (old self).is_unmixed() and other.is_unmixed() { @is_unmixed() }
+
   @add_classes(other.set.items, other.count, other.total)
 }
 
@@ -164,6 +179,9 @@ fn Summary.add_classes(edit self, classes: [SizeClass], count: Count, total: Amo
   proved require count == count_of(classes) and total == sum_of(classes)
   claim if succeeds { covers(@set.items, old @set.items + classes) }
   claim if succeeds { is_as_coarse(@set.items, old @set.items + classes) }
+  claim if succeeds and @max_classes >= 2 {
+    keeps_zeros_apart(@set.items, old @set.items + classes)
+  }
 
   new_count = @count.checked_add(count) else fail :too_many_members
   new_total = @total.checked_add(total) else fail :total_too_large
@@ -507,6 +525,12 @@ pub spec fn Summary.could_have_at(self, rank: Int, amount: Int) -> Bool {
 pub spec fn Summary.is_exact_among(self, distinct: [Int]) -> Bool {
   have_only(@set.items, distinct)
 }
+
+// How many members the class of 0 has.
+pub spec fn Summary.zeros_apart(self) -> Int { zeros_apart_in(@set.items) }
+
+// Whether no class mixes 0 with larger amounts.
+pub spec fn Summary.is_unmixed(self) -> Bool { are_unmixed(@set.items) }
 
 // Whether the summary has just these classes. If someone else wrote them, two may have the same
 // single amount, and those are joined at no loss.

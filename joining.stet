@@ -1,8 +1,8 @@
 // Makes room among size classes, by joining the neighbors that cost them all the least certainty.
 import ./gaps { Gaps }
 import ./size_class {
-  SizeClass, count_of, covers, gap_of, is_as_coarse, least_excess_of, most_excess_of, sum_of,
-  totals_fit,
+  SizeClass, adds_no_zeros, count_of, covers, gap_of, is_as_coarse, least_excess_of, most_excess_of,
+  sum_of, totals_fit,
 }
 
 part proofs/joining
@@ -61,6 +61,7 @@ internal fn join_down_to(take classes: List<SizeClass>, target: Int) -> List<Siz
   proved require totals_fit(classes)
   claim result.size == min((old classes).size, target)
   claim covers(result, old classes) and is_as_coarse(result, old classes)
+  claim adds_no_zeros(result, old classes)
 
   sort_by_size(edit classes)
   proof size_class.reordering_is_as_coarse(classes, old classes)
@@ -69,6 +70,7 @@ internal fn join_down_to(take classes: List<SizeClass>, target: Int) -> List<Siz
     invariant classes_in(row.places).size == classes.size - joins
       and covers(classes_in(row.places), classes)
     invariant is_as_coarse(classes_in(row.places), classes)
+    invariant adds_no_zeros(classes_in(row.places), classes)
 
     // So the heap can't run out while there are two classes.
     invariant every at in 0..row.places.size { row.is_proposed(at) }
@@ -85,6 +87,7 @@ internal fn join_all_but(take classes: List<SizeClass>, at: Size, target: Int) -
   proved require totals_fit(classes) and at < classes.size
   claim result.size == 1 + min((old classes).size - 1, target) and result[0] == (old classes)[at]
   claim covers(result, old classes) and is_as_coarse(result, old classes)
+  claim adds_no_zeros(result[1..], (old classes).without(at))
 
   aside = classes.remove(at)  // The others have to stay in order, since that settles ties.
   var kept = join_down_to(classes, target)
@@ -210,6 +213,7 @@ fn Row.join_cheapest(edit self) {
   claim classes_in(@places).size == classes_in(old @places).size - 1
   claim covers(classes_in(@places), classes_in(old @places)) and identical(@gaps, old @gaps)
   claim is_as_coarse(classes_in(@places), classes_in(old @places))
+  claim adds_no_zeros(classes_in(@places), classes_in(old @places))
   claim any first in 0..@places.size {
     is_cheapest(old @places, old @links, @gaps, first)
       and (old @links)[first].next is some(second)
@@ -258,6 +262,7 @@ fn join_places(edit places: [SizeClass?], left: Size, right: Size) {
   claim classes_in(places).size == classes_in(old places).size - 1
   claim covers(classes_in(places), classes_in(old places))
   claim is_as_coarse(classes_in(places), classes_in(old places))
+  claim adds_no_zeros(classes_in(places), classes_in(old places))
 
   proof emptying_removes_one(places, right)
   second = places[right].take() else panic("a pair has two classes")
@@ -270,6 +275,9 @@ fn join_places(edit places: [SizeClass?], left: Size, right: Size) {
   proof size_class.reordering_is_as_coarse(others + [first] + [second], classes_in(old places))
   proof size_class.joining_is_coarser(others, first, second, joined)
   proof size_class.reordering_is_as_coarse(classes_in(places), others + [joined])
+  prove adds_no_zeros(others + [first] + [second], classes_in(old places))
+  prove adds_no_zeros(others + [joined], others + [first] + [second])
+  prove adds_no_zeros(classes_in(places), others + [joined])
 }
 
 // Whether the summary's gap would still be an Int after this join.
