@@ -336,6 +336,24 @@ pub fn Summary.fewest_for(self, share: Fraction) -> Bounds fails FractionRefusal
   claim if succeeds { is_fewest_for(@upper_curve().amounts(), result.low, share) }
   claim if succeeds { is_fewest_for(@lower_curve().amounts(), result.high, share) }
 
+  // It takes just the payers to hold the whole total.
+  claim if succeeds and @is_unmixed() and share.numerator == share.denominator {
+    result.low == result.high == @sure_payers()
+  } by {
+    whole_total_takes_the_payers(
+      self,
+      Members { amounts: @upper_curve().amounts() },
+      result.low,
+      share,
+    )
+    whole_total_takes_the_payers(
+      self,
+      Members { amounts: @lower_curve().amounts() },
+      result.high,
+      share,
+    )
+  }
+
   share.check()
   Bounds { low: @upper_curve().fewest_for(share), high: @lower_curve().fewest_for(share) }
 }
@@ -363,6 +381,10 @@ pub fn Summary.with_at_least(self, amount: Int) -> Group {
   claim is_share(result.share, result.held, @total)
   claim if @is_exact() {
     result.members.low == result.members.high and result.held.low == result.held.high
+  }
+
+  claim if @is_unmixed() and amount == 1 {
+    result.members.low == result.members.high == @sure_payers()
   }
 
   claim every all: Members {
@@ -404,11 +426,24 @@ pub fn Summary.tier_table(self, cuts: [Fraction]) -> List<Tier> fails FractionRe
     every tier in result { 0 <= tier.held.low <= tier.held.high <= @total }
   }
 
+  // Nor is a tier that's wholly below the last payer said to hold anything.
+  claim if succeeds and @is_unmixed() {
+    every at, tier in result {
+      members_in(result[..at]) < @sure_payers() or tier.held.high == 0
+    }
+  }
+
   fraction.check_cuts(cuts)
   classes = @classes()  // They're scanned many times, which is quicker in order.
   found = tiers.table_of(classes, cuts)
   prove every at, tier in found { tier.is_right_for(@set.items, members_in(found[..at])) } by {
     tiers.order_of_classes_is_ignored(tier, classes, @set.items, members_in(found[..at]))
+  }
+
+  prove every at, tier in found {
+    if @is_unmixed() and members_in(found[..at]) >= @sure_payers() { tier.held.high == 0 }
+  } by {
+    tier_below_the_payers_holds_nothing(self, tier, members_in(found[..at]))
   }
 
   found
@@ -532,6 +567,11 @@ pub spec fn Summary.zeros_apart(self) -> Int { zeros_apart_in(@set.items) }
 // Whether no class mixes 0 with larger amounts.
 pub spec fn Summary.is_unmixed(self) -> Bool { are_unmixed(@set.items) }
 
+// How many members are in classes in which everyone has at least 1.
+pub spec fn Summary.sure_payers(self) -> Int {
+  count_of(@set.items.filter(class => class.smallest >= 1))
+}
+
 // Whether the summary has just these classes. If someone else wrote them, two may have the same
 // single amount, and those are joined at no loss.
 spec fn Summary.is_read_from(self, max_classes: Int, classes: [SizeClass]) -> Bool {
@@ -582,5 +622,43 @@ proof fn possible_members_are_described(summary: Summary, amounts: [Int]) {
       <= most_excess_of(classes, threshold)
   } by {
     size_class.dealt_excess_is_within_limits(amounts, classes, threshold)
+  }
+}
+
+proof fn sure_payers_hold_the_total(summary: Summary, ranked: Members, members: Int) {
+  require summary.is_unmixed(), summary.could_rank(ranked), members >= 0
+  claim ranked.amounts.sum() == summary.total
+  claim (top(ranked.amounts, members) >= summary.total) == (members >= summary.sure_payers())
+
+  payers = summary.with_at_least(1).members
+  prove payers.low <= count_from(ranked.amounts, 1) <= payers.high
+  possible_members_are_described(summary, ranked.amounts)
+  population.payers_hold_the_total(ranked.amounts, members)
+}
+
+proof fn whole_total_takes_the_payers(
+  summary: Summary,
+  ranked: Members,
+  fewest: Int,
+  whole: Fraction,
+) {
+  require summary.is_unmixed(), summary.could_rank(ranked)
+  require whole.numerator == whole.denominator >= 1, is_fewest_for(ranked.amounts, fewest, whole)
+  claim fewest == summary.sure_payers()
+
+  sure_payers_hold_the_total(summary, ranked, fewest)
+  sure_payers_hold_the_total(summary, ranked, summary.sure_payers())
+}
+
+proof fn tier_below_the_payers_holds_nothing(summary: Summary, tier: Tier, above: Int) {
+  require summary.is_unmixed(),
+    tier.is_right_for(summary.set.items, above),
+    above >= summary.sure_payers()
+  claim tier.held.high == 0
+
+  prove every ranked: Members {
+    if summary.could_rank(ranked) { top(ranked.amounts, above) >= summary.total }
+  } by {
+    sure_payers_hold_the_total(summary, ranked, above)
   }
 }

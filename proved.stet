@@ -5,7 +5,7 @@ import json
 import ./concentration { Bounds, ClassLimit, Count, Curve, Fraction, RatioBounds, Summary, Tier }
 import ./fraction { are_cuts }
 import ./population {
-  Members, are_amounts, excess, is_fewest_for_half, is_ranked, pair_differences, top,
+  Members, are_amounts, count_from, excess, is_fewest_for_half, is_ranked, pair_differences, top,
 }
 import ./tiers { are_cut_at, members_in }
 
@@ -14,6 +14,7 @@ pub fn summarize(shards: [List<Int>], max_classes: ClassLimit) -> Summary {
   claim if can_be_summarized(everyone(shards)) { succeeds }
   claim if succeeds { result.describes(everyone(shards)) }
   claim if succeeds { result.could_be(everyone(shards)) }
+  claim if succeeds and max_classes >= 2 { result.is_unmixed() }
 
   // It's exact if there are no more distinct amounts than classes.
   claim every distinct: List<Int> {
@@ -27,6 +28,7 @@ pub fn summarize(shards: [List<Int>], max_classes: ClassLimit) -> Summary {
     invariant whole.describes(everyone(shards[..done]))
     invariant whole.could_be(everyone(shards[..done]))
     invariant whole.max_classes == max_classes
+    invariant max_classes == 1 or whole.is_unmixed()
     invariant every distinct: List<Int> {
       if distinct.size <= max_classes and are_among(shards, distinct) {
         whole.is_exact_among(distinct)
@@ -39,6 +41,7 @@ pub fn summarize(shards: [List<Int>], max_classes: ClassLimit) -> Summary {
       invariant part.describes(shard[..at])
       invariant part.could_be(shard[..at])
       invariant part.max_classes == max_classes
+      invariant max_classes == 1 or part.is_unmixed()
       invariant every distinct: List<Int> {
         if distinct.size <= max_classes and are_among(shards, distinct) {
           part.is_exact_among(distinct)
@@ -118,6 +121,17 @@ pub fn tiers_hold_the_truth(
   summary = summarize(shards, max_classes)
   proof concentration.members_can_be_ranked(summary, everyone(shards), Members { amounts: ranked })
   summary.tier_table(cuts)
+}
+
+pub fn payers_are_counted_exactly(shards: [List<Int>], max_classes: ClassLimit) -> Bounds {
+  claim if can_be_summarized(everyone(shards)) { succeeds }
+  claim if succeeds and max_classes >= 2 {
+    result.low == result.high == count_from(everyone(shards), 1)
+  }
+
+  summary = summarize(shards, max_classes)
+  prove summary.could_be(Members { amounts: everyone(shards) }.amounts)
+  summary.with_at_least(1).members
 }
 
 // The harm that must never happen, with no ranking in it: however a group is picked from the

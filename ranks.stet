@@ -46,14 +46,14 @@ internal fn at_least(classes: [SizeClass], amount: Int, end: End) -> Point {
   claim result.held <= sum_of(classes)
   claim is_never_passed(classes, amount, end, result.members, result.held)
   claim is_reached(classes, amount, result.members, result.held)
-  claim if have_single_amounts(classes) {
+  claim if parts_no_class(amount, classes) {
     is_whole_classes(classes, amount, result.members, result.held)
   }
 
   var members = 0, held = 0
   for at, class in classes {
     invariant 0 <= members <= count_of(classes[..at]) and 0 <= held <= sum_of(classes[..at])
-    invariant if have_single_amounts(classes) {
+    invariant if parts_no_class(amount, classes) {
       is_whole_classes(classes[..at], amount, members, held)
     }
 
@@ -183,6 +183,11 @@ internal spec fn is_end_at_rank(classes: [SizeClass], rank: Int, end: End, amoun
   holds and any all: Members {
     could_rank(classes, all) and all.amounts.get(rank - 1) == amount
   }
+}
+
+// Whether in each class, everyone has at least the amount or nobody does.
+internal spec fn parts_no_class(amount: Int, classes: [SizeClass]) -> Bool {
+  every class in classes { amount <= class.smallest or amount > class.largest }
 }
 
 // Whether the group is just the classes whose members all have at least the amount.

@@ -153,6 +153,7 @@ pub spec fn Tier.is_right_for(self, classes: [SizeClass], above: Int) -> Bool {
     and (@entry_amount is none) == (@members == 0)
     and (not have_single_amounts(classes) or @bounds_meet())
     and @is_tight(classes, above)
+    and (@held.high == 0 or could_leave_some(classes, above))
     and every ranked: Members {
       if could_rank(classes, ranked) { @holds_the_truth(ranked.amounts, above) }
     }
@@ -191,6 +192,13 @@ spec fn Tier.is_tight(self, classes: [SizeClass], above: Int) -> Bool {
 spec fn could_hold(classes: [SizeClass], above: Int, last: Int, held: Int) -> Bool {
   any ranked: Members {
     could_rank(classes, ranked) and held_in(ranked.amounts, above, last) == held
+  }
+}
+
+// Whether the top `members` could hold less than the total.
+internal spec fn could_leave_some(classes: [SizeClass], members: Int) -> Bool {
+  any ranked: Members {
+    could_rank(classes, ranked) and top(ranked.amounts, members) < sum_of(classes)
   }
 }
 

@@ -91,6 +91,20 @@ pub proof fn rank_goes_by_count(ranked: [Int], rank: Int, least: Int) {
   claim (ranked[rank - 1] >= least) == (count_from(ranked, least) >= rank)
 }
 
+// A top group holds the whole total just if it has everyone who has at least 1.
+pub proof fn payers_hold_the_total(ranked: [Int], members: Int) {
+  require is_ranked(ranked), are_amounts(ranked), members >= 0
+  claim (top(ranked, members) >= ranked.sum()) == (members >= count_from(ranked, 1))
+
+  if members < ranked.size {
+    rank_goes_by_count(ranked, members + 1, 1)
+    prove ranked.sum() == top(ranked, members) + ranked[members..].sum()
+    prove if ranked[members] == 0 {
+      every amount in ranked[members..] { amount == 0 }
+    }
+  }
+}
+
 // An insertion sort, for any number of members.
 pub spec fn in_rank_order(amounts: [Int]) -> [Int] {
   claim is_ranked(result) and is_permutation(amounts, result)
