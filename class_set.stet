@@ -136,21 +136,14 @@ proof fn setting_aside_keeps_zeros_apart(set: ClassSet, kept: [SizeClass]) {
 
   if set.place_of_amount.get(0) is some(at) {
     joining_others_mixes_nobody(kept[1..], set.items.without(at))
-    prove kept == [set.items[at]] + kept[1..]
   } else {
-    joining_others_mixes_nobody(kept, set.items)
+    joining_others_mixes_nobody(kept, set.items)  // Likewise if there's nothing to set aside.
   }
 }
 
 proof fn joining_others_mixes_nobody(joined: [SizeClass], others: [SizeClass]) {
   require adds_no_zeros(joined, others), every class in others { class.largest > 0 }
   claim keeps_zeros_apart(joined, others)
-
-  prove others.count(class => class.largest == 0) == 0
-  prove every class in joined { class.largest > 0 }
-  prove size_class.zeros_apart_in(joined) == 0
-  prove size_class.zeros_apart_in(others) == 0
-  prove if are_unmixed(others) { others.count(class => class.smallest == 0) == 0 }
 }
 
 proof fn joining_in_place_is_coarser(

@@ -130,7 +130,6 @@ pub fn payers_are_counted_exactly(shards: [List<Int>], max_classes: ClassLimit) 
   }
 
   summary = summarize(shards, max_classes)
-  prove summary.could_be(Members { amounts: everyone(shards) }.amounts)
   summary.with_at_least(1).members
 }
 

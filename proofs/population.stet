@@ -95,14 +95,6 @@ pub proof fn rank_goes_by_count(ranked: [Int], rank: Int, least: Int) {
 pub proof fn payers_hold_the_total(ranked: [Int], members: Int) {
   require is_ranked(ranked), are_amounts(ranked), members >= 0
   claim (top(ranked, members) >= ranked.sum()) == (members >= count_from(ranked, 1))
-
-  if members < ranked.size {
-    rank_goes_by_count(ranked, members + 1, 1)
-    prove ranked.sum() == top(ranked, members) + ranked[members..].sum()
-    prove if ranked[members] == 0 {
-      every amount in ranked[members..] { amount == 0 }
-    }
-  }
 }
 
 // An insertion sort, for any number of members.
