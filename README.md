@@ -58,6 +58,28 @@ demo/main.stet shows that, with summaries that are sent as JSON and merged.
 - **To save or send a summary,** use `json.encode` or `bytes.encode`, and read it with `json.decode`
   or either `try_decode`. A class that no members could make is rejected.
 
+## How many paid
+```stet
+import stats/concentration { Summary }
+
+fn main() {
+  var month = Summary.new()
+  for i in 0..1_000_000 { month.add(if i % 10 < 6 { 0 } else { 1 + i * 7_919 % 1_000_003 }) }
+
+  payers = month.with_at_least(1).members
+  Console.print("{payers} of {month.count} paid")  // 400000 of 1000000 paid
+}
+```
+
+Members with 0 have a class of their own, which is kept apart from the payers'. So that count is
+exact, and so is `fewest_for(Fraction(1, 1))`. A tier that's wholly below the last payer holds
+exactly 0. Those with 0 still count in the ranks, the cuts, the curves and the Gini coefficient.
+
+Those answers may still be ranges if a class mixes 0 with larger amounts, since it can't be split.
+Such a class comes from one of these, and goes with it into any merge:
+- **A summary with a `max_classes` of 1,** which has no place for a second class. Allow at least 2.
+- **A summary that an earlier version saved.** Summarize its members again to count them exactly.
+
 ## The tier table
 ```stet
 import stats/concentration { Fraction, Summary }
@@ -96,28 +118,31 @@ A class's members could share its sum as evenly as its extremes allow, or as une
 in every class gives the lower curve, and the other gives the upper. Either could be the truth, so
 these classes allow no tighter bounds. When a summary has a class too many, it joins the neighbors
 that cost the whole summary the least certainty, until half are left. So a join costs more where
-other classes overlap it. The cost is an estimate, whose rule is in NOTES.md.
+other classes overlap it. The cost is an estimate, whose rule is in NOTES.md. The class of 0 is kept
+beside that half.
 
 Here is how far apart the bounds were for a million members. Each cell has the Gini's width, and
 then the widest top share's in percentage points. With 256 classes, adding a member took about a
 microsecond, and with 100,000 it took about 3 to 5. The summaries that were merged had the same
-limit as the whole, so with 1,024 classes each was exact.
+limit as the whole, so with 1,024 classes each was exact. Unless a row says how they were merged, it
+has the wider of merging them in turn and in pairs.
 
 | Amounts | 256 classes | 32 classes | 1,024 classes |
 |-|-|-|-|
 | Uniform, added one by one | 0.0001, 0.01 | 0.004, 0.8 | under 0.0001, under 0.01 |
 | Uniform, merged from 1,000 summaries | 0.0005, 0.03 | 0.03, 2.1 | under 0.0001, under 0.01 |
+| Uniform, but 6 in 10 have 0 | under 0.0001, 0.03 | 0.001, 0.3 | under 0.0001, under 0.01 |
 | Heavy-tailed, added one by one | 0.0002, 0.06 | 0.01, 4.0 | under 0.0001, 0.01 |
-| Heavy-tailed, merged from 1,000 summaries | 0.003, **3.4** | 0.08, 11 | under 0.0001, under 0.01 |
-| In a range that doubles every 50,000 | 0.0001, 0.11 | 0.005, 4.7 | under 0.0001, 0.01 |
-| 200 times smaller after the first 10,000 | 0.005, 0.5 | 0.24, 21 | 0.0002, 0.02 |
-| In four tiers, the largest first | 0.008, 0.8 | 0.20, 20 | 0.0003, 0.04 |
-| The same, merged in turn from 1,000 summaries | 0.004, 0.4 | 0.17, 17 | 0.0002, 0.02 |
+| Heavy-tailed, merged from 1,000 summaries | 0.003, **3.4** | 0.08, 11 | under 0.0001, 0.08 |
+| In a range that doubles every 50,000 | 0.0001, 0.12 | 0.005, 5.0 | under 0.0001, 0.01 |
+| 200 times smaller after the first 10,000 | 0.007, 0.7 | 0.32, 32 | 0.0002, 0.02 |
+| In four tiers, the largest first | 0.01, 1.0 | 0.24, 24 | 0.0003, 0.03 |
+| The same, merged in turn from 1,000 summaries | 0.004, 0.5 | 0.16, 16 | 0.0002, 0.02 |
 | Heavy-tailed, in sweeps (see below) | **0.44, 52** | 0.76, 80 | under 0.0001, 0.01 |
 
 **Where the bounds stay wide.** They always hold the truth, but they can be too wide to use:
 - **With few classes,** above all if the large members come first. The two tiers above were
-  uncertain by 3 points with 128 classes, and by 10 with 64.
+  uncertain by 2 points with 128 classes, and by 10 with 64.
 - **When heavy tails are merged.** The two sides' classes overlap, and the share of the top few
   stays uncertain by about 3 points.
 - **In some orders.** A class can't be split again, so one that was joined while it had few members
@@ -147,13 +172,13 @@ width, as a percentage of the real entry amount, for a million members in 256 cl
 
 | Amounts | Top 1% | Top 10% | Top half | Top 90% | Top 99% |
 |-|-|-|-|-|-|
-| Uniform, added one by one | 0.5, 0.2 | 0.7, 0.1 | 0.9, 0.4 | 6, 1.4 | **58, 26** |
-| Uniform, merged from 1,000 summaries | 0.8, 0.1 | 1.3, 0.1 | 2.7, 0.3 | 13, 1.1 | **101, 25** |
+| Uniform, added one by one | 0.5, 0.2 | 0.7, 0.1 | 0.9, 0.4 | 6, 1.4 | **40, 20** |
+| Uniform, merged from 1,000 summaries | 0.8, 0.1 | 1.3, 0.1 | 2.7, 0.3 | 13, 1.1 | **130, 25** |
 | Heavy-tailed, added one by one | 11, 2.2 | 5, 2.5 | 3.5, 1.2 | 8.5, 1.8 | 7, 0.9 |
 | Heavy-tailed, merged from 1,000 summaries | **58**, 1.4 | 27, 1.6 | 19, 1.1 | 22, 1.1 | 14, 2.1 |
-| 200 times smaller after the first 10,000 | **60, 31** | 17, 2.6 | 17, 3.2 | **118**, 18 | **786, 162** |
+| 200 times smaller after the first 10,000 | **88, 30** | 20, 1.9 | 15, 4.0 | **141**, 19 | **652, 232** |
 
-In the last cell, it really takes 50 to get in, and 256 classes say 0 to 393.
+In the last cell, it really takes 50 to get in, and 256 classes say 1 to 327.
 
 ## What's proved
 For any amounts, after any adds and merges:
@@ -169,6 +194,11 @@ For any amounts, after any adds and merges:
 - The classes allow no tighter bounds, but for the holding and share of a tier with members above
   and below it. Each end is the exact answer for some members who can be dealt into exactly the
   classes.
+- With a `max_classes` of 2 or more, the class of 0 never loses a member. It gains each 0 that's
+  added, and the class of 0 of each summary that's merged in. No class mixes 0 with larger amounts,
+  unless such a class was read or merged in.
+- If no class mixes them, the bounds meet on how many have at least 1, and on the fewest who hold
+  the whole total. A tier that's wholly below the last payer then holds exactly 0.
 - A fraction or a list of cuts is refused just for the reasons above.
 - When every class holds a single distinct amount, the bounds meet. A summary stays that way until
   it has more distinct amounts than `max_classes`, or an inexact one is merged into it. Even after
@@ -182,7 +212,8 @@ For any amounts, after any adds and merges:
 - The text of `percent` and `decimal` has the nearest numbers with that many places that enclose the
   bounds, so it still holds the truth.
 - Each join that makes room loses no more than any other two neighbors' would at that moment, by the
-  estimate in NOTES.md, which is taken where the joined class's gap is widest.
+  estimate in NOTES.md, which is taken where the joined class's gap is widest. A class of 0 that's
+  set aside is nobody's neighbor.
 - No call of this package panics or runs forever, even at the largest count and total. That leaves
   out running out of memory, and the code of `json` and `bytes` themselves.
 
@@ -200,6 +231,8 @@ These are only tested:
 - that making room as a whole follows NOTES.md, which is compared with a plain version. That covers
   leaving half the classes, which of them are neighbors, and which amount is taken if a gap is
   widest at several. How far apart the bounds then are, as in the tables above, is only measured;
+- that a summary in which nobody has 0 gets the same classes as in the version before, and that a
+  class of 0 that's set aside doesn't change which of the others are joined;
 - that a summary which an earlier version saved gives the same answers;
 - that a middle tier's holding is no wider than the two limits above;
 - that `low()` and `high()` are the nearest floats to the fractions, as are `shares()` beyond 2^53;
