@@ -181,45 +181,54 @@ width, as a percentage of the real entry amount, for a million members in 256 cl
 In the last cell, it really takes 50 to get in, and 256 classes say 1 to 327.
 
 ## What's proved
-For any amounts, after any adds and merges:
+All of this holds for any amounts, after any adds and merges.
+
+**The bounds hold the truth.**
 - The count and the total are exact, and there are never more than `max_classes` classes.
+- The real members can be split into groups that have exactly the classes' counts, sums and
+  extremes.
 - What any top group really holds, and its share, lie within their bounds and between the curves.
-- The real members can be dealt into groups that make exactly the summary's classes.
 - The real Gini coefficient lies within its bounds. So do the fewest who hold half or any other
   fraction, the amount at any rank, and the number, holding and share of those with at least an
   amount.
 - Every member is in exactly one tier, and each cut falls exactly where it should. A tier's real
   holding, running holding, shares and entry amount lie within their bounds. Only an empty tier has
   no entry amount, and no tier's bounds go below 0 or above the total.
-- The classes allow no tighter bounds, but for the holding and share of a tier with members above
-  and below it. Each end is the exact answer for some members who can be dealt into exactly the
-  classes.
-- With a `max_classes` of 2 or more, the class of 0 never loses a member. It gains each 0 that's
-  added, and the class of 0 of each summary that's merged in. No class mixes 0 with larger amounts,
-  unless such a class was read or merged in.
-- If no class mixes them, the bounds meet on how many have at least 1, and on the fewest who hold
-  the whole total. A tier that's wholly below the last payer then holds exactly 0.
-- A fraction or a list of cuts is refused just for the reasons above.
-- When every class holds a single distinct amount, the bounds meet. A summary stays that way until
-  it has more distinct amounts than `max_classes`, or an inexact one is merged into it. Even after
-  that, an add or a merge loses no certainty if there's a free place for each class that it brings.
-- An add or a merge is refused only for the reasons above, and then changes nothing.
-- A summary that's written as JSON or bytes reads back equal to what it was. It has the same count
-  and total, and bounds the same members, so all of this holds after merging it too.
+- `percent` and `decimal` round the low end down and the high end up, and no further than they must,
+  so the text still holds the truth.
 - A curve's `points()` are its two ends and all its corners, in order, and nothing else. Straight
   lines between them are right for every top group. Its `shares()` run from exactly (0, 0) to
   exactly (1, 1). For a count and a total up to 2^53, they're the points divided by those.
-- The text of `percent` and `decimal` has the nearest numbers with that many places that enclose the
-  bounds, so it still holds the truth.
-- Each join that makes room loses no more than any other two neighbors' would at that moment, by the
-  estimate in NOTES.md, which is taken where the joined class's gap is widest. A class of 0 that's
-  set aside is nobody's neighbor.
-- No call of this package panics or runs forever, even at the largest count and total. That leaves
-  out running out of memory, and the code of `json` and `bytes` themselves.
 
-That last proof doesn't carry over to a program with its own `must not panic`, which is refused when
-it calls `add` or `merge`, or asks for a curve or any bounds. Write `must only panic explicitly`
-there, and it's accepted.
+**The bounds are as tight as the classes allow.**
+- Each end of a bound is the true answer for some members who would make the same classes. The
+  exception is the holding and share of a tier with members both above and below it.
+- When every class holds a single distinct amount, the bounds meet. A summary stays that way until
+  it has more distinct amounts than `max_classes`, or an inexact one is merged into it.
+- Even after that, an add or a merge loses no certainty if there's a free place for each class that
+  it brings. That's proved for the curves, and so for the top shares, the Gini coefficient and the
+  fewest who hold a fraction. It isn't proved for `amount_at`, `with_at_least` or entry amounts.
+- When a summary makes room, each join is of the two neighbors that cost the least certainty at that
+  moment, by the estimate in NOTES.md. The rest of making room is only tested, as below.
+
+**Those who have nothing are kept apart.**
+- With a `max_classes` of 2 or more, the class of 0 never loses a member. It gains each 0 that's
+  added, and the class of 0 of each summary that's merged in. No class mixes 0 with larger amounts,
+  unless such a class was read or merged in.
+- If no class mixes them, the number who have at least 1 is exact, and so is the fewest who hold the
+  whole total. A tier that's wholly below the last payer then holds exactly 0.
+
+**Refusals, saving and crashes.**
+- An add, a merge, a fraction or a list of cuts is refused exactly when the first section says that
+  it fails. A refused add or merge changes nothing.
+- A summary that's written as JSON or bytes reads back equal to what it was, so all of this holds
+  for the copy too, and after merging it.
+- No call of this package panics or runs forever, even at the largest count and total. That leaves
+  out an argument outside its type (see below), running out of memory, and the code of `json` and
+  `bytes` themselves.
+
+Even so, the compiler refuses a program with its own `must not panic` that calls `add` or `merge`,
+or asks for a curve or any bounds. Write `must only panic explicitly` there, and it's accepted.
 
 These are checked at run time:
 - An argument outside its type panics in the caller: a negative `members`, a `max_classes` under 1,
@@ -228,9 +237,9 @@ These are checked at run time:
   summary that was altered into another possible one is believed.
 
 These are only tested:
-- that making room as a whole follows NOTES.md, which is compared with a plain version. That covers
-  leaving half the classes, which of them are neighbors, and which amount is taken if a gap is
-  widest at several. How far apart the bounds then are, as in the tables above, is only measured;
+- that making room as a whole follows NOTES.md: that half the classes are left, which of them are
+  neighbors, and the amount at which a join's cost is estimated if several tie. How far apart the
+  bounds then are, as in the tables above, is only measured;
 - that a summary in which nobody has 0 gets the same classes as in the version before, and that a
   class of 0 that's set aside doesn't change which of the others are joined;
 - that a summary which an earlier version saved gives the same answers;
