@@ -513,6 +513,17 @@ fn small_summary(seed: u32) -> Summary {
   summary
 }
 
+test "a curve answers for any top group, from nobody to more than everybody" {
+  groups: List<Count> = [0, 1, 2, 3, 4, 5, 6, 7, Int.max_value()]
+  lower = one_class().lower_curve()
+  upper = one_class().upper_curve()
+  expect groups.map(top => lower.held_by_top(top)) == [0, 100, 135, 170, 205, 240, 250, 250, 250]
+  expect groups.map(top => upper.held_by_top(top)) == [0, 100, 200, 220, 230, 240, 250, 250, 250]
+  for empty in [Summary.new().lower_curve(), Summary.new().upper_curve()] {
+    expect groups.all(top => empty.held_by_top(top) == 0)
+  }
+}
+
 test "the fewest who hold a fraction of the total" {
   expect ten_members().fewest_for(Fraction(4, 5)) == exactly(2)
   expect ten_members().fewest_for(Fraction(801, 1_000)) == exactly(3)

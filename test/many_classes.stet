@@ -1,10 +1,13 @@
 // Makes room among very many classes. That would take minutes if each join looked at all the
-// classes, or at all those that overlap it. It also times their tier table.
+// classes, or at all those that overlap it. It also times their curves and their tier table.
 import concentration { ClassLimit, Fraction, Summary }
 import random
 
 // A built program has 10 seconds. A script is built without optimizing, and runs beside the others.
 const time_limit = 30s
+
+// For asking two curves about all of their corners. Even a script is well within it.
+const corners_time_limit = 2s
 
 data Miss { what: Text }
 
@@ -37,6 +40,34 @@ fn merged_into_16(large: Summary) -> Summary {
   summary
 }
 
+// Asks both curves about the top group at each of their corners.
+fn check_corners(summary: Summary) {
+  lower = summary.lower_curve()
+  upper = summary.upper_curve()
+  groups = (lower.points() + upper.points()).map(point => point.members).sorted()
+  if groups.size != 426_455
+      or lower.held_by_top(200_000) != 179_999_947_487
+      or upper.held_by_top(200_000) != 179_999_947_529 {
+    fail Miss { what: "corners: not the owner's case" }
+  }
+
+  var shuffled = copy groups, rng = random.new(1)
+  rng.shuffle(edit shuffled)
+  for (name, order) in [("down", groups), ("up", groups.reversed()), ("shuffled", shuffled)] {
+    start = Clock.monotonic()
+    var widest = 0
+    for members in order {
+      widest = max(widest, upper.held_by_top(members) - lower.held_by_top(members))
+      if Clock.monotonic() - start > corners_time_limit {
+        fail Miss { what: "corners, {name}: too slow" }
+      }
+    }
+
+    Console.print("corners, {name}: in {Clock.monotonic() - start}")
+    if widest != 235 { fail Miss { what: "corners, {name}: {widest} apart" } }
+  }
+}
+
 fn check_percentiles(summary: Summary, ranked: [Int]) {
   start = Clock.monotonic()
   tiers = summary.tier_table(List.filled_by(99, at => Fraction(at + 1, 100)))
@@ -67,6 +98,7 @@ fn main() {
     fail Miss { what: "100,000 classes: answers" }
   }
 
+  check_corners(many)
   check_percentiles(many, scattered.sorted().reversed())
 
   few = timed(
