@@ -1,4 +1,5 @@
 // A population whose amounts are all known, ranked from the largest amount to the smallest.
+import cost
 import ./bounds { nearest_float }
 import ./fraction { Fraction }
 import ./population {
@@ -7,6 +8,10 @@ import ./population {
 }
 
 part proofs/curve
+
+// A curve is built once and asked many times, so no lookup may take more steps than a binary search
+// of the longest list that there could be.
+const max_search_steps = 64
 
 pub type Amount = Int where it >= 0
 pub type Count = Int where it >= 0
@@ -54,6 +59,7 @@ internal fn Curve.of(take runs: List<Run>) -> Curve {
 // Returns what the top `members` hold, which is the total if there aren't that many.
 pub fn Curve.held_by_top(self, members: Count) -> Amount {
   claim result == top(@amounts(), members) and result <= @total
+  claim cost.steps() <= max_search_steps
 
   var left = members, held = 0
   for at, run in @runs {
@@ -210,6 +216,7 @@ internal fn ExcessTable.of(take curve: Curve) -> ExcessTable {
 
 internal fn ExcessTable.over(self, threshold: Amount) -> Amount {
   claim result == excess(@amounts(), threshold)
+  claim cost.steps() <= max_search_steps
 
   at = @runs.partition_point(run => run.amount > threshold)
   proof runs_give_excess(@runs, threshold)
