@@ -29,6 +29,7 @@
 15. Making room keeps the class of those who have nothing apart from the rest, if I allowed at least
     2 classes.
 16. A summary in which nobody has 0 gets the same classes and answers as it would without rule 15.
+17. A question to a curve that I've already built stays quick as its classes grow.
 
 ## Other rules
 - **Certainty** is measured by the gap between the curves. A class's *gap at an amount* is what its

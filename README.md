@@ -49,7 +49,9 @@ demo/main.stet shows that, with summaries that are sent as JSON and merged.
   two thirds reads `66.6% to 66.7%`.
 - **Ranks** start from 1, the largest first. Equal amounts take consecutive ranks.
 - **A curve** starts from the largest amounts, so it's a Lorenz curve turned half a circle. It has
-  `held_by_top(members)`, its corners as `points()`, and those as cumulative `shares()`.
+  `held_by_top(members)`, its corners as `points()`, and those as cumulative `shares()`. To ask
+  about many top groups, build the curves once. Asking one takes under a microsecond, in any order,
+  even with a million classes. Building one, or listing its corners, goes by the number of classes.
 - **`add` and `merge` fail** with a `Refusal` if an amount is negative, or if the count or the total
   would pass 2^63 - 1.
 - **`fewest_for` and `tier_table` fail** with a `FractionRefusal` if a fraction is outside 0 to 1 or
@@ -199,6 +201,9 @@ All of this holds for any amounts, after any adds and merges.
 - A curve's `points()` are its two ends and all its corners, in order, and nothing else. Straight
   lines between them are right for every top group. Its `shares()` run from exactly (0, 0) to
   exactly (1, 1). For a count and a total up to 2^53, they're the points divided by those.
+
+**A curve answers quickly.** Once it's built, its `held_by_top` takes at most 64 steps, whatever its
+size. A step is about one pass of a loop.
 
 **The bounds are as tight as the classes allow.**
 - Each end of a bound is the true answer for some members who would make the same classes. The

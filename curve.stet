@@ -23,15 +23,21 @@ pub data Run { amount: Amount, count: Count }
 pub data Point { members: Count, held: Amount }
 
 // How much the top members hold, for every number of them.
-pub type Curve { runs: List<Run>, pub readonly count: Count, pub readonly total: Amount }
+pub type Curve {
+  runs: List<Run>,
+  tops: List<Point>,  // The top group that ends where each run starts, and then everybody.
+  pub readonly count: Count,
+  pub readonly total: Amount,
+}
   claim @count == count_in(@runs) and @total == total_in(@runs)
   claim are_sorted(@runs) and is_ranked(amounts_in(@runs))
   claim every run in @runs { run.count > 0 }
+  claim are_tops_of(@tops, @runs)
 
 // The runs may be in any order.
 internal fn Curve.of(take runs: List<Run>) -> Curve {
   proved require count_in(runs) <= Int.max_value() and total_in(runs) <= Int.max_value()
-  claim never panics  // `must not panic` relies on this for the two sums.
+  claim never panics
   claim result.count == count_in(old runs) and result.total == total_in(old runs)
   claim every threshold: Int {
     excess(result.amounts(), threshold) == excess_in(old runs, threshold)
@@ -46,34 +52,44 @@ internal fn Curve.of(take runs: List<Run>) -> Curve {
   runs.retain(run => run.count > 0)
   runs.sort_by_int(run => -run.amount)
   proof runs_are_ranked(runs, 0)
-  prove every size in 0..=runs.size {
-    0 <= count_in(runs[..size]) <= count_in(runs) and 0 <= total_in(runs[..size]) <= total_in(runs)
-  }
-
-  prove every run in runs { run.count * run.amount <= total_in(runs) }
-  count = runs.sum(run => run.count)
-  total = runs.sum(run => run.count * run.amount)
-  Curve { runs, count, total }
+  tops = tops_of(runs)
+  everybody = tops[runs.size]
+  Curve { runs, tops, count: everybody.members, total: everybody.held }
 }
 
-// Returns what the top `members` hold, which is the total if there aren't that many.
+fn tops_of(runs: [Run]) -> List<Point> {
+  proved require count_in(runs) <= Int.max_value() and total_in(runs) <= Int.max_value()
+  claim are_tops_of(result, runs)
+
+  var tops = List<Point>(), members = 0, held = 0
+  tops.reserve(runs.size + 1)
+  tops.push(Point { members, held })
+  for at, run in runs {
+    invariant members == count_in(runs[..at]) and held == total_in(runs[..at])
+    invariant are_tops_of(tops, runs[..at])
+
+    members += run.count
+    held += run.count * run.amount
+    tops.push(Point { members, held })
+  }
+
+  tops
+}
+
+// Returns what the top `members` hold, which is the total if there aren't that many. It's a binary
+// search, so it's quick however large the curve is.
 pub fn Curve.held_by_top(self, members: Count) -> Amount {
   claim result == top(@amounts(), members) and result <= @total
   claim cost.steps() <= max_search_steps
 
-  var left = members, held = 0
-  for at, run in @runs {
-    invariant left == max(members - count_in(@runs[..at]), 0)
-    invariant held == top(@amounts(), members - left)
-    invariant left == 0 or held == total_in(@runs[..at])
+  if members >= @count { return @total }
 
-    taken = min(left, run.count)
-    proof top_within_run(@runs, at, taken)
-    held += taken * run.amount
-    left -= taken
-  }
-
-  held
+  // This is the run of the first member who's left out.
+  at = @tops.partition_point(top => top.members <= members) - 1
+  above = @tops[at]
+  prove members < @tops[at + 1].members == above.members + @runs[at].count
+  proof top_within_run(@runs, at, members - above.members)
+  above.held + (members - above.members) * @runs[at].amount
 }
 
 // Returns the curve's corners, from nobody to everybody. It's straight between them.
@@ -190,31 +206,8 @@ internal fn Curve.pair_differences(self) -> i128 {
   differences
 }
 
-// Finds what a curve's members have beyond a threshold, by binary search.
-pub type ExcessTable { runs: List<Run>, tops: List<Point> }
-  claim are_sorted(@runs) and @tops.size == @runs.size + 1
-  claim every at, top in @tops {
-    top.members == count_in(@runs[..at]) and top.held == total_in(@runs[..at])
-  }
-
-internal fn ExcessTable.of(take curve: Curve) -> ExcessTable {
-  claim every threshold: Int {
-    excess(result.amounts(), threshold) == excess((old curve).amounts(), threshold)
-  }
-
-  var tops: List<Point> = [Point { members: 0, held: 0 }], members = 0, held = 0
-  for at, run in curve.runs {
-    invariant members == count_in(curve.runs[..at]) and held == total_in(curve.runs[..at])
-
-    members += run.count
-    held += run.count * run.amount
-    tops.push(Point { members, held })
-  }
-
-  ExcessTable { runs: take curve.runs, tops }
-}
-
-internal fn ExcessTable.over(self, threshold: Amount) -> Amount {
+// Returns what the members have beyond the threshold, all together.
+internal fn Curve.excess_over(self, threshold: Amount) -> Amount {
   claim result == excess(@amounts(), threshold)
   claim cost.steps() <= max_search_steps
 
@@ -235,13 +228,17 @@ pub spec fn Curve.amounts(self) -> [Int] {
   amounts_in(@runs)
 }
 
-internal spec fn ExcessTable.amounts(self) -> [Int] { amounts_in(@runs) }
-
 internal spec fn count_in(runs: [Run]) -> Int { runs.sum(run => run.count) }
 internal spec fn total_in(runs: [Run]) -> Int { runs.sum(run => run.count * run.amount) }
 
 internal spec fn excess_in(runs: [Run], threshold: Int) -> Int {
   runs.sum(run => run.count * max(run.amount - threshold, 0))
+}
+
+spec fn are_tops_of(tops: [Point], runs: [Run]) -> Bool {
+  tops.size == runs.size + 1 and every at, top in tops {
+    top.members == count_in(runs[..at]) and top.held == total_in(runs[..at])
+  }
 }
 
 spec fn are_sorted(runs: [Run]) -> Bool {

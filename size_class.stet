@@ -104,6 +104,7 @@ internal fn most_even_curve(classes: [SizeClass]) -> Curve {
   }
 
   var runs = List<Run>()
+  runs.reserve(classes.size)
   for at, class in classes {
     invariant count_in(runs) == count_of(classes[..at]) and total_in(runs) == sum_of(classes[..at])
     invariant every threshold: Int {
@@ -126,6 +127,7 @@ internal fn most_uneven_curve(classes: [SizeClass]) -> Curve {
   }
 
   var runs = List<Run>()
+  runs.reserve(classes.size)
   for at, class in classes {
     invariant count_in(runs) == count_of(classes[..at]) and total_in(runs) == sum_of(classes[..at])
     invariant every threshold: Int {
