@@ -725,6 +725,13 @@ test "the table of classes that overlap" {
   ]
 }
 
+test "a table can give each member of classes that overlap a tier" {
+  found = two_overlapping_classes().tier_table(List.filled_by(7, at => Fraction(at + 1, 8)))
+  expect found.all(tier => tier.members == 1 and tier.entry_amount == tier.held)
+  expect found.map(tier => tier.held.text()).join(", ")
+    == "20, 11 to 18, 10 to 11, 5 to 10, 4 to 10, 4 to 5, 0 to 4, 0"
+}
+
 test "no cuts give one tier of everybody" {
   expect lines_of(one_class().tier_table([])) == ["6 | 250 | 250 | 10"]
   expect lines_of(Summary.new().tier_table([])) == ["0 | 0 | 0 | none"]
