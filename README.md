@@ -112,8 +112,12 @@ fn main() {
 - **The entry amount** is the amount at the tier's last rank.
 - **A tier that rounding leaves empty** stays in the table, holds 0 and has no entry amount. A total
   of 0 has a table, but no shares.
-- **The time** goes by the cuts times the classes. A hundred tiers took 4 ms with 256 classes. With
-  100,000 they took 1.5 s, and 7.5 s when the amounts were huge and all the classes overlapped.
+- **The time** mostly goes on sorting the classes once. A thousand tiers took 2 ms with 256 classes,
+  20 ms with 100,000 and 0.2 s with a million.
+- **A table is slow if very many classes overlap each other,** as they can when thousands of inexact
+  summaries are merged into one with a far larger limit. Each cut looks at all the classes that
+  overlap near its amount. A thousand tiers took under a second where 1,000 classes overlapped,
+  15 s where 10,000 did, and about 80 s where 100,000 did. A hundred tiers take a tenth of that.
 
 ## How tight the bounds are
 A class's members could share its sum as evenly as its extremes allow, or as unevenly. Doing the one
@@ -188,7 +192,7 @@ All of this holds for any amounts, after any adds and merges.
 **The bounds hold the truth.**
 - The count and the total are exact, and there are never more than `max_classes` classes.
 - The real members can be split into groups that have exactly the classes' counts, sums and
-  extremes.
+  extremes. `classes()` lists those in order of their largest amounts.
 - What any top group really holds, and its share, lie within their bounds and between the curves.
 - The real Gini coefficient lies within its bounds. So do the fewest who hold half or any other
   fraction, the amount at any rank, and the number, holding and share of those with at least an
@@ -249,7 +253,7 @@ These are only tested:
   class of 0 that's set aside doesn't change which of the others are joined;
 - that a summary which an earlier version saved gives the same answers;
 - that a middle tier's holding is no wider than the two limits above;
+- that a table of a large summary is quick, unless very many of its classes overlap each other;
 - that `low()` and `high()` are the nearest floats to the fractions, as are `shares()` beyond 2^53;
 - that the memory which a summary keeps goes by its `max_classes`, whatever was merged into it;
-- an answer's own `is_exact()`, the text of whole-number bounds, the order of `classes()`, and which
-  reason a refusal gives.
+- an answer's own `is_exact()`, the text of whole-number bounds, and which reason a refusal gives.

@@ -21,8 +21,9 @@ import ./population {
 }
 import ./ranks
 import ./size_class {
-  are_unmixed, can_be_dealt, count_of, covers, have_no_repeats, have_only, is_as_coarse,
-  keeps_zeros_apart, least_excess_of, most_excess_of, sum_of, totals_fit, zeros_apart_in,
+  are_in_order, are_unmixed, can_be_dealt, count_of, covers, have_no_repeats, have_only,
+  is_as_coarse, keeps_zeros_apart, least_excess_of, most_excess_of, sum_of, totals_fit,
+  zeros_apart_in,
 }
 import ./tiers { are_cut_at, members_in }
 
@@ -194,7 +195,7 @@ fn Summary.add_classes(edit self, classes: [SizeClass], count: Count, total: Amo
 // Returns the classes, in order of their largest amounts. Their ranges may overlap.
 pub fn Summary.classes(self) -> List<SizeClass> {
   claim result.size <= @max_classes and covers(result, @set.items)
-  claim is_permutation(result, @set.items)
+  claim is_permutation(result, @set.items) and are_in_order(result)
 
   var classes = copy @set.items
   joining.sort_by_size(edit classes)
@@ -414,6 +415,7 @@ pub fn Summary.with_at_least(self, amount: Int) -> Group {
 
 // Returns the tiers from the top down, one more than there are cuts. Each cut is a fraction of the
 // members, counted from the top and rounded up. They have to rise strictly, above 0 and below 1.
+// A table of many tiers is slow if thousands of the classes overlap each other.
 pub fn Summary.tier_table(self, cuts: [Fraction]) -> List<Tier> fails FractionRefusal {
   claim succeeds == are_cuts(cuts)
   claim if succeeds { are_cut_at(result, cuts, @count) }
@@ -434,7 +436,7 @@ pub fn Summary.tier_table(self, cuts: [Fraction]) -> List<Tier> fails FractionRe
   }
 
   fraction.check_cuts(cuts)
-  classes = @classes()  // They're scanned many times, which is quicker in order.
+  classes = @classes()
   found = tiers.table_of(classes, cuts)
   prove every at, tier in found { tier.is_right_for(@set.items, members_in(found[..at])) } by {
     tiers.order_of_classes_is_ignored(tier, classes, @set.items, members_in(found[..at]))

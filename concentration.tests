@@ -806,6 +806,21 @@ test "the real tiers are within their bounds" (steps: FewSteps, limit: SmallLimi
   }
 }
 
+// Each class is merged in whole, so they overlap, nest and tie in every way.
+test "a table's entry amounts are just what asking for their ranks gives" (seed: u32) {
+  var rng = random.new(seed), summary = Summary.new()
+  for _ in 0..1 + rng.below(30) {
+    least = rng.below(40)
+    width = 1 << rng.below(6)
+    summary.merge(summary_of(List.filled_by(1 + rng.below(5), _ => least + rng.below(width)), 1))
+  }
+
+  cuts = List.filled_by(summary.count - 1, above => Fraction(above + 1, summary.count))
+  for above, tier in summary.tier_table(cuts) {
+    expect tier.entry_amount == summary.amount_at(above + 1) and tier.entry_amount == tier.held
+  }
+}
+
 test "a tier's bounds are what the classes allow, or within the limits for a middle one" (
   seed: u32,
   cuts: u16,

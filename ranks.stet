@@ -3,17 +3,19 @@
 // The curves can't answer these. The members who put the fewest or the most at or above an amount
 // are neither the most even nor the most uneven, and they differ from one amount to the next.
 import ./bounds { Bounds }
-import ./curve { Amount, Point }
+import ./curve { Amount, Count, Point }
 import ./population { Members, are_within, can_share, count_from, has_group, held_from }
 import ./size_class {
-  SizeClass, Split, can_be_dealt, could_rank, count_of, have_single_amounts, sum_of, totals_fit,
+  SizeClass, Split, are_in_order, can_be_dealt, could_rank, count_of, have_single_amounts, sum_of,
+  totals_fit,
 }
 
-part proofs/ranks
+part rank_index, proofs/ranks
 
 // Which end of the bounds is wanted.
 pub type End = low | high
 
+// For one rank, looking at every class is quicker than putting them in order for a `RankIndex`.
 internal fn bounds_at(classes: [SizeClass], rank: Int) -> Bounds {
   proved require totals_fit(classes) and 1 <= rank <= count_of(classes)
   claim is_end_at_rank(classes, rank, :low, result.low)
@@ -27,7 +29,7 @@ internal fn bounds_at(classes: [SizeClass], rank: Int) -> Bounds {
 
 // Returns one end of the bounds on the amount at a rank. That's the largest amount which `rank`
 // members must have, or may have, so it's found by binary search.
-internal fn amount_at(classes: [SizeClass], rank: Int, end: End) -> Amount {
+fn amount_at(classes: [SizeClass], rank: Int, end: End) -> Amount {
   proved require totals_fit(classes) and 1 <= rank <= count_of(classes)
   claim is_end_at_rank(classes, rank, end, result)
 
@@ -43,7 +45,7 @@ internal fn amount_at(classes: [SizeClass], rank: Int, end: End) -> Amount {
 internal fn at_least(classes: [SizeClass], amount: Int, end: End) -> Point {
   proved require totals_fit(classes)
   claim never panics
-  claim result.held <= sum_of(classes)
+  claim result.members == members_from(classes, amount, end) and result.held <= sum_of(classes)
   claim is_never_passed(classes, amount, end, result.members, result.held)
   claim is_reached(classes, amount, result.members, result.held)
   claim if parts_no_class(amount, classes) {
@@ -53,6 +55,7 @@ internal fn at_least(classes: [SizeClass], amount: Int, end: End) -> Point {
   var members = 0, held = 0
   for at, class in classes {
     invariant 0 <= members <= count_of(classes[..at]) and 0 <= held <= sum_of(classes[..at])
+    invariant members == members_from(classes[..at], amount, end)
     invariant if parts_no_class(amount, classes) {
       is_whole_classes(classes[..at], amount, members, held)
     }
@@ -135,6 +138,11 @@ fn most_reaching(level: Int, count: Int, sum: Int, most: Int) -> Point {
 }
 
 // The claims are written in terms of these definitions, which are never compiled.
+
+// One end of the bounds on how many have at least the amount, added up a class at a time.
+spec fn members_from(classes: [SizeClass], amount: Int, end: End) -> Int {
+  classes.sum(class => at_least_in(class, amount, end).members)
+}
 
 // Whether the truth is on the right side of this end of its bounds.
 internal spec fn End.allows(self, bound: Int, truth: Int) -> Bool {

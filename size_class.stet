@@ -212,6 +212,12 @@ internal spec fn are_curves_of(lower: Curve, upper: Curve, classes: [SizeClass])
     }
 }
 
+internal spec fn are_in_order(classes: [SizeClass]) -> Bool {
+  every i in 0..classes.size {
+    every j in 0..i { classes[j].largest <= classes[i].largest }
+  }
+}
+
 internal spec fn have_single_amounts(classes: [SizeClass]) -> Bool {
   every class in classes { class.smallest == class.largest }
 }

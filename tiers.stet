@@ -3,9 +3,10 @@ import ./bounds { Bounds, RatioBounds, is_share }
 import ./curve { Amount, Count, Curve }
 import ./fraction { Fraction, are_cuts }
 import ./population { Members, is_ranked, top }
-import ./ranks { is_end_at_rank }
+import ./ranks { RankIndex, is_end_at_rank }
 import ./size_class {
-  SizeClass, are_curves_of, could_rank, count_of, have_single_amounts, sum_of, totals_fit,
+  SizeClass, are_curves_of, are_in_order, could_rank, count_of, have_single_amounts, sum_of,
+  totals_fit,
 }
 
 part proofs/tiers
@@ -23,12 +24,12 @@ pub data Tier {
   entry_amount: Bounds?,  // The amount at the tier's last rank, or none if the tier is empty.
 }
 
-// The classes with their two curves, which are built once for a whole table.
-type Ranking { classes: [SizeClass], lower: Curve, upper: Curve }
-  claim are_curves_of(@lower, @upper, @classes)
+// The classes with their two curves and their index, which are built once for a whole table.
+type Ranking { classes: [SizeClass], lower: Curve, upper: Curve, index: RankIndex }
+  claim are_curves_of(@lower, @upper, @classes) and @index.classes == @classes
 
 internal fn table_of(classes: [SizeClass], cuts: [Fraction]) -> List<Tier> {
-  proved require totals_fit(classes) and are_cuts(cuts)
+  proved require totals_fit(classes) and are_in_order(classes) and are_cuts(cuts)
   claim are_cut_at(result, cuts, count_of(classes))
   claim every at, tier in result { tier.is_right_for(classes, members_in(result[..at])) }
 
@@ -36,6 +37,7 @@ internal fn table_of(classes: [SizeClass], cuts: [Fraction]) -> List<Tier> {
     classes,
     lower: size_class.most_even_curve(classes),
     upper: size_class.most_uneven_curve(classes),
+    index: RankIndex.of(classes),
   }
 
   count = ranking.lower.count
@@ -67,8 +69,8 @@ fn Ranking.tier(self, above: Count, last: Count) -> Tier {
   running_held = @held_by_top(last)
   var held = Bounds { low: 0, high: 0 }, entry_amount: Bounds? = none
   if above < last {
-    entry = ranks.bounds_at(@classes, last)
-    held = @held_between(above, last, entry.low, ranks.amount_at(@classes, above + 1, :high))
+    entry = @index.bounds_at(last)
+    held = @held_between(above, last, entry.low, @index.amount_at(above + 1, :high))
     entry_amount = entry
   }
 

@@ -18,7 +18,7 @@ proof fn real_top_is_between_curves(ranking: Ranking, ranked: Members, members: 
     <= top(ranked.amounts, members)
     <= top(ranking.upper.amounts(), members)
 
-  Ranking { classes, lower, upper } = ranking
+  Ranking { classes, lower, upper, index: _ } = ranking
   size_class.dealing_keeps_the_totals(ranked.amounts, classes, Int.max_value())
   size_class.dealt_top_is_between_curves(ranked.amounts, classes, lower, upper, members)
 }
