@@ -165,24 +165,17 @@ internal fn Curve.fewest_for(self, share: Fraction) -> Count {
 fn Curve.fewest_to_hold(self, needed: Amount) -> Count {
   proved require needed <= @total
   claim is_fewest_to_hold(@amounts(), result, needed)
+  claim cost.steps() <= max_search_steps
 
-  var members = 0, missing: Int = needed
-  if missing == 0 { return 0 }
-  for at, run in @runs {
-    invariant members == count_in(@runs[..at])
+  if needed == 0 { return 0 }
 
-    held = run.count * run.amount
-    if held >= missing {
-      taken = (missing - 1) / run.amount + 1
-      proof reached_within_run(@runs, at, taken, needed)
-      return members + taken
-    }
-
-    members += run.count
-    missing -= held
-  }
-
-  panic("the runs add up to the total")
+  // This is the run of the last member who's needed.
+  at = @tops.partition_point(top => top.held < needed) - 1
+  above = @tops[at]
+  prove needed <= @tops[at + 1].held == above.held + @runs[at].count * @runs[at].amount
+  taken = (needed - above.held - 1) / @runs[at].amount + 1
+  proof reached_within_run(@runs, at, taken, needed)
+  above.members + taken
 }
 
 // Adds up the difference between the amounts of every two members. Divided by the count and by the
