@@ -29,7 +29,7 @@ demo/main.stet shows that, with summaries that are sent as JSON and merged.
 
 | Call | What it does |
 |-|-|
-| `Summary.new(max_classes = 256)` | Starts an empty summary. More classes give tighter bounds. |
+| `Summary.new(max_classes = 256)` | Starts an empty summary. More classes usually give tighter bounds, but can do worse (see below). |
 | `add(amount)` | Adds one member, so add up each member's purchases first. |
 | `merge(other)` | Adds another summary's members, who are taken to be different people. |
 | `count`, `total` | The exact number of members, and the exact sum of their amounts. |
@@ -128,10 +128,11 @@ other classes overlap it. The cost is an estimate, whose rule is in NOTES.md. Th
 beside that half.
 
 Here is how far apart the bounds were for a million members. Each cell has the Gini's width, and
-then the widest top share's in percentage points. With 256 classes, adding a member took about a
-microsecond, and with 100,000 it took about 3 to 5. The summaries that were merged had the same
+then the widest top share's in percentage points. With 256 classes, adding a member took up to a
+microsecond, and with 100,000 it took about 2 to 5. The summaries that were merged had the same
 limit as the whole, so with 1,024 classes each was exact. Unless a row says how they were merged, it
-has the wider of merging them in turn and in pairs.
+has the wider of merging them in turn and in pairs. Each row is one population, and others like it
+can be wider.
 
 | Amounts | 256 classes | 32 classes | 1,024 classes |
 |-|-|-|-|
@@ -140,24 +141,42 @@ has the wider of merging them in turn and in pairs.
 | Uniform, but 6 in 10 have 0 | under 0.0001, 0.03 | 0.001, 0.3 | under 0.0001, under 0.01 |
 | Heavy-tailed, added one by one | 0.0002, 0.06 | 0.01, 4.0 | under 0.0001, 0.01 |
 | Heavy-tailed, merged from 1,000 summaries | 0.003, **3.4** | 0.08, 11 | under 0.0001, 0.08 |
+| The tier table's, merged in turn from 1,000 summaries | 0.003, **4.6** | 0.06, 11 | under 0.0001, under 0.01 |
+| The same, merged in pairs | 0.004, **5.3** | 0.06, 13 | under 0.0001, 0.13 |
 | In a range that doubles every 50,000 | 0.0001, 0.12 | 0.005, 5.0 | under 0.0001, 0.01 |
 | 200 times smaller after the first 10,000 | 0.007, 0.7 | 0.32, 32 | 0.0002, 0.02 |
 | In four tiers, the largest first | 0.01, 1.0 | 0.24, 24 | 0.0003, 0.03 |
 | The same, merged in turn from 1,000 summaries | 0.004, 0.5 | 0.16, 16 | 0.0002, 0.02 |
 | Heavy-tailed, in sweeps (see below) | **0.44, 52** | 0.76, 80 | under 0.0001, 0.01 |
+| The same, with the sweeps merged in turn | **0.51, 57** | 0.77, 80 | under 0.0001, 0.01 |
 
 **Where the bounds stay wide.** They always hold the truth, but they can be too wide to use:
 - **With few classes,** above all if the large members come first. The two tiers above were
   uncertain by 2 points with 128 classes, and by 10 with 64.
 - **When heavy tails are merged.** The two sides' classes overlap, and the share of the top few
-  stays uncertain by about 3 points.
+  stays uncertain by several points. With 256 classes, the tier table's amounts reach 4.6 if they're
+  merged in turn, and 5.3 in pairs.
 - **In some orders.** A class can't be split again, so one that was joined while it had few members
-  stays wide when a crowd arrives there. The worst that we found is the last row. It takes every
-  thousandth member of a ranked list, from the top down, and then starts again one place lower.
+  stays wide when a crowd arrives there. The last two rows rank the tier table's amounts. A sweep
+  takes every thousandth of them, from the top down, and the next starts one place lower. With 256
+  classes that leaves 52 points, or 57 if each sweep is summarized and they're merged in turn. Other
+  orders may be worse still.
+
+**More classes usually help, but can do worse.** Another limit makes room at other moments, and so
+makes other joins. Adding those sweeps with 128 classes is far worse than with 64:
+
+| `max_classes` | 64 | 128 | 256 | 512 | 1,024 |
+|-|-|-|-|-|-|
+| Widest top share, in points | 2.1 | **66.7** | 51.8 | 5.4 | 0.01 |
+
+What's certain is that a limit of at least the number of distinct amounts gives exact answers, if
+nothing inexact is merged in. The sweeps have 62,237.
 
 **What you can do.** Look at the bounds that you get, and if they're too wide, summarize the members
-again with a larger `max_classes`. In every row above, 1,024 was enough. Merging a finished summary
-into a larger one doesn't narrow its bounds, so give the parts more classes too.
+again with a much larger `max_classes`, and look again. In every row above, 1,024 was enough.
+Merging a finished summary into a larger one doesn't narrow its bounds, so give the parts more
+classes too.
+
 If you can't spare the classes, summarize a thousand members at a time, and merge those in pairs,
 then the pairs in pairs, and so on. With 256 classes, that took the tiers to under 0.1 points and
 the sweeps to 5.

@@ -67,8 +67,11 @@ pub type Summary {
   claim @set.items.size <= @max_classes
   claim every method { @max_classes == old @max_classes }
 
-// More classes give tighter bounds. They meet for as long as there are no more than `max_classes`
-// distinct amounts.
+// A limit of at least the number of distinct amounts gives exact answers, if nothing inexact is
+// merged in. Short of that, more classes usually give tighter bounds, but can do far worse. Take a
+// million heavy-tailed amounts that are ranked, and added in sweeps of every thousandth. A top
+// share is uncertain by 2 points with 64 classes, but by 67 with 128. README.md has that example in
+// full.
 pub fn Summary.new(max_classes: ClassLimit = 256) -> Summary {
   claim result.count == 0 and result.total == 0 and result.max_classes == max_classes
   claim result.describes([])
