@@ -82,6 +82,12 @@ Such a class comes from one of these, and goes with it into any merge:
 - **A summary with a `max_classes` of 1,** which has no place for a second class. Allow at least 2.
 - **A summary that an earlier version saved.** Summarize its members again to count them exactly.
 
+**Even a tiny mixed class can spread.** Later payers can be joined to it, and the range then grows
+far beyond the members that it came with. Put 0 and 5 into a summary with one class, and merge that
+into `month` before the million are added. The payers are then `398600 to 400001`, so two members
+have left the count uncertain by 1,401. If that first summary is allowed two classes, they're
+exactly 400001.
+
 ## The tier table
 ```stet
 import stats/concentration { Fraction, Summary }

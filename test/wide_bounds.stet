@@ -70,4 +70,19 @@ fn check_heavy_tail() {
   if not summary_of(sweeps, distinct).is_exact() { fail Miss { what: "sweeps: not exact" } }
 }
 
-fn main() { check_heavy_tail() }
+// Counts the payers of a million members who come after two, one with 0 and one with 5.
+fn payers_after_two(first_limit: ClassLimit) -> Text {
+  var summary = Summary.new(256)
+  summary.merge(summary_of([0, 5], first_limit))
+  for at in 0..members {
+    summary.add(if at % 10 < 6 { 0 } else { 1 + scattered(at) })
+  }
+
+  summary.with_at_least(1).members.text()
+}
+
+fn main() {
+  check_heavy_tail()
+  expect_text("after a mixed class", payers_after_two(1), "398600 to 400001")
+  expect_text("after two classes", payers_after_two(2), "400001")
+}
