@@ -1,10 +1,7 @@
 # Notes
 
 ## Open questions about the spec
-- **Should a summary with a `max_classes` of 1 keep those who have nothing apart?** That would take
-  two classes, so rule 15 clashes with rule 5 there. For now rule 5 wins, and everyone is joined
-  into the one class. So its payers may only be bounded, as may those of a summary that it's merged
-  into.
+None.
 
 ## Rules that must always hold
 1. The member count and the grand total are exact, after any adds and merges.
@@ -27,7 +24,8 @@
 13. Every member is in exactly one tier.
 14. A fraction that I give is used exactly, or else refused with a reason that I can print.
 15. Making room keeps the class of those who have nothing apart from the rest, if I allowed at least
-    2 classes.
+    2 classes. A summary that's allowed one class joins everyone, those with 0 too, since rule 5
+    comes first.
 16. A summary in which nobody has 0 gets the same classes and answers as it would without rule 15.
 17. A question to a curve that I've already built stays quick as its classes grow.
 
@@ -57,6 +55,7 @@
   of the tier above it.
 - If several cuts are wrong, the refusal is about the first of them.
 - A top group that's larger than the count is everybody.
+- The saved form has no checksum. Guarding it against damage is the job of whoever stores it.
 - Saved classes that have the same single amount are read as one class.
 - A merge keeps the receiving summary's `max_classes`.
 - Adding or merging in another order can give other bounds, though they all hold the truth.

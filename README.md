@@ -268,7 +268,8 @@ These are checked at run time:
 - An argument outside its type panics in the caller: a negative `members`, a `max_classes` under 1,
   or `places` outside 0 to 16.
 - Reading rejects a class that no members could make, and more classes than the limit. A saved
-  summary that was altered into another possible one is believed.
+  summary that was altered into another possible one is believed. There's no checksum, so whoever
+  stores a summary has to guard it against damage.
 
 These are only tested:
 - that making room as a whole follows NOTES.md: that half the classes are left, which of them are
