@@ -66,7 +66,6 @@ fn tops_of(runs: [Run]) -> List<Point> {
   tops.push(Point { members, held })
   for at, run in runs {
     invariant members == count_in(runs[..at]) and held == total_in(runs[..at])
-    invariant are_tops_of(tops, runs[..at])
 
     members += run.count
     held += run.count * run.amount

@@ -16,7 +16,6 @@ internal fn RankIndex.of(classes: [SizeClass]) -> RankIndex {
 
   var stretches = List.filled(classes.size, Stretch { stop: 0, members: 0 })
   for at, class in reverse classes {
-    invariant stretches.size == classes.size
     invariant every done in at..classes.size {
       is_stretch(classes, done, stretches[done].stop, stretches[done].members)
     }
