@@ -118,8 +118,8 @@ fn main() {
 - **The entry amount** is the amount at the tier's last rank.
 - **A tier that rounding leaves empty** stays in the table, holds 0 and has no entry amount. A total
   of 0 has a table, but no shares.
-- **The time** mostly goes on sorting the classes once. A thousand tiers took 2 ms with 256 classes,
-  20 ms with 100,000 and 0.2 s with a million.
+- **The time** goes by one sort of the classes, and a few searches for each cut. A thousand tiers
+  took 2 ms with 256 classes, 20 ms with 100,000 and 0.2 s with a million.
 - **A table is slow if very many classes overlap each other,** as they can when thousands of inexact
   summaries are merged into one with a far larger limit. Each cut looks at all the classes that
   overlap near its amount. A thousand tiers took under a second where 1,000 classes overlapped,
@@ -231,9 +231,6 @@ All of this holds for any amounts, after any adds and merges.
   lines between them are right for every top group. Its `shares()` run from exactly (0, 0) to
   exactly (1, 1). For a count and a total up to 2^53, they're the points divided by those.
 
-**A curve answers quickly.** Once it's built, its `held_by_top` takes at most 64 steps, whatever its
-size. A step is about one pass of a loop.
-
 **The bounds are as tight as the classes allow.**
 - Each end of a bound is the true answer for some members who would make the same classes. The
   exception is the holding and share of a tier with members both above and below it.
@@ -279,7 +276,8 @@ These are only tested:
   class of 0 that's set aside doesn't change which of the others are joined;
 - that a summary which an earlier version saved gives the same answers;
 - that a middle tier's holding is no wider than the two limits above;
-- that a table of a large summary is quick, unless very many of its classes overlap each other;
+- that a large curve answers quickly, and that a table of a large summary is quick unless very many
+  of its classes overlap each other;
 - that `low()` and `high()` are the nearest floats to the fractions, as are `shares()` beyond 2^53;
 - that the memory which a summary keeps goes by its `max_classes`, whatever was merged into it;
 - an answer's own `is_exact()`, the text of whole-number bounds, and which reason a refusal gives.

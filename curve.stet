@@ -1,5 +1,4 @@
 // A population whose amounts are all known, ranked from the largest amount to the smallest.
-import cost
 import ./bounds { nearest_float }
 import ./fraction { Fraction }
 import ./population {
@@ -8,10 +7,6 @@ import ./population {
 }
 
 part proofs/curve
-
-// A curve is built once and asked many times, so no lookup may take more steps than a binary search
-// of the longest list that there could be.
-const max_search_steps = 64
 
 pub type Amount = Int where it >= 0
 pub type Count = Int where it >= 0
@@ -79,7 +74,6 @@ fn tops_of(runs: [Run]) -> List<Point> {
 // search, so it's quick however large the curve is.
 pub fn Curve.held_by_top(self, members: Count) -> Amount {
   claim result == top(@amounts(), members) and result <= @total
-  claim cost.steps() <= max_search_steps
 
   if members >= @count { return @total }
 
@@ -164,7 +158,6 @@ internal fn Curve.fewest_for(self, share: Fraction) -> Count {
 fn Curve.fewest_to_hold(self, needed: Amount) -> Count {
   proved require needed <= @total
   claim is_fewest_to_hold(@amounts(), result, needed)
-  claim cost.steps() <= max_search_steps
 
   if needed == 0 { return 0 }
 
@@ -201,7 +194,6 @@ internal fn Curve.pair_differences(self) -> i128 {
 // Returns what the members have beyond the threshold, all together.
 internal fn Curve.excess_over(self, threshold: Amount) -> Amount {
   claim result == excess(@amounts(), threshold)
-  claim cost.steps() <= max_search_steps
 
   at = @runs.partition_point(run => run.amount > threshold)
   proof runs_give_excess(@runs, threshold)

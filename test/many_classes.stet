@@ -6,8 +6,8 @@ import random
 // A built program has 10 seconds. A script is built without optimizing, and runs beside the others.
 const time_limit = 30s
 
-// For asking two curves about all of their corners. Even a script is well within it.
-const corners_time_limit = 2s
+// For many questions to curves that are already built. Even a script is well within it.
+const asking_time_limit = 2s
 
 data Miss { what: Text }
 
@@ -58,7 +58,7 @@ fn check_corners(summary: Summary) {
     var widest = 0
     for members in order {
       widest = max(widest, upper.held_by_top(members) - lower.held_by_top(members))
-      if Clock.monotonic() - start > corners_time_limit {
+      if Clock.monotonic() - start > asking_time_limit {
         fail Miss { what: "corners, {name}: too slow" }
       }
     }
@@ -66,6 +66,38 @@ fn check_corners(summary: Summary) {
     Console.print("corners, {name}: in {Clock.monotonic() - start}")
     if widest != 235 { fail Miss { what: "corners, {name}: {widest} apart" } }
   }
+}
+
+// Asks about groups that are drawn from anywhere on a curve, and not just at its corners. Each
+// answer has to be on the straight line between the corners around it.
+fn check_drawn_groups(name: Str, summary: Summary) {
+  var rng = random.new(1)
+  for curve in [summary.lower_curve(), summary.upper_curve()] {
+    groups = List.filled_by(50_000, _ => rng.below(curve.count))
+    start = Clock.monotonic()
+    answers = groups.map(members => curve.held_by_top(members))
+    if Clock.monotonic() - start > asking_time_limit { fail Miss { what: "{name}: too slow" } }
+
+    points = curve.points()
+    for at, members in groups {
+      next = points.partition_point(point => point.members <= members)
+      (above, below) = (points[next - 1], points[next])
+      amount = (below.held - above.held) / (below.members - above.members)
+      if answers[at] != above.held + (members - above.members) * amount {
+        fail Miss { what: "{name}: top {members}" }
+      }
+    }
+  }
+}
+
+// Each of these classes covers most of the range.
+fn wide_classes(range: Int) -> Summary {
+  var rng = random.new(1), wide = Summary.new(100_000)
+  for _ in 0..100_000 {
+    wide.merge(summary_of(List.filled_by(6, _ => rng.below(range)), 1))
+  }
+
+  wide
 }
 
 fn check_percentiles(summary: Summary, ranked: [Int]) {
@@ -112,14 +144,13 @@ fn main() {
     fail Miss { what: "200,000 classes into 16: answers" }
   }
 
-  // Each of these classes covers most of the range.
-  var rng = random.new(1), wide = Summary.new(100_000)
-  for _ in 0..100_000 {
-    wide.merge(summary_of(List.filled_by(6, _ => rng.below(1_000_000)), 1))
-  }
-
+  wide = wide_classes(1_000_000)
   joined = timed("100,000 wide classes into 16", () => merged_into_16(wide))
   if (joined.classes().size, joined.count, joined.total) != (8, wide.count, wide.total) {
     fail Miss { what: "100,000 wide classes into 16: answers" }
   }
+
+  check_drawn_groups("an exact curve", summary_of(scattered, 1_000_000))
+  check_drawn_groups("a curve of wide classes", wide)
+  check_drawn_groups("a curve of many classes but few corners", wide_classes(10))
 }
