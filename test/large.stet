@@ -2,6 +2,10 @@
 // bounds with what sorting everyone gives. They have to hold the truth, and be tight enough to use.
 import concentration { Fraction, Summary }
 import random
+import ./checks { Miss, expect_text, widest_share }
+import ./summaries {
+  heavy_tailed, merged_in_pairs, merged_in_turn, mostly_zero, scattered, summary_of,
+}
 
 const members = 1_000_000
 
@@ -14,33 +18,6 @@ const when_merged = Widths { gini: 0.008, share: 0.05 }
 // Judging a join by its own two classes would leave shares 0.05 and 0.12 apart.
 const when_growing = Widths { gini: 0.005, share: 0.01 }
 const when_dropping = Widths { gini: 0.02, share: 0.02 }
-
-data Miss { what: Text }
-
-Miss is Shown {
-  fn text(self) -> Text { @what }
-}
-
-fn summary_of(amounts: [Int]) -> Summary {
-  var summary = Summary.new()
-  for amount in amounts { summary.add(amount) }
-  summary
-}
-
-fn merged_in_turn(amounts: [Int]) -> Summary {
-  var summary = Summary.new()
-  for shard in amounts.chunks(1_000) { summary.merge(summary_of(shard)) }
-  summary
-}
-
-fn merged_in_pairs(amounts: [Int]) -> Summary {
-  decreases amounts.size
-
-  if amounts.size <= 1_000 { return summary_of(amounts) }
-  var summary = merged_in_pairs(amounts[..amounts.size / 2])
-  summary.merge(merged_in_pairs(amounts[amounts.size / 2..]))
-  summary
-}
 
 // What sorting everyone gives. The Gini coefficient is to six places.
 data Truth { total: Int, top_fifth: Int, half: Int, gini: Text }
@@ -70,13 +47,6 @@ fn check(
     if not (low <= held <= high) { fail Miss { what: "{name}: top {above + 1}" } }
   }
 
-  // The curves are straight between their corners, so they're farthest apart at one.
-  var widest_share = 0.0
-  for corner in lower.points() + upper.points() {
-    apart = upper.held_by_top(corner.members) - lower.held_by_top(corner.members)
-    widest_share = max(widest_share, F64(apart) / F64(total))
-  }
-
   halves = summary.fewest_for_half()
   if not (halves.low <= half <= halves.high) { fail Miss { what: "{name}: half" } }
   gini = summary.gini() else fail Miss { what: "{name}: no Gini" }
@@ -84,9 +54,10 @@ fn check(
     fail Miss { what: "{name}: Gini" }
   }
 
-  Console.print("{name}: Gini {gini}, shares within {widest_share.to_fixed(4)}, in {elapsed}")
+  widest = widest_share(summary)
+  Console.print("{name}: Gini {gini}, shares within {widest.to_fixed(4)}, in {elapsed}")
   if gini.high() - gini.low() > loosest.gini { fail Miss { what: "{name}: loose Gini bounds" } }
-  if widest_share > loosest.share { fail Miss { what: "{name}: loose share bounds" } }
+  if widest > loosest.share { fail Miss { what: "{name}: loose share bounds" } }
   true_gini = F64(differences) / F64(gini.denominator)
   Truth { total, top_fifth: ranked[..ranked.size / 5].sum(), half, gini: true_gini.to_fixed(6) }
 }
@@ -101,9 +72,6 @@ fn check_population(name: Str, amounts: [Int]) {
   _ = check("{name}, merged in pairs", ranked, when_merged, () => merged_in_pairs(amounts))
 }
 
-// Goes through nearly all the numbers up to a million, in a scattered order.
-fn scattered(at: Int) -> Int { at * 7_919 % 1_000_003 }
-
 fn check_known(
   name: Str,
   amount_of: fn(Int) -> Int,
@@ -116,11 +84,11 @@ fn check_known(
   if found != truth { fail Miss { what: "{name}: the truth is {found}" } }
 }
 
-fn in_two_tiers(at: Int) -> Int {
+fn dropping_once(at: Int) -> Int {
   scattered(at) / if at < 10_000 { 1 } else { 200 }
 }
 
-fn in_four_tiers(at: Int) -> Int {
+fn dropping_thrice(at: Int) -> Int {
   scattered(at) / match at {
     0..2_000 => 1
     2_000..20_000 => 10
@@ -130,17 +98,23 @@ fn in_four_tiers(at: Int) -> Int {
 }
 
 fn doubling(at: Int) -> Int { scattered(at) * 2.pow(at / 50_000) / 1_000 }
-fn heavy_tailed(at: Int) -> Int { 1_000_000_000 / (scattered(at) + 10) }
 
-// The orders that exports come in, with the answers that the package's owner worked out.
+// Exports often list the large members first, or the old and small ones. Each truth here was worked
+// out apart from this script.
 fn check_exports() {
-  two = Truth { total: 7_464_786_294, top_fifth: 5_849_063_305, half: 4_971, gini: "0.770163" }
-  check_known("two tiers", in_two_tiers, all => summary_of(all), when_dropping, two)
+  once = Truth { total: 7_464_786_294, top_fifth: 5_849_063_305, half: 4_971, gini: "0.770163" }
+  check_known("one drop", dropping_once, all => summary_of(all), when_dropping, once)
 
-  four = Truth { total: 2_740_051_882, top_fifth: 2_388_092_660, half: 6_226, gini: "0.850554" }
-  check_known("four tiers", in_four_tiers, all => summary_of(all), when_dropping, four)
-  check_known("four tiers, merged in turn", in_four_tiers, merged_in_turn, when_dropping, four)
-  check_known("four tiers, merged in pairs", in_four_tiers, merged_in_pairs, when_dropping, four)
+  thrice = Truth { total: 2_740_051_882, top_fifth: 2_388_092_660, half: 6_226, gini: "0.850554" }
+  check_known("three drops", dropping_thrice, all => summary_of(all), when_dropping, thrice)
+  check_known("three drops, merged in turn", dropping_thrice, merged_in_turn, when_dropping, thrice)
+  check_known(
+    "three drops, merged in pairs",
+    dropping_thrice,
+    merged_in_pairs,
+    when_dropping,
+    thrice,
+  )
 
   doubled = Truth {
     total: 26_215_077_717_350,
@@ -155,9 +129,9 @@ fn check_exports() {
   check_known("heavy-tailed", heavy_tailed, all => summary_of(all), when_added, heavy)
 }
 
-// The owner's report on a heavy tail, with the bounds and the truths that they worked out.
+// The top 1%, the next 9%, the next 40% and the bottom half of a heavy tail, as in README.md.
 fn check_tier_table() {
-  summary = summary_of(List.filled_by(members, at => heavy_tailed(at)))
+  summary = summary_of(List.filled_by(members, heavy_tailed))
   tiers = summary.tier_table([Fraction(1, 100), Fraction(1, 10), Fraction(1, 2)])
   for at, truth in [6_959_532_484, 2_301_685_703, 1_609_162_045, 692_887_700] {
     held = tiers[at].held
@@ -172,9 +146,9 @@ fn check_tier_table() {
   expect_text("at least 100,000", summary.with_at_least(100_000).members.text(), "9343 to 10517")
 }
 
-// The owner's month in which only 4 in 10 paid.
+// A month in which only 4 members in 10 paid. They have to be counted exactly.
 fn check_payers(name: Str, summarize: fn([Int]) -> Summary fails concentration.Refusal) {
-  amounts = List.filled_by(members, at => if at % 10 < 6 { 0 } else { 1 + scattered(at) })
+  amounts = List.filled_by(members, mostly_zero)
   summary = summarize(amounts)
   payers = summary.with_at_least(1)
   expect_text("{name}, the payers", payers.members.text(), "400000")
@@ -186,10 +160,6 @@ fn check_payers(name: Str, summarize: fn([Int]) -> Summary fails concentration.R
   halves = summary.tier_table([Fraction(1, 2)])
   expect_text("{name}, the top half's entry", halves[0].entry_amount?.text() else "none", "0")
   expect_text("{name}, the bottom half", halves[1].held.text(), "0")
-}
-
-fn expect_text(name: Str, found: Str, expected: Str) {
-  if found != expected { fail Miss { what: "{name}: {found}, and not {expected}" } }
 }
 
 fn main() {
