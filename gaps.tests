@@ -1,8 +1,4 @@
-fn class_of(amounts: [Int]) -> SizeClass {
-  var class = SizeClass.of_one(amounts[0])
-  for amount in amounts[1..] { class = class.joined(SizeClass.of_one(amount)) }
-  class
-}
+import ./size_class { class_of }
 
 test "the gaps of classes that overlap add up" {
   // The first class could be 0 5 5 10 or 0 0 10 10, and the second 4 8 8 12 or 4 4 12 12.

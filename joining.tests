@@ -1,12 +1,7 @@
 import random
 import ./class_set { ClassSet }
 import ./curve { Curve, Run }
-
-fn class_of(amounts: [Int]) -> SizeClass {
-  var class = SizeClass.of_one(amounts[0])
-  for amount in amounts[1..] { class = class.joined(SizeClass.of_one(amount)) }
-  class
-}
+import ./size_class { class_of }
 
 fn extremes(classes: [SizeClass]) -> List<(Int, Int)> {
   classes.map(class => (Int(class.smallest), Int(class.largest)))

@@ -1,6 +1,6 @@
 import ./model
 
-fn class_of(amounts: [Int]) -> SizeClass {
+pub fn class_of(amounts: [Int]) -> SizeClass {
   var class = SizeClass.of_one(amounts[0])
   for amount in amounts[1..] { class = class.joined(SizeClass.of_one(amount)) }
   class
