@@ -1,10 +1,11 @@
 // Adding and merging: the totals, making room, memory and refusals.
 import concentration { Refusal, Summary }
+import json
 import random
 import sim
 import /test/summaries { summary_of }
 import ./helpers { rows }
-import ./samples { SmallLimit, Step, after_steps, crowd, possible_populations }
+import ./samples { SmallLimit, Step, after_steps, crowd, largest_crowd, possible_populations }
 
 expect Summary.new().max_classes == 256
 
@@ -42,6 +43,23 @@ test "one class too many makes room by halving them" {
 test "an amount finds its class after room has been made" {
   summary = summary_of([900, 900, 1, 2, 3, 900], max_classes: 3)
   expect rows(summary) == [(3, 6, 1, 3), (3, 2700, 900, 900)]
+}
+
+test "a merge keeps the limit of the summary that receives it" {
+  two = summary_of([1, 2, 30, 31], max_classes: 2)
+  four = summary_of([5, 6, 7, 100], max_classes: 4)
+  var into_two = copy two, into_four = copy four
+  into_two.merge(four)
+  into_four.merge(two)
+  expect rows(into_two) == [(8, 182, 1, 100)] and into_two.max_classes == 2
+  expect rows(into_four) == [(6, 51, 1, 30), (2, 131, 31, 100)] and into_four.max_classes == 4
+}
+
+test "merging an empty summary changes nothing" {
+  var summary = summary_of([1, 2, 30, 31], max_classes: 2)
+  before = json.encode(summary)
+  summary.merge(Summary.new())
+  expect json.encode(summary) == before
 }
 
 type Limit = Int where 1 <= it <= 300
@@ -116,6 +134,18 @@ test "the count can reach the largest Int, and no further" {
   before = copy summary
   expect summary.add(0) fails :too_many_members
   expect summary.merge(before) fails :too_many_members
+  expect summary == before
+}
+
+test "if the count and the total are both full, the refusal is about the count" {
+  var summary = largest_crowd()
+  before = copy summary
+  expect summary.count == Int.max_value() and summary.total == Int.max_value()
+  expect summary.add(-1) fails :negative_amount(-1)
+  expect summary.add(0) fails :too_many_members
+  expect summary.add(1) fails :too_many_members
+  expect summary.merge(before) fails :too_many_members
+  expect summary.merge(Summary.new()) succeeds
   expect summary == before
 }
 

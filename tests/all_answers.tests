@@ -3,7 +3,7 @@ import concentration { Bounds, Fraction, Summary }
 import random
 import /model
 import /test/summaries { summary_of }
-import ./helpers { range_of }
+import ./helpers { amounts_by_rank, exactly, expect_group, range_of }
 import ./samples { SmallLimit, crowd, possible_populations }
 
 type Pick = Int where 0 <= it < 5
@@ -26,6 +26,15 @@ test "the bounds meet while each distinct amount has a class" (
   }
 
   if summary.gini() is some(gini) { expect gini.is_exact() }
+}
+
+test "the bounds meet if no other members make the class, though it isn't exact" {
+  summary = summary_of([3, 4, 9], max_classes: 1)
+  expect not summary.is_exact()
+  expect amounts_by_rank(summary) == "9, 4, 3"
+  expect summary.held_by_top(2) == exactly(13)
+  expect_group(summary, 4, exactly(2), exactly(13))
+  expect summary.gini()?.text() == "0.2500"
 }
 
 test "the bounds are the least and the most that the classes allow" (seed: u32) {

@@ -3,7 +3,9 @@ import concentration { Fraction, Summary }
 import json
 import random
 import /test/summaries { summary_of }
-import ./helpers { amounts_by_rank, between, cuts_of, exactly, expect_group, rows, twelfths }
+import ./helpers {
+  amounts_by_rank, between, cuts_of, exactly, expect_group, lines_of, rows, twelfths,
+}
 import ./samples { class_json, read_summary }
 
 test "making room keeps those who have nothing apart" {
@@ -53,6 +55,16 @@ test "a limit of one class leaves no place for a class of 0" {
   whole.merge(single)
   expect rows(whole) == [(1, 0, 0, 0), (5, 20, 0, 10)]
   expect whole.with_at_least(1).members == between(2, 4)
+}
+
+test "a class of 0 beside a mixed class leaves the payers uncertain, but not the lowest tier" {
+  var summary = Summary.new(2)
+  summary.merge(summary_of([0, 4, 0, 6, 10], max_classes: 1))
+  summary.add(0)
+  expect lines_of(summary.tier_table([Fraction(1, 2), Fraction(5, 6)]))
+    == ["3 | 17 to 20 | 17 to 20 | 0 to 5", "2 | 0 to 3 | 20 | 0", "1 | 0 | 20 | 0"]
+
+  expect summary.fewest_for(Fraction(1, 1)) == between(2, 4)
 }
 
 // With so few amounts, many classes have the same extremes, and their order settles the joins.

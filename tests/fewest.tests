@@ -18,6 +18,12 @@ test "the fewest who hold a fraction of the total" {
   expect summary_of(List.filled(each(0, 3), 0)).fewest_for(Fraction(1, 1)) == exactly(0)
 }
 
+test "half of an odd total takes the same members, however it's asked for" {
+  summary = summary_of([1, 3, 4, 6, 7, 10], max_classes: 1)
+  expect summary.total == 31 and summary.fewest_for_half() == between(2, 3)
+  expect summary.fewest_for(each(Fraction(1, 2), Fraction(50, 100))) == between(2, 3)
+}
+
 test "a fraction is used exactly, at the largest total and terms" {
   most = Int.max_value()
   summary = largest_crowd()

@@ -1,5 +1,5 @@
 // Short ways to write what the tests expect, and to read what a summary answers.
-import concentration { Bounds, Fraction, RatioBounds, Summary }
+import concentration { Bounds, Fraction, RatioBounds, Summary, Tier }
 
 pub fn between(low: Int, high: Int) -> Bounds { Bounds { low, high } }
 pub fn exactly(truth: Int) -> Bounds { between(truth, truth) }
@@ -17,6 +17,14 @@ pub fn rows(summary: Summary) -> List<(Int, Int, Int, Int)> {
 pub fn amounts_by_rank(summary: Summary) -> Text {
   bounds = List.filled_by(summary.count, above => summary.amount_at(above + 1))
   bounds.map(amount => amount?.text() else "none").join(", ")
+}
+
+// Each tier's members, holding, running holding and entry amount.
+pub fn lines_of(tier_table: [Tier]) -> List<Text> {
+  tier_table.map(tier => {
+    entry = tier.entry_amount?.text() else "none"
+    "{tier.members} | {tier.held} | {tier.running_held} | {entry}"
+  })
 }
 
 pub fn cuts_of(terms: [(Int, Int)]) -> List<Fraction> {

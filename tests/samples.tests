@@ -43,8 +43,12 @@ pub fn class_json(count: Int, sum: Int, smallest: Int, largest: Int) -> Text {
   "\{\"count\":{count},\"sum\":{sum},\"smallest\":{smallest},\"largest\":{largest}}"
 }
 
+pub fn summary_json(max_classes: Int, classes: [Text]) -> Text {
+  "\{\"max_classes\":{max_classes},\"classes\":[{classes.join(",")}]}"
+}
+
 pub fn read_summary(max_classes: Int, classes: [Text]) -> Summary? {
-  json.try_decode<Summary>("\{\"max_classes\":{max_classes},\"classes\":[{classes.join(",")}]}")
+  json.try_decode<Summary>(summary_json(max_classes, classes))
 }
 
 pub type SmallLimit = Int where 1 <= it <= 9

@@ -5,11 +5,30 @@ import concentration { Bounds, Fraction, Summary }
 import json
 import /test/summaries { summary_of }
 import ./helpers { exactly, rows }
-import ./samples { FewSteps, SmallLimit, after_steps, class_json, read_summary }
+import ./samples { FewSteps, SmallLimit, after_steps, class_json, read_summary, summary_json }
 
 test "a summary is written as its limit and its classes" {
   expect json.encode(summary_of([1, 2, 6], max_classes: 2))
     == `{"max_classes":2,"classes":[{"count":3,"sum":9,"smallest":1,"largest":6}]}`
+}
+
+test "an empty summary is written with no classes" {
+  expect json.encode(Summary.new()) == `{"max_classes":256,"classes":[]}`
+}
+
+test "the classes are written as room was made and they arrived, and not in order of size" {
+  summary = summary_of([40, 7, 0, 90, 8, 41, 0, 3, 90], max_classes: 5)
+  written = [
+    class_json(2, 0, 0, 0),
+    class_json(2, 15, 7, 8),
+    class_json(2, 81, 40, 41),
+    class_json(2, 180, 90, 90),
+    class_json(1, 3, 3, 3),
+  ]
+
+  expect json.encode(summary) == summary_json(5, written)
+  expect rows(summary)
+    == [(2, 0, 0, 0), (1, 3, 3, 3), (2, 15, 7, 8), (2, 81, 40, 41), (2, 180, 90, 90)]
 }
 
 test "a summary reads back as it was written" (steps: FewSteps, limit: SmallLimit) {

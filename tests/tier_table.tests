@@ -1,20 +1,12 @@
 // The tier table.
-import concentration { Fraction, Summary, Tier }
+import concentration { Fraction, Summary }
 import random
 import /model
 import /test/summaries { summary_of }
-import ./helpers { cuts_of, exactly, expect_share, range_of, refusal_of_cuts, twelfths }
+import ./helpers { cuts_of, exactly, expect_share, lines_of, range_of, refusal_of_cuts, twelfths }
 import ./samples {
   FewSteps, SmallLimit, after_steps, largest_class, largest_crowd, one_class, possible_populations,
   small_summary, ten_members, two_overlapping_classes,
-}
-
-// Each tier's members, holding, running holding and entry amount.
-fn lines_of(tier_table: [Tier]) -> List<Text> {
-  tier_table.map(tier => {
-    entry = tier.entry_amount?.text() else "none"
-    "{tier.members} | {tier.held} | {tier.running_held} | {entry}"
-  })
 }
 
 test "an exact table, with an empty tier and a cut between equal amounts" {

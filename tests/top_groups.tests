@@ -1,7 +1,8 @@
 // What the top members hold, their share, and the two curves.
-import concentration { Bounds, Count, Summary }
+import concentration { Bounds, Count, Curve, Summary }
 import /model
 import /test/summaries { summary_of }
+import ./helpers { between, exactly, expect_share }
 import ./samples { SmallLimit, Step, after_steps, one_class }
 
 test "one class bounds the top two, and its curves say so" {
@@ -12,6 +13,30 @@ test "one class bounds the top two, and its curves say so" {
   expect summary.share_of_top(2)?.percent() == "47.2% to 55.6%"
   expect summary.lower_curve().points().map(point => Int(point.held)) == [0, 20, 62, 72]
   expect summary.upper_curve().points().map(point => Int(point.held)) == [0, 40, 52, 72]
+}
+
+fn corners(curve: Curve) -> List<(Int, Int)> {
+  curve.points().map(point => (Int(point.members), Int(point.held)))
+}
+
+test "the same amount in several classes makes one straight stretch of a curve" {
+  var summary = Summary.new(3)
+  for shard in [[2, 5, 5, 8], [5, 6, 7, 10]] { summary.merge(summary_of(shard, max_classes: 1)) }
+  summary.merge(summary_of([5, 5], max_classes: 1))
+  expect corners(summary.lower_curve())
+    == [(0, 0), (1, 10), (2, 18), (3, 25), (4, 31), (9, 56), (10, 58)]
+  expect corners(summary.upper_curve()) == [(0, 0), (1, 10), (4, 34), (8, 54), (10, 58)]
+
+  gini = summary.gini() else panic("the total isn't 0")
+  expect (gini.low_numerator, gini.high_numerator, gini.denominator) == (106, 138, 580)
+  expect "{gini}" == "0.1827 to 0.2380"
+}
+
+test "a top group's share is its holding over the total, from nobody to more than everybody" {
+  summary = summary_of([1, 3, 4, 6, 7, 10], max_classes: 1)
+  expect_share(summary.share_of_top(0), exactly(0), 31)
+  expect_share(summary.share_of_top(2), between(15, 20), 31)
+  expect_share(summary.share_of_top(each(6, 7)), exactly(31), 31)
 }
 
 test "a curve answers for any top group, from nobody to more than everybody" {
