@@ -14,13 +14,13 @@ pub type Count = Int where it >= 0
 // Some members who each have the same amount. There may be none.
 pub data Run { amount: Amount, count: Count }
 
-// A corner of a curve, which says that the top `members` hold `held` between them.
+// A point on a curve, which says that the top `members` hold `held` between them.
 pub data Point { members: Count, held: Amount }
 
 // How much the top members hold, for every number of them.
 pub type Curve {
   runs: List<Run>,
-  tops: List<Point>,  // The top group that ends where each run starts, and then everybody.
+  tops: List<Point>,  // The point where each run starts, and then the curve's end.
   pub readonly count: Count,
   pub readonly total: Amount,
 }
@@ -98,23 +98,19 @@ pub fn Curve.points(self) -> List<Point> {
 
   claim every point in result { is_corner(@amounts(), point.members) }
 
-  var points: List<Point> = [Point { members: 0, held: 0 }], members = 0, held = 0
+  var points: List<Point> = [@tops[0]]
   for at, run in @runs {
-    invariant members == count_in(@runs[..at]) and held == total_in(@runs[..at])
-
     // The members since the last point all have this run's amount.
     invariant if at < @runs.size {
-      all_have(@amounts(), points[points.size - 1].members, members, @runs[at].amount)
+      all_have(@amounts(), points[points.size - 1].members, @tops[at].members, @runs[at].amount)
     } else {
-      points[points.size - 1].members == members
+      points[points.size - 1] == @tops[at]
     }
 
     proof top_within_run(@runs, at, run.count)
     proof members_of_run(@runs, at)
     proof corner_after_run(@runs, at)
-    members += run.count
-    held += run.count * run.amount
-    if @runs.get(at + 1)?.amount != run.amount { points.push(Point { members, held }) }
+    if @runs.get(at + 1)?.amount != run.amount { points.push(@tops[at + 1]) }
   }
 
   points
@@ -176,16 +172,14 @@ internal fn Curve.pair_differences(self) -> i128 {
   claim result == pair_differences(@amounts())
   claim 0 <= result <= @count * @total
 
-  var differences: i128 = 0, members_above = 0, held_above = 0
+  var differences: i128 = 0
   for at, run in @runs {
-    invariant members_above == count_in(@runs[..at]) and held_above == total_in(@runs[..at])
-    invariant 0 <= differences <= members_above * held_above
+    invariant 0 <= differences <= count_in(@runs[..at]) * total_in(@runs[..at])
 
     proof runs_above_hold_more(@runs[..at], run.amount)
     proof differences_through_run(@runs, at)
-    differences += i128(run.count) * (held_above - members_above * run.amount)
-    members_above += run.count
-    held_above += run.count * run.amount
+    above = @tops[at]
+    differences += i128(run.count) * (above.held - above.members * run.amount)
   }
 
   differences

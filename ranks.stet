@@ -3,7 +3,7 @@
 // The curves can't answer these. The members who put the fewest or the most at or above an amount
 // are neither the most even nor the most uneven, and they differ from one amount to the next.
 import ./bounds { Bounds }
-import ./curve { Amount, Count, Point }
+import ./curve { Amount, Count }
 import ./population { Members, are_within, can_share, count_from, has_group, held_from }
 import ./size_class {
   SizeClass, Split, are_in_order, can_be_dealt, could_rank, count_of, have_single_amounts, sum_of,
@@ -14,6 +14,9 @@ part rank_index, proofs/ranks
 
 // Which end of the bounds is wanted.
 pub type End = low | high
+
+// Some of the members, and what they hold together.
+internal data Tally { members: Count, held: Amount }
 
 // For one rank, looking at every class is quicker than putting them in order for a `RankIndex`.
 internal fn bounds_at(classes: [SizeClass], rank: Int) -> Bounds {
@@ -42,7 +45,7 @@ fn amount_at(classes: [SizeClass], rank: Int, end: End) -> Amount {
 
 // Returns one end of the bounds on how many have at least the amount, and on what they hold. Each
 // class's members are independent of the others', so the ends add up even where classes overlap.
-internal fn at_least(classes: [SizeClass], amount: Int, end: End) -> Point {
+internal fn at_least(classes: [SizeClass], amount: Int, end: End) -> Tally {
   proved require totals_fit(classes)
   claim never panics
   claim result.members == members_from(classes, amount, end) and result.held <= sum_of(classes)
@@ -66,21 +69,21 @@ internal fn at_least(classes: [SizeClass], amount: Int, end: End) -> Point {
 
     group = at_least_in(class, amount, end)
     prove classes[..at + 1] == classes[..at] + [class]
-    proof limits_add_up(classes[..at], class, amount, end, Point { members, held }, group)
-    proof groups_add_up(classes[..at], class, amount, Point { members, held }, group)
+    proof limits_add_up(classes[..at], class, amount, end, Tally { members, held }, group)
+    proof groups_add_up(classes[..at], class, amount, Tally { members, held }, group)
     members += group.members
     held += group.held
   }
 
-  Point { members, held }
+  Tally { members, held }
 }
 
-fn at_least_in(class: SizeClass, amount: Int, end: End) -> Point {
+fn at_least_in(class: SizeClass, amount: Int, end: End) -> Tally {
   claim result.members <= class.count and result.held <= class.sum
   claim is_end_in(class, amount, end, result.members, result.held)
 
-  if amount > class.largest { return Point { members: 0, held: 0 } }
-  if amount <= class.smallest { return Point { members: class.count, held: class.sum } }
+  if amount > class.largest { return Tally { members: 0, held: 0 } }
+  if amount <= class.smallest { return Tally { members: class.count, held: class.sum } }
 
   // The largest member has the amount, and the smallest doesn't. That leaves those between them,
   // whose amounts are measured from the smallest from here on.
@@ -93,7 +96,7 @@ fn at_least_in(class: SizeClass, amount: Int, end: End) -> Point {
     :high => most_reaching(level, between, spare, width)
   }
 
-  Point {
+  Tally {
     members: 1 + group.members,
     held: class.largest + group.members * class.smallest + group.held,
   }
@@ -102,7 +105,7 @@ fn at_least_in(class: SizeClass, amount: Int, end: End) -> Point {
 // Of `count` members who share `sum` and have from 0 to `most` each, returns the fewest who can
 // have at least `level`, with the least that they can hold. Everyone is filled to just under the
 // level, and what's left over goes to as few as can take it.
-fn fewest_reaching(level: Int, count: Int, sum: Int, most: Int) -> Point {
+fn fewest_reaching(level: Int, count: Int, sum: Int, most: Int) -> Tally {
   proved require 1 <= level <= most and count >= 0 and 0 <= sum <= count * most
   claim can_reach(level, count, sum, most, result.members, result.held)
   claim every members: Int {
@@ -114,15 +117,15 @@ fn fewest_reaching(level: Int, count: Int, sum: Int, most: Int) -> Point {
   }
 
   under = i128(count) * (level - 1)
-  if under >= sum { return Point { members: 0, held: 0 } }
+  if under >= sum { return Tally { members: 0, held: 0 } }
   left_over = sum - Int(under)
   members = left_over.ceil_div(most - level + 1)
-  Point { members, held: members * (level - 1) + left_over }
+  Tally { members, held: members * (level - 1) + left_over }
 }
 
 // Likewise returns the most who can, with the most that they can hold. As many as possible get just
 // the level, and then all of the rest that they have room for.
-fn most_reaching(level: Int, count: Int, sum: Int, most: Int) -> Point {
+fn most_reaching(level: Int, count: Int, sum: Int, most: Int) -> Tally {
   proved require 1 <= level <= most and count >= 0 and 0 <= sum <= count * most
   claim can_reach(level, count, sum, most, result.members, result.held)
   claim every members: Int {
@@ -134,7 +137,7 @@ fn most_reaching(level: Int, count: Int, sum: Int, most: Int) -> Point {
   }
 
   members = min(sum / level, count)
-  Point { members, held: Int(min(i128(members) * most, sum)) }
+  Tally { members, held: Int(min(i128(members) * most, sum)) }
 }
 
 // The claims are written in terms of these definitions, which are never compiled.

@@ -71,8 +71,8 @@ proof fn limits_add_up(
   class: SizeClass,
   amount: Int,
   end: End,
-  ours: Point,
-  its: Point,
+  ours: Tally,
+  its: Tally,
 ) {
   require is_never_passed(classes, amount, end, ours.members, ours.held)
   require is_end_in(class, amount, end, its.members, its.held)
@@ -106,8 +106,8 @@ proof fn groups_add_up(
   classes: [SizeClass],
   class: SizeClass,
   amount: Int,
-  ours: Point,
-  its: Point,
+  ours: Tally,
+  its: Tally,
 ) {
   require is_reached(classes, amount, ours.members, ours.held)
   require can_part(class, amount, its.members, its.held)
