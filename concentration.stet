@@ -220,7 +220,7 @@ pub fn Summary.lower_curve(self) -> Curve {
     if @describes(amounts) { is_as_even(result.amounts(), amounts) }
   }
 
-  size_class.most_even_curve(@set.items)
+  size_class.curve_of(@set.items, :even)
 }
 
 // The most that each top group can hold, which it does if every class is as uneven as it can be.
@@ -231,7 +231,7 @@ pub fn Summary.upper_curve(self) -> Curve {
     if @describes(amounts) { is_as_even(amounts, result.amounts()) }
   }
 
-  size_class.most_uneven_curve(@set.items)
+  size_class.curve_of(@set.items, :uneven)
 }
 
 // Bounds what the top `members` hold, which is the total if there aren't that many. This builds

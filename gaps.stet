@@ -13,7 +13,7 @@ internal fn Gaps.of(classes: [SizeClass]) -> Gaps {
   proved require totals_fit(classes)
   claim every threshold: Int { result.exactly_at(threshold) == gap_of(classes, threshold) }
 
-  Gaps { lower: size_class.most_even_curve(classes), upper: size_class.most_uneven_curve(classes) }
+  Gaps { lower: size_class.curve_of(classes, :even), upper: size_class.curve_of(classes, :uneven) }
 }
 
 // This is a search and not a sum, so it's quick however many classes overlap.

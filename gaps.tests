@@ -11,8 +11,8 @@ test "the widest gap is the most that the two curves differ by" (groups: List<(u
   gaps = Gaps.of(classes)
   for at in 0..=256 { expect gaps.at(at) == classes.sum(class => class.gap_at(at)) }
 
-  lower = size_class.most_even_curve(classes)
-  upper = size_class.most_uneven_curve(classes)
+  lower = size_class.curve_of(classes, :even)
+  upper = size_class.curve_of(classes, :uneven)
   apart = List.filled_by(lower.count + 1, top => upper.held_by_top(top) - lower.held_by_top(top))
   expect List.filled_by(256, at => gaps.at(at)).max() == apart.max()
 }

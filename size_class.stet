@@ -23,6 +23,9 @@ pub type SizeClass {
 
 pub SizeClass is Json, Bytes
 
+// Whether a class's members share its sum as evenly as they can, or as unevenly.
+internal type Spread = even | uneven
+
 internal fn SizeClass.of_one(amount: Amount) -> SizeClass {
   claim result.count == 1 and result.sum == amount
   claim every threshold: Int {
@@ -95,12 +98,13 @@ internal fn SizeClass.most_uneven(self) -> List<Run> {
   ]
 }
 
-internal fn most_even_curve(classes: [SizeClass]) -> Curve {
+// Returns the curve of all the members, if those of every class are spread in this way.
+internal fn curve_of(classes: [SizeClass], spread: Spread) -> Curve {
   proved require totals_fit(classes)
   claim can_be_dealt(result.amounts(), classes)
   claim result.count == count_of(classes) and result.total == sum_of(classes)
   claim every threshold: Int {
-    excess(result.amounts(), threshold) == least_excess_of(classes, threshold)
+    excess(result.amounts(), threshold) == excess_of(classes, spread, threshold)
   }
 
   var runs = List<Run>()
@@ -108,34 +112,16 @@ internal fn most_even_curve(classes: [SizeClass]) -> Curve {
   for at, class in classes {
     invariant count_in(runs) == count_of(classes[..at]) and total_in(runs) == sum_of(classes[..at])
     invariant every threshold: Int {
-      excess_in(runs, threshold) == least_excess_of(classes[..at], threshold)
+      excess_in(runs, threshold) == excess_of(classes[..at], spread, threshold)
     }
 
-    proof dealing_more_runs(runs, classes[..at], class.most_even(), class)
-    runs.append(class.most_even())
-  }
-
-  Curve.of(runs)
-}
-
-internal fn most_uneven_curve(classes: [SizeClass]) -> Curve {
-  proved require totals_fit(classes)
-  claim can_be_dealt(result.amounts(), classes)
-  claim result.count == count_of(classes) and result.total == sum_of(classes)
-  claim every threshold: Int {
-    excess(result.amounts(), threshold) == most_excess_of(classes, threshold)
-  }
-
-  var runs = List<Run>()
-  runs.reserve(classes.size)
-  for at, class in classes {
-    invariant count_in(runs) == count_of(classes[..at]) and total_in(runs) == sum_of(classes[..at])
-    invariant every threshold: Int {
-      excess_in(runs, threshold) == most_excess_of(classes[..at], threshold)
+    more = match spread {
+      :even => class.most_even()
+      :uneven => class.most_uneven()
     }
 
-    proof dealing_more_runs(runs, classes[..at], class.most_uneven(), class)
-    runs.append(class.most_uneven())
+    proof dealing_more_runs(runs, classes[..at], more, class)
+    runs.append(more)
   }
 
   Curve.of(runs)
@@ -186,6 +172,13 @@ internal spec fn least_excess_of(classes: [SizeClass], threshold: Int) -> Int {
 
 internal spec fn most_excess_of(classes: [SizeClass], threshold: Int) -> Int {
   classes.sum(class => class.most_excess(threshold))
+}
+
+internal spec fn excess_of(classes: [SizeClass], spread: Spread, threshold: Int) -> Int {
+  match spread {
+    :even => least_excess_of(classes, threshold)
+    :uneven => most_excess_of(classes, threshold)
+  }
 }
 
 internal spec fn gap_of(classes: [SizeClass], threshold: Int) -> Int {

@@ -35,8 +35,8 @@ internal fn table_of(classes: [SizeClass], cuts: [Fraction]) -> List<Tier> {
 
   ranking = Ranking {
     classes,
-    lower: size_class.most_even_curve(classes),
-    upper: size_class.most_uneven_curve(classes),
+    lower: size_class.curve_of(classes, :even),
+    upper: size_class.curve_of(classes, :uneven),
     index: RankIndex.of(classes),
   }
 
