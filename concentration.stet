@@ -11,7 +11,7 @@ must terminate
 import bytes { Bytes }
 import json { Json }
 import ./bounds { is_share }
-import ./class_set { ClassSet }
+import ./class_set { ClassSet, loses_nothing }
 import ./curve
 import ./fraction { are_cuts }
 import ./joining
@@ -21,7 +21,7 @@ import ./population {
 }
 import ./ranks
 import ./size_class {
-  are_in_order, are_unmixed, can_be_dealt, count_of, covers, have_no_repeats, have_only,
+  are_in_order, are_unmixed, can_be_dealt, count_of, have_no_repeats, have_only, is_as_certain,
   is_as_coarse, keeps_zeros_apart, least_excess_of, most_excess_of, sum_of, totals_fit,
   zeros_apart_in,
 }
@@ -74,7 +74,6 @@ pub type Summary {
 // full.
 pub fn Summary.new(max_classes: ClassLimit = 256) -> Summary {
   claim result.count == 0 and result.total == 0 and result.max_classes == max_classes
-  claim result.describes([])
   claim result.could_be([])
   claim result.zeros_apart() == 0 and result.is_unmixed()
   claim every distinct: List<Int> { result.is_exact_among(distinct) }
@@ -87,10 +86,6 @@ pub fn Summary.add(edit self, amount: Int) fails Refusal {
   claim succeeds == (amount >= 0 and (old self).has_room_for(1, amount))
   claim if fails { identical(self, old self) }
   claim if succeeds { @count == old @count + 1 and @total == old @total + amount }
-  claim every amounts: List<Int> {
-    if succeeds and (old self).describes(amounts) { @describes(amounts + [amount]) }
-  }
-
   claim every ours: Members {
     if succeeds and (old self).could_be(ours.amounts) { @could_be(ours.amounts + [amount]) }
   } by {
@@ -110,7 +105,7 @@ pub fn Summary.add(edit self, amount: Int) fails Refusal {
   }
 
   claim if succeeds and old @set.items.size < @max_classes {
-    covers(old @set.items + [SizeClass.of_one(amount)], @set.items)
+    is_as_certain(@set.items, old @set.items + [SizeClass.of_one(amount)])
   }
 
   // A member with 0 goes into the class of 0, which is never joined to another.
@@ -131,14 +126,6 @@ pub fn Summary.merge(edit self, other: Summary) fails Refusal {
   claim if fails { identical(self, old self) }
   claim if succeeds {
     @count == old @count + other.count and @total == old @total + other.total
-  }
-
-  claim every ours: List<Int> {
-    every theirs: List<Int> {
-      if succeeds and (old self).describes(ours) and other.describes(theirs) {
-        @describes(ours + theirs)
-      }
-    }
   }
 
   claim every ours: Members {
@@ -166,7 +153,7 @@ pub fn Summary.merge(edit self, other: Summary) fails Refusal {
   }
 
   claim if succeeds and old @set.items.size + other.set.items.size <= @max_classes {
-    covers(old @set.items + other.set.items, @set.items)
+    is_as_certain(@set.items, old @set.items + other.set.items)
   }
 
   // The two classes of 0 become one, which is never joined to another.
@@ -181,8 +168,11 @@ pub fn Summary.merge(edit self, other: Summary) fails Refusal {
 
 fn Summary.add_classes(edit self, classes: [SizeClass], count: Count, total: Amount) fails Refusal {
   proved require count == count_of(classes) and total == sum_of(classes)
-  claim if succeeds { covers(@set.items, old @set.items + classes) }
   claim if succeeds { is_as_coarse(@set.items, old @set.items + classes) }
+  claim if succeeds and old @set.items.size + classes.size <= @max_classes {
+    loses_nothing(@set.items, old @set.items + classes)
+  }
+
   claim if succeeds and @max_classes >= 2 {
     keeps_zeros_apart(@set.items, old @set.items + classes)
   }
@@ -197,7 +187,7 @@ fn Summary.add_classes(edit self, classes: [SizeClass], count: Count, total: Amo
 
 // Returns the classes, in order of their largest amounts. Their ranges may overlap.
 pub fn Summary.classes(self) -> List<SizeClass> {
-  claim result.size <= @max_classes and covers(result, @set.items)
+  claim result.size <= @max_classes
   claim is_permutation(result, @set.items) and are_in_order(result)
 
   var classes = copy @set.items
@@ -216,8 +206,10 @@ pub fn Summary.is_exact(self) -> Bool {
 pub fn Summary.lower_curve(self) -> Curve {
   claim @could_be(result.amounts())
   claim result.count == @count and result.total == @total
-  claim every amounts: List<Int> {
-    if @describes(amounts) { is_as_even(result.amounts(), amounts) }
+  claim every all: Members {
+    if @could_be(all.amounts) { is_as_even(result.amounts(), all.amounts) }
+  } by {
+    possible_members_are_within_limits(self, all.amounts)
   }
 
   size_class.curve_of(@set.items, :even)
@@ -227,8 +219,10 @@ pub fn Summary.lower_curve(self) -> Curve {
 pub fn Summary.upper_curve(self) -> Curve {
   claim @could_be(result.amounts())
   claim result.count == @count and result.total == @total
-  claim every amounts: List<Int> {
-    if @describes(amounts) { is_as_even(amounts, result.amounts()) }
+  claim every all: Members {
+    if @could_be(all.amounts) { is_as_even(all.amounts, result.amounts()) }
+  } by {
+    possible_members_are_within_limits(self, all.amounts)
   }
 
   size_class.curve_of(@set.items, :uneven)
@@ -244,16 +238,14 @@ pub fn Summary.held_by_top(self, members: Count) -> Bounds {
 
   claim if @is_exact() { result.low == result.high } by { exact_curves_meet(self) }
 
-  claim every ranked: List<Int> {
-    if @describes(ranked) and is_ranked(ranked) {
-      result.low <= top(ranked, members) <= result.high
-    }
+  claim every ranked: Members {
+    if @could_rank(ranked) { result.low <= top(ranked.amounts, members) <= result.high }
   } by {
     // The truth is no more even than the lower curve.
-    population.more_even_top_holds_less(@lower_curve().amounts(), ranked, members)
+    population.more_even_top_holds_less(@lower_curve().amounts(), ranked.amounts, members)
 
     // And it's no less even than the upper.
-    population.more_even_top_holds_less(ranked, @upper_curve().amounts(), members)
+    population.more_even_top_holds_less(ranked.amounts, @upper_curve().amounts(), members)
   }
 
   // Either curve could be the truth, so no tighter bounds would be safe. So too in the calls below.
@@ -268,9 +260,9 @@ pub fn Summary.share_of_top(self, members: Count) -> RatioBounds? {
   claim (result is none) == (@total == 0)
   claim if @is_exact() and result is some(share) { share.low_numerator == share.high_numerator }
   claim if result is some(share) {
-    share.denominator == @total and every ranked: List<Int> {
-      if @describes(ranked) and is_ranked(ranked) {
-        share.low_numerator <= top(ranked, members) <= share.high_numerator
+    share.denominator == @total and every ranked: Members {
+      if @could_rank(ranked) {
+        share.low_numerator <= top(ranked.amounts, members) <= share.high_numerator
       }
     }
   }
@@ -294,9 +286,9 @@ pub fn Summary.fewest_for_half(self) -> Bounds {
     population.more_even_needs_more_for_half(upper, lower, result.low, result.high)
   }
 
-  claim every ranked: List<Int> {
+  claim every ranked: Members {
     every members: Int {
-      if @describes(ranked) and is_ranked(ranked) and is_fewest_for_half(ranked, members) {
+      if @could_rank(ranked) and is_fewest_for_half(ranked.amounts, members) {
         result.low <= members <= result.high
       }
     }
@@ -332,7 +324,6 @@ pub fn Summary.fewest_for(self, share: Fraction) -> Bounds fails FractionRefusal
       }
     }
   } by {
-    possible_members_are_described(self, ranked.amounts)
     population.more_even_top_holds_less(ranked.amounts, @upper_curve().amounts(), members)
     population.more_even_top_holds_less(@lower_curve().amounts(), ranked.amounts, result.high)
   }
@@ -464,14 +455,14 @@ pub fn Summary.gini(self) -> RatioBounds? {
     population.more_even_differs_less(@upper_curve().amounts(), @lower_curve().amounts())
   }
 
-  claim every ranked: List<Int> {
-    if result is some(gini) and @describes(ranked) and is_ranked(ranked) {
-      gini.low_numerator <= pair_differences(ranked) <= gini.high_numerator
+  claim every ranked: Members {
+    if result is some(gini) and @could_rank(ranked) {
+      gini.low_numerator <= pair_differences(ranked.amounts) <= gini.high_numerator
     }
   } by {
     // The curves that bound every top group bound the Gini coefficient too.
-    population.more_even_differs_less(@lower_curve().amounts(), ranked)
-    population.more_even_differs_less(ranked, @upper_curve().amounts())
+    population.more_even_differs_less(@lower_curve().amounts(), ranked.amounts)
+    population.more_even_differs_less(ranked.amounts, @upper_curve().amounts())
   }
 
   claim if result is some(gini) {
@@ -516,10 +507,12 @@ pub Summary is StandIn {
 
     var summary = Summary.new(saved.max_classes)
     for at, class in saved.classes {
-      invariant summary.set.items.size <= at
       invariant summary.is_read_from(saved.max_classes, classes[..at])
 
+      spec before = summary.set.items
       summary.add_classes([class], class.count, class.sum) catch _ { return none }
+      proof class_set.one_more_loses_nothing(summary.set.items, before, classes[..at], class)
+      prove classes[..at + 1] == classes[..at] + [class]
     }
 
     summary
@@ -532,22 +525,12 @@ pub spec fn Summary.has_room_for(self, count: Int, total: Int) -> Bool {
   @count + count <= Int.max_value() and @total + total <= Int.max_value()
 }
 
-// Whether the summary allows for these being its members' amounts, in any order. `new`, `add` and
-// `merge` keep that true of the amounts that really went in.
-pub spec fn Summary.describes(self, amounts: [Int]) -> Bool {
-  are_amounts(amounts)
-    and amounts.size == @count
-    and amounts.sum() == @total
-    and every threshold: Int {
-      least_excess_of(@set.items, threshold)
-        <= excess(amounts, threshold)
-        <= most_excess_of(@set.items, threshold)
-    }
-}
-
-// Whether members with these amounts could be dealt into exactly the summary's classes. `new`,
-// `add` and `merge` keep that true too. The curves alone don't bound the amount at a rank.
+// Whether members with these amounts, in any order, could be dealt into exactly the summary's
+// classes. `new`, `add` and `merge` keep that true of the amounts that really went in.
 pub spec fn Summary.could_be(self, amounts: [Int]) -> Bool { can_be_dealt(amounts, @set.items) }
+
+// Another name for `could_be`, which callers' claims may use.
+pub spec fn Summary.describes(self, amounts: [Int]) -> Bool { @could_be(amounts) }
 
 // Whether they could, and are in order of rank.
 pub spec fn Summary.could_rank(self, ranked: Members) -> Bool {
@@ -580,10 +563,7 @@ pub spec fn Summary.sure_payers(self) -> Int {
 // Whether the summary has just these classes. If someone else wrote them, two may have the same
 // single amount, and those are joined at no loss.
 spec fn Summary.is_read_from(self, max_classes: Int, classes: [SizeClass]) -> Bool {
-  @max_classes == max_classes
-    and covers(@set.items, classes)
-    and covers(classes, @set.items)
-    and (not have_no_repeats(classes) or @set.items == classes)
+  @max_classes == max_classes and loses_nothing(@set.items, classes)
 }
 
 // This takes a caller's proof from what `add` and `merge` claim to what the answers need.
@@ -615,19 +595,18 @@ proof fn exact_curves_meet(summary: Summary) {
   }
 }
 
-proof fn possible_members_are_described(summary: Summary, amounts: [Int]) {
+proof fn possible_members_are_within_limits(summary: Summary, amounts: [Int]) {
   require summary.could_be(amounts)
-  claim summary.describes(amounts)
-
-  classes = summary.set.items
-  size_class.dealing_keeps_the_totals(amounts, classes, Int.max_value())
-  prove every threshold: Int {
-    least_excess_of(classes, threshold)
+  claim are_amounts(amounts) and amounts.size == summary.count and amounts.sum() == summary.total
+  claim every threshold: Int {
+    least_excess_of(summary.set.items, threshold)
       <= excess(amounts, threshold)
-      <= most_excess_of(classes, threshold)
+      <= most_excess_of(summary.set.items, threshold)
   } by {
-    size_class.dealt_excess_is_within_limits(amounts, classes, threshold)
+    size_class.dealt_excess_is_within_limits(amounts, summary.set.items, threshold)
   }
+
+  size_class.dealing_keeps_the_totals(amounts, summary.set.items, Int.max_value())
 }
 
 proof fn sure_payers_hold_the_total(summary: Summary, ranked: Members, members: Int) {
@@ -637,7 +616,7 @@ proof fn sure_payers_hold_the_total(summary: Summary, ranked: Members, members: 
 
   payers = summary.with_at_least(1).members
   prove payers.low <= count_from(ranked.amounts, 1) <= payers.high
-  possible_members_are_described(summary, ranked.amounts)
+  possible_members_are_within_limits(summary, ranked.amounts)
   population.payers_hold_the_total(ranked.amounts, members)
 }
 

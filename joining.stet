@@ -1,8 +1,8 @@
 // Makes room among size classes, by joining the neighbors that cost them all the least certainty.
 import ./gaps { Gaps }
 import ./size_class {
-  SizeClass, adds_no_zeros, count_of, covers, gap_of, is_as_coarse, least_excess_of, most_excess_of,
-  sum_of, totals_fit,
+  SizeClass, adds_no_zeros, count_of, gap_of, is_as_coarse, least_excess_of, most_excess_of, sum_of,
+  totals_fit,
 }
 
 part proofs/joining
@@ -60,7 +60,7 @@ internal fn join_down_to(take classes: List<SizeClass>, target: Int) -> List<Siz
   require target >= 1
   proved require totals_fit(classes)
   claim result.size == min((old classes).size, target)
-  claim covers(result, old classes) and is_as_coarse(result, old classes)
+  claim is_as_coarse(result, old classes)
   claim adds_no_zeros(result, old classes)
 
   sort_by_size(edit classes)
@@ -68,7 +68,6 @@ internal fn join_down_to(take classes: List<SizeClass>, target: Int) -> List<Siz
   var row = Row.of(classes)
   for joins in 0..classes.size - target {
     invariant classes_in(row.places).size == classes.size - joins
-      and covers(classes_in(row.places), classes)
     invariant is_as_coarse(classes_in(row.places), classes)
     invariant adds_no_zeros(classes_in(row.places), classes)
 
@@ -86,7 +85,7 @@ internal fn join_all_but(take classes: List<SizeClass>, at: Size, target: Int) -
   require target >= 1
   proved require totals_fit(classes) and at < classes.size
   claim result.size == 1 + min((old classes).size - 1, target) and result[0] == (old classes)[at]
-  claim covers(result, old classes) and is_as_coarse(result, old classes)
+  claim is_as_coarse(result, old classes)
   claim adds_no_zeros(result[1..], (old classes).without(at))
 
   aside = classes.remove(at)  // The others have to stay in order, since that settles ties.
@@ -211,8 +210,7 @@ fn Row.join_cheapest(edit self) {
   proved require every at in 0..@places.size { @is_proposed(at) }
   claim every at in 0..@places.size { @is_proposed(at) }
   claim classes_in(@places).size == classes_in(old @places).size - 1
-  claim covers(classes_in(@places), classes_in(old @places)) and identical(@gaps, old @gaps)
-  claim is_as_coarse(classes_in(@places), classes_in(old @places))
+  claim is_as_coarse(classes_in(@places), classes_in(old @places)) and identical(@gaps, old @gaps)
   claim adds_no_zeros(classes_in(@places), classes_in(old @places))
   claim any first in 0..@places.size {
     is_cheapest(old @places, old @links, @gaps, first)
@@ -226,6 +224,7 @@ fn Row.join_cheapest(edit self) {
   left = @pop_cheapest()
   right = @links[left].next else panic("a pair has a right place")
   join_places(edit @places, left, right)
+  proof joins_only_widen_gaps(classes_in(@places), classes_in(old @places))
 
   @links[left].next = @links[right].next
   if @links[left].next is some(next) { @links[next].previous = left }
@@ -260,7 +259,6 @@ fn join_places(edit places: [SizeClass?], left: Size, right: Size) {
   }
 
   claim classes_in(places).size == classes_in(old places).size - 1
-  claim covers(classes_in(places), classes_in(old places))
   claim is_as_coarse(classes_in(places), classes_in(old places))
   claim adds_no_zeros(classes_in(places), classes_in(old places))
 

@@ -12,8 +12,11 @@ import ./tiers { are_cut_at, members_in }
 // Summarizes each shard by itself, and merges the results.
 pub fn summarize(shards: [List<Int>], max_classes: ClassLimit) -> Summary {
   claim if can_be_summarized(everyone(shards)) { succeeds }
-  claim if succeeds { result.describes(everyone(shards)) }
   claim if succeeds { result.could_be(everyone(shards)) }
+  claim if succeeds {
+    result.count == everyone(shards).size and result.total == everyone(shards).sum()
+  }
+
   claim if succeeds and max_classes >= 2 { result.is_unmixed() }
 
   // It's exact if there are no more distinct amounts than classes.
@@ -25,7 +28,8 @@ pub fn summarize(shards: [List<Int>], max_classes: ClassLimit) -> Summary {
 
   var whole = Summary.new(max_classes)
   for done, shard in shards {
-    invariant whole.describes(everyone(shards[..done]))
+    invariant whole.count == everyone(shards[..done]).size
+      and whole.total == everyone(shards[..done]).sum()
     invariant whole.could_be(everyone(shards[..done]))
     invariant whole.max_classes == max_classes
     invariant max_classes == 1 or whole.is_unmixed()
@@ -38,7 +42,7 @@ pub fn summarize(shards: [List<Int>], max_classes: ClassLimit) -> Summary {
     proof each_shard_fits(shards, done)
     var part = Summary.new(max_classes)
     for at, amount in shard {
-      invariant part.describes(shard[..at])
+      invariant part.count == at and part.total == shard[..at].sum()
       invariant part.could_be(shard[..at])
       invariant part.max_classes == max_classes
       invariant max_classes == 1 or part.is_unmixed()
@@ -73,6 +77,7 @@ pub fn top_share_holds_the_truth(
   }
 
   summary = summarize(shards, max_classes)
+  proof concentration.members_can_be_ranked(summary, everyone(shards), Members { amounts: ranked })
   summary.share_of_top(members)
 }
 
@@ -90,6 +95,7 @@ pub fn gini_holds_the_truth(
   }
 
   summary = summarize(shards, max_classes)
+  proof concentration.members_can_be_ranked(summary, everyone(shards), Members { amounts: ranked })
   summary.gini()
 }
 
@@ -101,7 +107,7 @@ pub fn half_holds_the_truth(shards: [List<Int>], ranked: [Int], max_classes: Cla
   }
 
   summary = summarize(shards, max_classes)
-  prove summary.describes(ranked)  // Without this step, the proof needs a long search.
+  proof concentration.members_can_be_ranked(summary, everyone(shards), Members { amounts: ranked })
   summary.fewest_for_half()
 }
 
@@ -136,9 +142,11 @@ pub fn payers_are_counted_exactly(shards: [List<Int>], max_classes: ClassLimit) 
 // The harm that must never happen, with no ranking in it: however a group is picked from the
 // members, it doesn't hold more than the summary says that any group of its size can.
 pub proof fn no_group_beats_the_upper_curve(summary: Summary, group: List<Int>, others: List<Int>) {
-  require summary.describes(group + others)
+  require summary.could_be(group + others)
   claim group.sum() <= summary.upper_curve().held_by_top(group.size)
 
+  all = Members { amounts: group + others }
+  prove population.is_as_even(all.amounts, summary.upper_curve().amounts())
   population.more_even_top_holds_less(group + others, summary.upper_curve().amounts(), group.size)
 }
 
@@ -177,14 +185,6 @@ pub fn send_and_merge(edit whole: Summary, part: Summary) {
     whole.count == (old whole).count + part.count and whole.total == (old whole).total + part.total
   }
 
-  claim every ours: List<Int> {
-    every theirs: List<Int> {
-      if succeeds and (old whole).describes(ours) and part.describes(theirs) {
-        whole.describes(ours + theirs)
-      }
-    }
-  }
-
   claim every ours: Members {
     every theirs: Members {
       if succeeds and (old whole).could_be(ours.amounts) and part.could_be(theirs.amounts) {
@@ -214,7 +214,6 @@ spec fn is_unchanged(after: Summary, before: Summary) -> Bool {
   after == before
     and after.count == before.count
     and after.total == before.total
-    and every amounts: List<Int> { after.describes(amounts) == before.describes(amounts) }
     and every amounts: List<Int> { after.could_be(amounts) == before.could_be(amounts) }
 }
 

@@ -5,7 +5,7 @@
 import bytes { Bytes }
 import json { Json }
 import ./curve { Amount, Count, Curve, Run, amounts_in, count_in, excess_in, total_in }
-import ./population { Members, excess, top }
+import ./population { Members, excess, is_as_even, top }
 
 part proofs/size_class, proofs/dealing
 
@@ -28,10 +28,6 @@ internal type Spread = even | uneven
 
 internal fn SizeClass.of_one(amount: Amount) -> SizeClass {
   claim result.count == 1 and result.sum == amount
-  claim every threshold: Int {
-    result.least_excess(threshold) == max(amount - threshold, 0)
-      and result.most_excess(threshold) == max(amount - threshold, 0)
-  }
 
   SizeClass { count: 1, sum: amount, smallest: amount, largest: amount }
 }
@@ -44,13 +40,6 @@ internal fn SizeClass.joined(self, other: SizeClass) -> SizeClass {
       and result.most_excess(threshold) >= @most_excess(threshold) + other.most_excess(threshold)
   } by {
     joining_widens(self, other, result, threshold)
-  }
-
-  claim every threshold: Int {
-    if result.smallest == result.largest {
-      result.least_excess(threshold) == @least_excess(threshold) + other.least_excess(threshold)
-        and result.most_excess(threshold) == @most_excess(threshold) + other.most_excess(threshold)
-    }
   }
 
   SizeClass {
@@ -185,14 +174,6 @@ internal spec fn gap_of(classes: [SizeClass], threshold: Int) -> Int {
   most_excess_of(classes, threshold) - least_excess_of(classes, threshold)
 }
 
-// Whether `after` has the same totals as `before`, and allows for all that `before` does.
-internal spec fn covers(after: [SizeClass], before: [SizeClass]) -> Bool {
-  count_of(after) == count_of(before) and sum_of(after) == sum_of(before) and every threshold: Int {
-    least_excess_of(after, threshold) <= least_excess_of(before, threshold)
-      and most_excess_of(after, threshold) >= most_excess_of(before, threshold)
-  }
-}
-
 // Whether these are the curves of the classes' most even members, and of their most uneven.
 internal spec fn are_curves_of(lower: Curve, upper: Curve, classes: [SizeClass]) -> Bool {
   lower.count == upper.count == count_of(classes)
@@ -280,9 +261,20 @@ internal spec fn could_rank(classes: [SizeClass], ranked: Members) -> Bool {
 internal spec fn is_as_coarse(after: [SizeClass], before: [SizeClass]) -> Bool {
   opaque
 
-  every members: Members {
-    if can_be_dealt(members.amounts, before) { can_be_dealt(members.amounts, after) }
+  claim if result {
+    count_of(after) == count_of(before) and sum_of(after) == sum_of(before)
   }
+
+  count_of(after) == count_of(before)
+    and sum_of(after) == sum_of(before)
+    and every members: Members {
+      if can_be_dealt(members.amounts, before) { can_be_dealt(members.amounts, after) }
+    }
+}
+
+// Whether just the same members could make both, so that neither is more certain than the other.
+internal spec fn is_as_certain(after: [SizeClass], before: [SizeClass]) -> Bool {
+  is_as_coarse(after, before) and is_as_coarse(before, after)
 }
 
 spec data Deal { groups: List<List<Int>> }

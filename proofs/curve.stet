@@ -8,7 +8,7 @@ proof fn repeated_excess(amount: Int, count: Int, threshold: Int) {
   if count > 0 { repeated_excess(amount, count - 1, threshold) }
 }
 
-proof fn runs_give_excess(runs: [Run], threshold: Int) {
+internal proof fn runs_give_excess(runs: [Run], threshold: Int) {
   claim excess(amounts_in(runs), threshold) == excess_in(runs, threshold)
 
   if runs.last() is some(last) {

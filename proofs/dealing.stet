@@ -1,4 +1,9 @@
 // Why the real members, the most even and the most uneven can all be dealt into the classes.
+//
+// The claims know the members only as amounts that can be dealt into the classes. Adds and merges
+// keep that true, and every answer follows from it. The limits on the classes' excess say less,
+// since they don't bound the amount at a rank. They're needed only to compare members with a curve,
+// and to measure what a join costs. The lemmas at the end of this file lead from dealing to them.
 part of size_class
 
 proof fn runs_could_be_class(runs: [Run], class: SizeClass) {
@@ -138,6 +143,14 @@ internal proof fn reordering_is_as_coarse(after: [SizeClass], before: [SizeClass
   }
 }
 
+internal proof fn reordering_is_as_certain(after: [SizeClass], before: [SizeClass]) {
+  require is_permutation(after, before)
+  claim is_as_certain(after, before)
+
+  reordering_is_as_coarse(after, before)
+  reordering_is_as_coarse(before, after)
+}
+
 // The members of two classes make exactly their join.
 internal proof fn joining_is_coarser(
   others: [SizeClass],
@@ -165,6 +178,43 @@ internal proof fn joining_is_coarser(
       }
     }
   }
+}
+
+// If they all have the same amount, the members of a join make its two classes again.
+internal proof fn joining_equals_is_as_certain(
+  others: [SizeClass],
+  a: SizeClass,
+  b: SizeClass,
+  joined: SizeClass,
+) {
+  require is_join(joined, a, b), joined.smallest == joined.largest
+  claim is_as_certain(others + [joined], others + [a] + [b])
+
+  joining_is_coarser(others, a, b, joined)
+  apart = others + [a] + [b]
+  prove every members: Members {
+    if can_be_dealt(members.amounts, others + [joined]) { can_be_dealt(members.amounts, apart) }
+  } by {
+    taking_one_out(members.amounts, others + [joined], others.size, others)
+    prove every split: Split {
+      if split.is_of(members.amounts, others, joined) { can_be_dealt(members.amounts, apart) }
+    } by {
+      equals_can_be_parted(split.group, a, b, joined)
+      of_a = split.group[..a.count]
+      of_b = split.group[a.count..]
+      dealing_one_more(split.others, others, of_a, a)
+      dealing_one_more(split.others + of_a, others + [a], of_b, b)
+      dealing_in_any_order(split.others + of_a + of_b, members.amounts, apart)
+    }
+  }
+}
+
+proof fn equals_can_be_parted(group: [Int], a: SizeClass, b: SizeClass, joined: SizeClass) {
+  require is_join(joined, a, b), joined.smallest == joined.largest, joined.could_be(group)
+  claim group.size == a.count + b.count
+  claim a.could_be(group[..a.count]) and b.could_be(group[a.count..])
+
+  prove group[0] == a.smallest and group[a.count] == b.smallest
 }
 
 internal proof fn dealing_keeps_the_totals(amounts: [Int], classes: [SizeClass], most: Int) {
@@ -207,7 +257,6 @@ proof fn real_excess_is_within_limits(group: [Int], class: SizeClass, threshold:
   }
 }
 
-// Any members who would make exactly the classes lie between the two curves.
 internal proof fn dealt_excess_is_within_limits(
   amounts: [Int],
   classes: [SizeClass],
@@ -233,6 +282,27 @@ internal proof fn dealt_excess_is_within_limits(
   }
 }
 
+// Any members who would make exactly the classes are no more even than the one curve, and no less
+// even than the other.
+internal proof fn dealt_members_are_between_curves(
+  amounts: [Int],
+  classes: [SizeClass],
+  lower: Curve,
+  upper: Curve,
+) {
+  require can_be_dealt(amounts, classes), are_curves_of(lower, upper, classes)
+  claim is_as_even(lower.amounts(), amounts) and is_as_even(amounts, upper.amounts())
+
+  dealing_keeps_the_totals(amounts, classes, Int.max_value())
+  prove every threshold: Int {
+    least_excess_of(classes, threshold)
+      <= excess(amounts, threshold)
+      <= most_excess_of(classes, threshold)
+  } by {
+    dealt_excess_is_within_limits(amounts, classes, threshold)
+  }
+}
+
 internal proof fn dealt_top_is_between_curves(
   ranked: [Int],
   classes: [SizeClass],
@@ -245,15 +315,7 @@ internal proof fn dealt_top_is_between_curves(
     are_curves_of(lower, upper, classes)
   claim top(lower.amounts(), members) <= top(ranked, members) <= top(upper.amounts(), members)
 
-  dealing_keeps_the_totals(ranked, classes, Int.max_value())
-  prove every threshold: Int {
-    least_excess_of(classes, threshold)
-      <= excess(ranked, threshold)
-      <= most_excess_of(classes, threshold)
-  } by {
-    dealt_excess_is_within_limits(ranked, classes, threshold)
-  }
-
+  dealt_members_are_between_curves(ranked, classes, lower, upper)
   population.more_even_top_holds_less(lower.amounts(), ranked, members)
   population.more_even_top_holds_less(ranked, upper.amounts(), members)
 }
@@ -277,4 +339,60 @@ internal proof fn single_amounts_settle_the_top(
 
   population.more_even_top_holds_less(a.amounts, b.amounts, members)
   population.more_even_top_holds_less(b.amounts, a.amounts, members)
+}
+
+// Some members who would make exactly the classes have the least excess, and some the most.
+proof fn excess_limit_is_reached(classes: [SizeClass], spread: Spread, threshold: Int) {
+  decreases classes.size
+
+  spec is_reached = any all: Members {
+    can_be_dealt(all.amounts, classes)
+      and excess(all.amounts, threshold) == excess_of(classes, spread, threshold)
+  }
+
+  claim is_reached
+
+  if classes.last() is some(last) {
+    others = classes[..classes.size - 1]
+    runs = if spread is :even { last.most_even() } else { last.most_uneven() }
+    curve.runs_give_excess(runs, threshold)
+    excess_limit_is_reached(others, spread, threshold)
+    prove every rest: Members {
+      if can_be_dealt(rest.amounts, others)
+          and excess(rest.amounts, threshold) == excess_of(others, spread, threshold) {
+        is_reached
+      }
+    } by {
+      dealing_one_more(rest.amounts, others, amounts_in(runs), last)
+      all = Members { amounts: rest.amounts + amounts_in(runs) }
+      prove can_be_dealt(all.amounts, classes)
+      prove excess(all.amounts, threshold) == excess_of(classes, spread, threshold)
+    }
+  } else {
+    nobody = Members { amounts: [] }
+    dealing_by(Deal { groups: [] }, nobody.amounts, classes)
+  }
+}
+
+// So classes that are as certain as each other have the same two curves.
+internal proof fn coarser_limits_are_wider(
+  after: [SizeClass],
+  before: [SizeClass],
+  threshold: Int,
+) {
+  require is_as_coarse(after, before)
+  claim least_excess_of(after, threshold) <= least_excess_of(before, threshold)
+  claim most_excess_of(after, threshold) >= most_excess_of(before, threshold)
+
+  excess_limit_is_reached(before, :even, threshold)
+  excess_limit_is_reached(before, :uneven, threshold)
+  prove every all: Members {
+    if can_be_dealt(all.amounts, before) {
+      least_excess_of(after, threshold)
+        <= excess(all.amounts, threshold)
+        <= most_excess_of(after, threshold)
+    }
+  } by {
+    dealt_excess_is_within_limits(all.amounts, after, threshold)
+  }
 }

@@ -40,6 +40,13 @@ proof fn any_two_fit(places: [SizeClass?], left: Int, right: Int) {
   }
 }
 
+proof fn joins_only_widen_gaps(after: [SizeClass], before: [SizeClass]) {
+  require is_as_coarse(after, before)
+  claim every threshold: Int { gap_of(before, threshold) <= gap_of(after, threshold) } by {
+    size_class.coarser_limits_are_wider(after, before, threshold)
+  }
+}
+
 // The first class that's left has a neighbor, unless it's the only one.
 proof fn two_classes_make_a_pair(row: Row) {
   require classes_in(row.places).size >= 2

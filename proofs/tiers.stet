@@ -32,8 +32,7 @@ internal proof fn order_of_classes_is_ignored(
   require is_permutation(a, b), tier.is_right_for(a, above)
   claim tier.is_right_for(b, above)
 
-  size_class.reordering_is_as_coarse(a, b)
-  size_class.reordering_is_as_coarse(b, a)
+  size_class.reordering_is_as_certain(a, b)
   prove every ranked: Members { could_rank(a, ranked) == could_rank(b, ranked) }
   prove have_single_amounts(a) == have_single_amounts(b)
 }
