@@ -16,8 +16,8 @@ import ./curve
 import ./fraction { are_cuts }
 import ./joining
 import ./population {
-  are_amounts, count_from, excess, has_group, held_from, is_as_even, is_fewest_for,
-  is_fewest_for_half, is_ranked, pair_differences, top,
+  are_amounts, count_from, excess, has_group, held_from, is_as_even, is_fewest_for, is_ranked,
+  pair_differences, top,
 }
 import ./ranks
 import ./size_class {
@@ -279,78 +279,40 @@ pub fn Summary.share_of_top(self, members: Count) -> RatioBounds? {
 
 // Bounds the fewest members who hold at least half of the total. That's 0 if the total is.
 pub fn Summary.fewest_for_half(self) -> Bounds {
-  claim if @is_exact() { result.low == result.high } by {
-    exact_curves_meet(self)
-    spec lower = @lower_curve().amounts()
-    spec upper = @upper_curve().amounts()
-    population.more_even_needs_more_for_half(upper, lower, result.low, result.high)
-  }
+  claim result == @fewest_for(Fraction(1, 2))
 
-  claim every ranked: Members {
-    every members: Int {
-      if @could_rank(ranked) and is_fewest_for_half(ranked.amounts, members) {
-        result.low <= members <= result.high
-      }
-    }
-  }
-
-  claim is_fewest_for_half(@upper_curve().amounts(), result.low)
-  claim is_fewest_for_half(@lower_curve().amounts(), result.high)
-
-  Bounds { low: @upper_curve().fewest_for_half(), high: @lower_curve().fewest_for_half() }
+  @fewest_to_hold(@total - @total / 2)
 }
 
 // Bounds the fewest members who hold at least this share of the total.
 pub fn Summary.fewest_for(self, share: Fraction) -> Bounds fails FractionRefusal {
   claim succeeds == share.is_valid()
-  claim if succeeds and @is_exact() { result.low == result.high } by {
-    exact_curves_meet(self)
-    population.more_even_top_holds_less(
-      @upper_curve().amounts(),
-      @lower_curve().amounts(),
-      result.low,
-    )
-    population.more_even_top_holds_less(
-      @lower_curve().amounts(),
-      @upper_curve().amounts(),
-      result.high,
-    )
-  }
-
+  claim if succeeds { is_fewest_for(@upper_curve().amounts(), result.low, share) }
+  claim if succeeds { is_fewest_for(@lower_curve().amounts(), result.high, share) }
+  claim if succeeds and @is_exact() { result.low == result.high }
   claim every ranked: Members {
     every members: Int {
       if succeeds and @could_rank(ranked) and is_fewest_for(ranked.amounts, members, share) {
         result.low <= members <= result.high
       }
     }
-  } by {
-    population.more_even_top_holds_less(ranked.amounts, @upper_curve().amounts(), members)
-    population.more_even_top_holds_less(@lower_curve().amounts(), ranked.amounts, result.high)
   }
-
-  claim if succeeds { is_fewest_for(@upper_curve().amounts(), result.low, share) }
-  claim if succeeds { is_fewest_for(@lower_curve().amounts(), result.high, share) }
 
   // It takes just the payers to hold the whole total.
   claim if succeeds and @is_unmixed() and share.numerator == share.denominator {
     result.low == result.high == @sure_payers()
-  } by {
-    whole_total_takes_the_payers(
-      self,
-      Members { amounts: @upper_curve().amounts() },
-      result.low,
-      share,
-    )
-    whole_total_takes_the_payers(
-      self,
-      Members { amounts: @lower_curve().amounts() },
-      result.high,
-      share,
-    )
   }
 
   share.check()
-  Bounds { low: @upper_curve().fewest_for(share), high: @lower_curve().fewest_for(share) }
+  fewest = @fewest_to_hold(share.part_of(@total))
+  proof curves_bound_the_fewest(self, share, fewest)
+  fewest
+}
+
+fn Summary.fewest_to_hold(self, needed: Amount) -> Bounds {
+  proved require needed <= @total
+
+  Bounds { low: @upper_curve().fewest_to_hold(needed), high: @lower_curve().fewest_to_hold(needed) }
 }
 
 // Bounds the amount at a rank, where rank 1 has the largest. Returns none if nobody has that rank.
@@ -644,5 +606,37 @@ proof fn tier_below_the_payers_holds_nothing(summary: Summary, tier: Tier, above
     if summary.could_rank(ranked) { top(ranked.amounts, above) >= summary.total }
   } by {
     sure_payers_hold_the_total(summary, ranked, above)
+  }
+}
+
+proof fn curves_bound_the_fewest(summary: Summary, share: Fraction, fewest: Bounds) {
+  spec lower = summary.lower_curve().amounts()
+  spec upper = summary.upper_curve().amounts()
+
+  require share.is_valid()
+  require is_fewest_for(upper, fewest.low, share), is_fewest_for(lower, fewest.high, share)
+
+  claim if summary.is_exact() { fewest.low == fewest.high } by {
+    exact_curves_meet(summary)
+    population.more_even_needs_more(lower, upper, fewest.high, fewest.low, share)
+    population.more_even_needs_more(upper, lower, fewest.low, fewest.high, share)
+  }
+
+  claim every ranked: Members {
+    every members: Int {
+      if summary.could_rank(ranked) and is_fewest_for(ranked.amounts, members, share) {
+        fewest.low <= members <= fewest.high
+      }
+    }
+  } by {
+    population.more_even_needs_more(ranked.amounts, upper, members, fewest.low, share)
+    population.more_even_needs_more(lower, ranked.amounts, fewest.high, members, share)
+  }
+
+  claim if summary.is_unmixed() and share.numerator == share.denominator {
+    fewest.low == fewest.high == summary.sure_payers()
+  } by {
+    whole_total_takes_the_payers(summary, Members { amounts: upper }, fewest.low, share)
+    whole_total_takes_the_payers(summary, Members { amounts: lower }, fewest.high, share)
   }
 }

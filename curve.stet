@@ -2,8 +2,8 @@
 import ./bounds { nearest_float }
 import ./fraction { Fraction }
 import ./population {
-  all_have, are_amounts, excess, is_corner, is_level, is_fewest_for, is_fewest_for_half,
-  is_fewest_to_hold, is_ranked, pair_differences, top,
+  all_have, are_amounts, excess, is_corner, is_level, is_fewest_for, is_ranked, pair_differences,
+  top,
 }
 
 part proofs/curve
@@ -135,25 +135,15 @@ pub fn Curve.shares(self) -> List<(F64, F64)>? {
   @points().map(point => (nearest_float(point.members, @count), nearest_float(point.held, @total)))
 }
 
-// Returns the fewest members who hold at least half of the total.
-internal fn Curve.fewest_for_half(self) -> Count {
-  claim is_fewest_for_half(@amounts(), result)
-
-  @fewest_to_hold(@total - @total / 2)
-}
-
-// Returns the fewest members who hold at least this share of the total.
-internal fn Curve.fewest_for(self, share: Fraction) -> Count {
-  proved require share.is_valid()
-  claim is_fewest_for(@amounts(), result, share)
-
-  @fewest_to_hold(share.part_of(@total))
-}
-
-// Returns the fewest members who hold at least `needed` between them.
-fn Curve.fewest_to_hold(self, needed: Amount) -> Count {
+// Returns the fewest members who hold at least `needed` between them. That's also the answer for
+// each share of the total that rounds up to it.
+internal fn Curve.fewest_to_hold(self, needed: Amount) -> Count {
   proved require needed <= @total
-  claim is_fewest_to_hold(@amounts(), result, needed)
+  claim every share: Fraction {
+    if share.is_valid() and share.rounds_up_to(needed, @total) {
+      is_fewest_for(@amounts(), result, share)
+    }
+  }
 
   if needed == 0 { return 0 }
 

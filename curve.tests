@@ -4,6 +4,8 @@ fn curve_of(runs: [(Int, Int)]) -> Curve {
   Curve.of(runs.map(((amount, count)) => Run { amount, count }))
 }
 
+fn Curve.fewest_for_half(self) -> Count { @fewest_to_hold(Fraction(1, 2).part_of(@total)) }
+
 test "a curve has one corner for each distinct amount, largest first" {
   points = curve_of([(1, 2), (10, 1), (7, 0), (0, 3), (1, 1)]).points()
   expect points.map(point => (point.members, point.held)) == [(0, 0), (1, 10), (4, 13), (7, 13)]

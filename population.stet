@@ -70,26 +70,12 @@ pub spec fn pair_differences(amounts: [Int]) -> Int {
   pair_differences(others) + others.sum(other => max(other - last, last - other))
 }
 
-// Whether `members` is the size of the smallest top group that holds at least half.
-pub spec fn is_fewest_for_half(ranked: [Int], members: Int) -> Bool {
-  members >= 0
-    and 2 * top(ranked, members) >= ranked.sum()
-    and every fewer in 0..members { 2 * top(ranked, fewer) < ranked.sum() }
-}
-
 // Whether `members` is the size of the smallest top group that holds at least this fraction.
 pub spec fn is_fewest_for(ranked: [Int], members: Int, fraction: Fraction) -> Bool {
   needed = ranked.sum() * fraction.numerator
   members >= 0
     and top(ranked, members) * fraction.denominator >= needed
     and every fewer in 0..members { top(ranked, fewer) * fraction.denominator < needed }
-}
-
-// Whether `members` is the size of the smallest top group that holds at least `needed`.
-pub spec fn is_fewest_to_hold(ranked: [Int], members: Int, needed: Int) -> Bool {
-  members >= 0
-    and top(ranked, members) >= needed
-    and every fewer in 0..members { top(ranked, fewer) < needed }
 }
 
 // Whether the curve starts, ends or bends after this many members.

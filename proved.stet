@@ -5,7 +5,7 @@ import json
 import ./concentration { Bounds, ClassLimit, Count, Curve, Fraction, RatioBounds, Summary, Tier }
 import ./fraction { are_cuts }
 import ./population {
-  Members, are_amounts, count_from, excess, is_fewest_for_half, is_ranked, pair_differences, top,
+  Members, are_amounts, count_from, excess, is_fewest_for, is_ranked, pair_differences, top,
 }
 import ./tiers { are_cut_at, members_in }
 
@@ -103,7 +103,9 @@ pub fn half_holds_the_truth(shards: [List<Int>], ranked: [Int], max_classes: Cla
   proved require ranks(ranked, shards)
   claim if can_be_summarized(everyone(shards)) { succeeds }
   claim every members: Int {
-    if succeeds and is_fewest_for_half(ranked, members) { result.low <= members <= result.high }
+    if succeeds and is_fewest_for(ranked, members, Fraction(1, 2)) {
+      result.low <= members <= result.high
+    }
   }
 
   summary = summarize(shards, max_classes)

@@ -74,7 +74,8 @@ proof fn reached_within_run(runs: [Run], at: Int, taken: Int, needed: Int) {
   require 0 <= at < runs.size, 1 <= taken <= runs[at].count
   require total_in(runs[..at]) + taken * runs[at].amount >= needed
   require total_in(runs[..at]) + (taken - 1) * runs[at].amount < needed
-  claim is_fewest_to_hold(amounts_in(runs), count_in(runs[..at]) + taken, needed)
+  claim top(amounts_in(runs), count_in(runs[..at]) + taken) >= needed
+  claim every fewer in 0..count_in(runs[..at]) + taken { top(amounts_in(runs), fewer) < needed }
 
   top_within_run(runs, at, taken)
   top_within_run(runs, at, taken - 1)

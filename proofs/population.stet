@@ -1,5 +1,5 @@
 // Why a more even population has smaller top groups and a smaller Gini coefficient, and needs more
-// members to make up half.
+// members to hold a fraction of its total.
 part of population
 
 // The threshold that settles it is the amount of the last member in the uneven top group.
@@ -25,14 +25,15 @@ pub proof fn excess_limits(amounts: [Int], threshold: Int) {
   if amounts.size > 0 { excess_limits(amounts[..amounts.size - 1], threshold) }
 }
 
-pub proof fn more_even_needs_more_for_half(
+pub proof fn more_even_needs_more(
   even: [Int],
   uneven: [Int],
   for_even: Int,
   for_uneven: Int,
+  share: Fraction,
 ) {
-  require is_as_even(even, uneven), is_ranked(uneven)
-  require is_fewest_for_half(even, for_even), is_fewest_for_half(uneven, for_uneven)
+  require is_as_even(even, uneven), is_ranked(uneven), share.is_valid()
+  require is_fewest_for(even, for_even, share), is_fewest_for(uneven, for_uneven, share)
   claim for_uneven <= for_even
 
   more_even_top_holds_less(even, uneven, for_even)
