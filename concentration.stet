@@ -13,6 +13,7 @@ import json { Json }
 import ./bounds { is_share }
 import ./class_set { ClassSet, loses_nothing }
 import ./curve
+import ./envelope { Envelope }
 import ./fraction { are_cuts }
 import ./joining
 import ./population {
@@ -231,50 +232,25 @@ pub fn Summary.upper_curve(self) -> Curve {
 // Bounds what the top `members` hold, which is the total if there aren't that many. This builds
 // both curves, so to ask about many groups, build them once and ask them.
 pub fn Summary.held_by_top(self, members: Count) -> Bounds {
-  claim 0 <= result.low <= result.high <= @total by {
-    curves_are_in_order(self)
-    population.more_even_top_holds_less(@lower_curve().amounts(), @upper_curve().amounts(), members)
-  }
-
-  claim if @is_exact() { result.low == result.high } by { exact_curves_meet(self) }
-
+  claim 0 <= result.low <= result.high <= @total
+  claim if @is_exact() { result.low == result.high }
   claim every ranked: Members {
     if @could_rank(ranked) { result.low <= top(ranked.amounts, members) <= result.high }
-  } by {
-    // The truth is no more even than the lower curve.
-    population.more_even_top_holds_less(@lower_curve().amounts(), ranked.amounts, members)
-
-    // And it's no less even than the upper.
-    population.more_even_top_holds_less(ranked.amounts, @upper_curve().amounts(), members)
   }
 
   // Either curve could be the truth, so no tighter bounds would be safe. So too in the calls below.
   claim result.low == top(@lower_curve().amounts(), members)
   claim result.high == top(@upper_curve().amounts(), members)
 
-  Bounds { low: @lower_curve().held_by_top(members), high: @upper_curve().held_by_top(members) }
+  Envelope.of(@set.items).held_by_top(members)
 }
 
 // Bounds the share of the total that the top `members` hold. Returns none if the total is 0.
 pub fn Summary.share_of_top(self, members: Count) -> RatioBounds? {
-  claim (result is none) == (@total == 0)
-  claim if @is_exact() and result is some(share) { share.low_numerator == share.high_numerator }
-  claim if result is some(share) {
-    share.denominator == @total and every ranked: Members {
-      if @could_rank(ranked) {
-        share.low_numerator <= top(ranked.amounts, members) <= share.high_numerator
-      }
-    }
-  }
+  claim is_share(result, @held_by_top(members), @total)
 
-  claim if result is some(share) {
-    share.low_numerator == top(@lower_curve().amounts(), members)
-      and share.high_numerator == top(@upper_curve().amounts(), members)
-  }
-
-  if @total == 0 { return none }
-  held = @held_by_top(members)
-  RatioBounds { low_numerator: held.low, high_numerator: held.high, denominator: @total }
+  if @total == 0 { return none }  // This saves building the curves.
+  @held_by_top(members).share_of(@total)
 }
 
 // Bounds the fewest members who hold at least half of the total. That's 0 if the total is.

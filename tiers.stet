@@ -1,12 +1,12 @@
 // The tier table: the ranked members, cut into tiers from the top down.
 import ./bounds { Bounds, RatioBounds, is_share }
-import ./curve { Amount, Count, Curve }
+import ./curve { Amount, Count }
+import ./envelope { Envelope }
 import ./fraction { Fraction, are_cuts }
 import ./population { Members, is_ranked, top }
 import ./ranks { RankIndex, is_end_at_rank }
 import ./size_class {
-  SizeClass, are_curves_of, are_in_order, could_rank, count_of, have_single_amounts, sum_of,
-  totals_fit,
+  SizeClass, are_in_order, could_rank, count_of, have_single_amounts, sum_of, totals_fit,
 }
 
 part proofs/tiers
@@ -24,23 +24,17 @@ pub data Tier {
   entry_amount: Bounds?,  // The amount at the tier's last rank, or none if the tier is empty.
 }
 
-// The classes with their two curves and their index, which are built once for a whole table.
-type Ranking { classes: [SizeClass], lower: Curve, upper: Curve, index: RankIndex }
-  claim are_curves_of(@lower, @upper, @classes) and @index.classes == @classes
+// The classes' two curves and their index, which are built once for a whole table.
+type Ranking { curves: Envelope, index: RankIndex }
+  claim @index.classes == @curves.classes
 
 internal fn table_of(classes: [SizeClass], cuts: [Fraction]) -> List<Tier> {
   proved require totals_fit(classes) and are_in_order(classes) and are_cuts(cuts)
   claim are_cut_at(result, cuts, count_of(classes))
   claim every at, tier in result { tier.is_right_for(classes, members_in(result[..at])) }
 
-  ranking = Ranking {
-    classes,
-    lower: size_class.curve_of(classes, :even),
-    upper: size_class.curve_of(classes, :uneven),
-    index: RankIndex.of(classes),
-  }
-
-  count = ranking.lower.count
+  ranking = Ranking { curves: Envelope.of(classes), index: RankIndex.of(classes) }
+  count = ranking.curves.lower.count
   var tiers = List<Tier>(), above = 0
   for at in 0..cuts.size + 1 {
     invariant tiers.size == at and above == members_in(tiers) and 0 <= above <= count
@@ -59,14 +53,14 @@ internal fn table_of(classes: [SizeClass], cuts: [Fraction]) -> List<Tier> {
 
 // Returns the tier that starts after rank `above`, and ends with rank `last`.
 fn Ranking.tier(self, above: Count, last: Count) -> Tier {
-  proved require above <= last <= count_of(@classes)
-  claim result.members == last - above and result.is_right_for(@classes, above)
+  proved require above <= last <= count_of(@curves.classes)
+  claim result.members == last - above and result.is_right_for(@curves.classes, above)
 
   // Either curve could be the truth.
-  prove could_rank(@classes, Members { amounts: @lower.amounts() })
-  prove could_rank(@classes, Members { amounts: @upper.amounts() })
+  prove could_rank(@curves.classes, Members { amounts: @curves.lower.amounts() })
+  prove could_rank(@curves.classes, Members { amounts: @curves.upper.amounts() })
 
-  running_held = @held_by_top(last)
+  running_held = @curves.held_by_top(last)
   var held = Bounds { low: 0, high: 0 }, entry_amount: Bounds? = none
   if above < last {
     entry = @index.bounds_at(last)
@@ -77,9 +71,9 @@ fn Ranking.tier(self, above: Count, last: Count) -> Tier {
   Tier {
     members: last - above,
     held,
-    share: held.share_of(@lower.total),
+    share: held.share_of(@curves.lower.total),
     running_held,
-    running_share: running_held.share_of(@lower.total),
+    running_share: running_held.share_of(@curves.lower.total),
     entry_amount,
   }
 }
@@ -87,51 +81,31 @@ fn Ranking.tier(self, above: Count, last: Count) -> Tier {
 // Bounds what a tier holds, if each of its members has from `least` to `most`. The difference of
 // the two top groups is often too wide by itself, and its low end can be negative.
 fn Ranking.held_between(self, above: Count, last: Count, least: Amount, most: Amount) -> Bounds {
-  proved require above < last <= count_of(@classes)
-  proved require is_end_at_rank(@classes, last, :low, least)
-  proved require is_end_at_rank(@classes, above + 1, :high, most)
-  claim 0 <= result.low <= result.high <= @lower.total
+  proved require above < last <= count_of(@curves.classes)
+  proved require is_end_at_rank(@curves.classes, last, :low, least)
+  proved require is_end_at_rank(@curves.classes, above + 1, :high, most)
+  claim 0 <= result.low <= result.high <= @curves.lower.total
   claim every ranked: Members {
-    if could_rank(@classes, ranked) {
+    if could_rank(@curves.classes, ranked) {
       result.low <= held_in(ranked.amounts, above, last) <= result.high
     }
   }
 
-  claim result.low >= top(@lower.amounts(), last) - top(@upper.amounts(), above)
-  claim result.high <= top(@upper.amounts(), last) - top(@lower.amounts(), above)
+  claim result.low >= top(@curves.lower.amounts(), last) - top(@curves.upper.amounts(), above)
+  claim result.high <= top(@curves.upper.amounts(), last) - top(@curves.lower.amounts(), above)
 
   members = i128(last - above)
-  without = @held_by_top(above)
-  including = @held_by_top(last)
+  without = @curves.held_by_top(above)
+  including = @curves.held_by_top(last)
   low = max(members * least, including.low - without.high)
   high = min(members * most, including.high - without.low)
   prove every ranked: Members {
-    if could_rank(@classes, ranked) { low <= held_in(ranked.amounts, above, last) <= high }
+    if could_rank(@curves.classes, ranked) { low <= held_in(ranked.amounts, above, last) <= high }
   } by {
     tier_lies_between_its_ends(ranked.amounts, above, last, least, most)
   }
 
   Bounds { low: Int(low), high: Int(high) }
-}
-
-fn Ranking.held_by_top(self, members: Count) -> Bounds {
-  claim result.low == top(@lower.amounts(), members)
-  claim result.high == top(@upper.amounts(), members)
-  claim 0 <= result.low <= result.high <= @lower.total
-  claim if have_single_amounts(@classes) { result.low == result.high } by {
-    spec even = Members { amounts: @lower.amounts() }
-    spec uneven = Members { amounts: @upper.amounts() }
-    size_class.single_amounts_settle_the_top(even, uneven, @classes, members)
-  }
-
-  claim every ranked: Members {
-    if could_rank(@classes, ranked) { result.low <= top(ranked.amounts, members) <= result.high }
-  } by {
-    real_top_is_between_curves(self, ranked, members)
-  }
-
-  proof size_class.dealt_top_is_between_curves(@lower.amounts(), @classes, @lower, @upper, members)
-  Bounds { low: @lower.held_by_top(members), high: @upper.held_by_top(members) }
 }
 
 // The claims are written in terms of these definitions, which are never compiled.

@@ -11,18 +11,6 @@ proof fn tier_lies_between_its_ends(ranked: [Int], above: Int, last: Int, least:
   }
 }
 
-proof fn real_top_is_between_curves(ranking: Ranking, ranked: Members, members: Int) {
-  require could_rank(ranking.classes, ranked)
-  claim ranked.amounts.size == ranking.lower.count
-  claim top(ranking.lower.amounts(), members)
-    <= top(ranked.amounts, members)
-    <= top(ranking.upper.amounts(), members)
-
-  Ranking { classes, lower, upper, index: _ } = ranking
-  size_class.dealing_keeps_the_totals(ranked.amounts, classes, Int.max_value())
-  size_class.dealt_top_is_between_curves(ranked.amounts, classes, lower, upper, members)
-}
-
 internal proof fn order_of_classes_is_ignored(
   tier: Tier,
   a: [SizeClass],
