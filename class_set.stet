@@ -1,9 +1,9 @@
 // The classes of a summary. Members who have the same amount share a class, at no loss.
-import ./joining
+import ./joining { is_joined_from }
 import ./size_class {
-  SizeClass, adds_no_zeros, are_unmixed, have_no_repeats, have_only, is_as_certain, is_as_coarse,
-  keeps_zeros_apart, totals_fit,
+  SizeClass, have_no_repeats, have_only, is_as_certain, is_as_coarse, totals_fit,
 }
+import ./zeros { has_place_for_zeros, keeps_zeros_apart, zeros_apart_in }
 
 part proofs/class_set
 
@@ -53,13 +53,12 @@ fn ClassSet.insert(edit self, class: SizeClass) {
 }
 
 // If there are more than `max_classes`, joins them down to half as many. Freeing just one place
-// would mean ranking the joins again for each new amount. The class of 0 is kept beside that half,
-// unless only one class is allowed.
+// would mean ranking the joins again for each new amount. The class of 0 is kept beside that half.
 internal fn ClassSet.make_room(edit self, max_classes: Int) {
   require max_classes >= 1
   proved require totals_fit(@items)
   claim is_as_coarse(@items, old @items) and @items.size <= max_classes
-  claim if max_classes >= 2 { keeps_zeros_apart(@items, old @items) }
+  claim if has_place_for_zeros(max_classes) { keeps_zeros_apart(@items, old @items) }
   claim if old @items.size <= max_classes { identical(self, old self) }
   claim every distinct: List<Int> {
     if distinct.size <= max_classes and have_only(old @items, distinct) {
@@ -70,22 +69,26 @@ internal fn ClassSet.make_room(edit self, max_classes: Int) {
   }
 
   if @items.size <= max_classes { return }
-  target = max_classes.ceil_div(2)
-  kept = if max_classes >= 2 and @place_of_amount.get(0) is some(at) {
-    joining.join_all_but(replace(edit @items, []), at, target)
-  } else {
-    joining.join_down_to(replace(edit @items, []), target)
-  }
-
-  prove if max_classes >= 2 { keeps_zeros_apart(kept, old @items) } by {
-    setting_aside_keeps_zeros_apart(old self, kept)
-  }
-
+  zeros_at = @class_to_keep_apart(max_classes)
+  var others = replace(edit @items, [])
   @place_of_amount = Map()  // Clearing it would keep all the memory that a large merge took.
-  @insert_all(kept)
+
+  // The others have to stay in order, since that settles ties.
+  if zeros_at is some(at) { @insert(others.remove(at)) }
+  joined = joining.join_down_to(others, max_classes.ceil_div(2))
+  proof setting_aside_and_joining(old @items, zeros_at, @items, joined)
+  @insert_all(joined)
 }
 
-// The claims are written in terms of this definition, which is never compiled.
+// Returns the place of the class of 0, if there is one and the limit leaves room for another class.
+fn ClassSet.class_to_keep_apart(self, max_classes: Int) -> Size? {
+  claim if result is some(at) { has_place_for_zeros(max_classes) and at < @items.size }
+  claim if has_place_for_zeros(max_classes) { zeros_apart_in(all_but(@items, result)) == 0 }
+
+  if max_classes < 2 { none } else { @place_of_amount.get(0) }
+}
+
+// The claims are written in terms of these definitions, which are never compiled.
 
 // Whether `after` is `before`, except that classes with the same single amount may have become one.
 internal spec fn loses_nothing(after: [SizeClass], before: [SizeClass]) -> Bool {
@@ -96,4 +99,8 @@ internal spec fn loses_nothing(after: [SizeClass], before: [SizeClass]) -> Bool 
     and every distinct: List<Int> {
       if have_only(before, distinct) { have_only(after, distinct) }
     }
+}
+
+spec fn all_but(classes: [SizeClass], place: Size?) -> [SizeClass] {
+  if place is some(at) and at < classes.size { classes.without(at) } else { classes }
 }

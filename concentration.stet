@@ -22,11 +22,11 @@ import ./population {
 }
 import ./ranks
 import ./size_class {
-  are_in_order, are_unmixed, can_be_dealt, count_of, have_no_repeats, have_only, is_as_certain,
-  is_as_coarse, keeps_zeros_apart, least_excess_of, most_excess_of, sum_of, totals_fit,
-  zeros_apart_in,
+  are_in_order, can_be_dealt, count_of, have_no_repeats, have_only, is_as_certain, is_as_coarse,
+  least_excess_of, most_excess_of, sum_of, totals_fit,
 }
 import ./tiers { are_cut_at, members_in }
+import ./zeros { are_unmixed, has_place_for_zeros, keeps_zeros_apart, zeros_apart_in }
 
 pub type Members = population.Members
 
@@ -110,11 +110,9 @@ pub fn Summary.add(edit self, amount: Int) fails Refusal {
   }
 
   // A member with 0 goes into the class of 0, which is never joined to another.
-  claim if succeeds and @max_classes >= 2 {
-    @zeros_apart() == (old self).zeros_apart() + if amount == 0 { 1 } else { 0 }
+  claim if succeeds and has_place_for_zeros(@max_classes) {
+    keeps_zeros_apart(@set.items, old @set.items + [SizeClass.of_one(amount)])
   }
-
-  claim if @max_classes >= 2 and (old self).is_unmixed() { @is_unmixed() }
 
   if amount < 0 { fail :negative_amount(amount) }
   @add_classes([SizeClass.of_one(amount)], 1, amount)
@@ -158,11 +156,9 @@ pub fn Summary.merge(edit self, other: Summary) fails Refusal {
   }
 
   // The two classes of 0 become one, which is never joined to another.
-  claim if succeeds and @max_classes >= 2 {
-    @zeros_apart() == (old self).zeros_apart() + other.zeros_apart()
+  claim if succeeds and has_place_for_zeros(@max_classes) {
+    keeps_zeros_apart(@set.items, old @set.items + other.set.items)
   }
-
-  claim if @max_classes >= 2 and (old self).is_unmixed() and other.is_unmixed() { @is_unmixed() }
 
   @add_classes(other.set.items, other.count, other.total)
 }
@@ -174,7 +170,7 @@ fn Summary.add_classes(edit self, classes: [SizeClass], count: Count, total: Amo
     loses_nothing(@set.items, old @set.items + classes)
   }
 
-  claim if succeeds and @max_classes >= 2 {
+  claim if succeeds and has_place_for_zeros(@max_classes) {
     keeps_zeros_apart(@set.items, old @set.items + classes)
   }
 

@@ -1,9 +1,9 @@
 // Makes room among size classes, by joining the neighbors that cost them all the least certainty.
 import ./gaps { Gaps }
 import ./size_class {
-  SizeClass, adds_no_zeros, count_of, gap_of, is_as_coarse, least_excess_of, most_excess_of, sum_of,
-  totals_fit,
+  SizeClass, count_of, gap_of, is_as_coarse, least_excess_of, most_excess_of, sum_of, totals_fit,
 }
+import ./zeros { keeps_zeros_apart, zeros_apart_in }
 
 part proofs/joining
 
@@ -60,16 +60,14 @@ internal fn join_down_to(take classes: List<SizeClass>, target: Int) -> List<Siz
   require target >= 1
   proved require totals_fit(classes)
   claim result.size == min((old classes).size, target)
-  claim is_as_coarse(result, old classes)
-  claim adds_no_zeros(result, old classes)
+  claim is_joined_from(result, old classes)
 
   sort_by_size(edit classes)
   proof size_class.reordering_is_as_coarse(classes, old classes)
   var row = Row.of(classes)
   for joins in 0..classes.size - target {
     invariant classes_in(row.places).size == classes.size - joins
-    invariant is_as_coarse(classes_in(row.places), classes)
-    invariant adds_no_zeros(classes_in(row.places), classes)
+    invariant is_joined_from(classes_in(row.places), classes)
 
     // So the heap can't run out while there are two classes.
     invariant every at in 0..row.places.size { row.is_proposed(at) }
@@ -78,23 +76,6 @@ internal fn join_down_to(take classes: List<SizeClass>, target: Int) -> List<Siz
   }
 
   row.places.filter_map(place => place)
-}
-
-// Sets the class at `at` aside, joins the others down to `target`, and puts it back before them.
-internal fn join_all_but(take classes: List<SizeClass>, at: Size, target: Int) -> List<SizeClass> {
-  require target >= 1
-  proved require totals_fit(classes) and at < classes.size
-  claim result.size == 1 + min((old classes).size - 1, target) and result[0] == (old classes)[at]
-  claim is_as_coarse(result, old classes)
-  claim adds_no_zeros(result[1..], (old classes).without(at))
-
-  aside = classes.remove(at)  // The others have to stay in order, since that settles ties.
-  var kept = join_down_to(classes, target)
-  spec others = kept
-  kept.insert(0, aside)
-  proof size_class.coarser_but_for_one(others, old classes, at)
-  proof size_class.reordering_is_as_coarse(kept, others + [aside])
-  kept
 }
 
 // Where amounts thin out toward the top, as they usually do, a class's largest says most about its
@@ -210,8 +191,7 @@ fn Row.join_cheapest(edit self) {
   proved require every at in 0..@places.size { @is_proposed(at) }
   claim every at in 0..@places.size { @is_proposed(at) }
   claim classes_in(@places).size == classes_in(old @places).size - 1
-  claim is_as_coarse(classes_in(@places), classes_in(old @places)) and identical(@gaps, old @gaps)
-  claim adds_no_zeros(classes_in(@places), classes_in(old @places))
+  claim is_joined_from(classes_in(@places), classes_in(old @places)) and identical(@gaps, old @gaps)
   claim any first in 0..@places.size {
     is_cheapest(old @places, old @links, @gaps, first)
       and (old @links)[first].next is some(second)
@@ -259,8 +239,7 @@ fn join_places(edit places: [SizeClass?], left: Size, right: Size) {
   }
 
   claim classes_in(places).size == classes_in(old places).size - 1
-  claim is_as_coarse(classes_in(places), classes_in(old places))
-  claim adds_no_zeros(classes_in(places), classes_in(old places))
+  claim is_joined_from(classes_in(places), classes_in(old places))
 
   proof emptying_removes_one(places, right)
   second = places[right].take() else panic("a pair has two classes")
@@ -270,12 +249,14 @@ fn join_places(edit places: [SizeClass?], left: Size, right: Size) {
   joined = first.joined(second)
   places[left] = joined
   proof emptying_removes_one(places, left)
-  proof size_class.reordering_is_as_coarse(others + [first] + [second], classes_in(old places))
-  proof size_class.joining_is_coarser(others, first, second, joined)
-  proof size_class.reordering_is_as_coarse(classes_in(places), others + [joined])
-  prove adds_no_zeros(others + [first] + [second], classes_in(old places))
-  prove adds_no_zeros(others + [joined], others + [first] + [second])
-  prove adds_no_zeros(classes_in(places), others + [joined])
+  proof one_join(classes_in(places), classes_in(old places), others, first, second, joined)
+}
+
+// The claims are written in terms of these definitions, which are never compiled.
+
+// What any joins keep true. They can't mix anyone with 0 in, unless they're given a class of 0.
+internal spec fn is_joined_from(after: [SizeClass], before: [SizeClass]) -> Bool {
+  is_as_coarse(after, before) and (keeps_zeros_apart(after, before) or zeros_apart_in(before) > 0)
 }
 
 // Whether the summary's gap would still be an Int after this join.

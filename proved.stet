@@ -8,6 +8,7 @@ import ./population {
   Members, are_amounts, count_from, excess, is_fewest_for, is_ranked, pair_differences, top,
 }
 import ./tiers { are_cut_at, members_in }
+import ./zeros { has_place_for_zeros }
 
 // Summarizes each shard by itself, and merges the results.
 pub fn summarize(shards: [List<Int>], max_classes: ClassLimit) -> Summary {
@@ -17,7 +18,7 @@ pub fn summarize(shards: [List<Int>], max_classes: ClassLimit) -> Summary {
     result.count == everyone(shards).size and result.total == everyone(shards).sum()
   }
 
-  claim if succeeds and max_classes >= 2 { result.is_unmixed() }
+  claim if succeeds and has_place_for_zeros(max_classes) { result.is_unmixed() }
 
   // It's exact if there are no more distinct amounts than classes.
   claim every distinct: List<Int> {
@@ -32,7 +33,7 @@ pub fn summarize(shards: [List<Int>], max_classes: ClassLimit) -> Summary {
       and whole.total == everyone(shards[..done]).sum()
     invariant whole.could_be(everyone(shards[..done]))
     invariant whole.max_classes == max_classes
-    invariant max_classes == 1 or whole.is_unmixed()
+    invariant if has_place_for_zeros(max_classes) { whole.is_unmixed() }
     invariant every distinct: List<Int> {
       if distinct.size <= max_classes and are_among(shards, distinct) {
         whole.is_exact_among(distinct)
@@ -45,7 +46,7 @@ pub fn summarize(shards: [List<Int>], max_classes: ClassLimit) -> Summary {
       invariant part.count == at and part.total == shard[..at].sum()
       invariant part.could_be(shard[..at])
       invariant part.max_classes == max_classes
-      invariant max_classes == 1 or part.is_unmixed()
+      invariant if has_place_for_zeros(max_classes) { part.is_unmixed() }
       invariant every distinct: List<Int> {
         if distinct.size <= max_classes and are_among(shards, distinct) {
           part.is_exact_among(distinct)
@@ -133,7 +134,7 @@ pub fn tiers_hold_the_truth(
 
 pub fn payers_are_counted_exactly(shards: [List<Int>], max_classes: ClassLimit) -> Bounds {
   claim if can_be_summarized(everyone(shards)) { succeeds }
-  claim if succeeds and max_classes >= 2 {
+  claim if succeeds and has_place_for_zeros(max_classes) {
     result.low == result.high == count_from(everyone(shards), 1)
   }
 

@@ -212,28 +212,6 @@ internal spec fn have_no_repeats(classes: [SizeClass]) -> Bool {
   }
 }
 
-// How many members are in a class in which everyone has 0.
-internal spec fn zeros_apart_in(classes: [SizeClass]) -> Int {
-  classes.sum(class => if class.largest == 0 { class.count } else { 0 })
-}
-
-// Whether no class mixes 0 with larger amounts.
-internal spec fn are_unmixed(classes: [SizeClass]) -> Bool {
-  every class in classes { class.smallest > 0 or class.largest == 0 }
-}
-
-// Whether `after` has no more classes in which somebody has 0, and no more in which everyone does.
-internal spec fn adds_no_zeros(after: [SizeClass], before: [SizeClass]) -> Bool {
-  after.count(class => class.smallest == 0) <= before.count(class => class.smallest == 0)
-    and after.count(class => class.largest == 0) <= before.count(class => class.largest == 0)
-}
-
-// Whether those with 0 who were apart from the payers still are.
-internal spec fn keeps_zeros_apart(after: [SizeClass], before: [SizeClass]) -> Bool {
-  zeros_apart_in(after) == zeros_apart_in(before)
-    and (are_unmixed(after) or not are_unmixed(before))
-}
-
 // Whether members with these amounts would make exactly this class.
 internal spec fn SizeClass.could_be(self, amounts: [Int]) -> Bool {
   opaque

@@ -41,24 +41,20 @@ proof fn each_amount_has_one_class(set: ClassSet, distinct: [Int]) {
   pigeonhole(set.items, class => Int(class.smallest), distinct)
 }
 
-// There's at most one class of 0, so none is among those that are joined.
-proof fn setting_aside_keeps_zeros_apart(set: ClassSet, kept: [SizeClass]) {
-  require if set.place_of_amount.get(0) is some(at) {
-    kept.first() == set.items[at] and adds_no_zeros(kept[1..], set.items.without(at))
-  } else {
-    adds_no_zeros(kept, set.items)
+// Once the class of 0 is set aside, no join of the others can mix its members in.
+proof fn setting_aside_and_joining(
+  before: [SizeClass],
+  place: Size?,
+  aside: [SizeClass],
+  joined: [SizeClass],
+) {
+  require if place is some(at) { at < before.size and aside == [before[at]] } else { aside == [] }
+  require is_joined_from(joined, all_but(before, place))
+  claim is_as_coarse(aside + joined, before)
+  claim if zeros_apart_in(all_but(before, place)) == 0 { keeps_zeros_apart(aside + joined, before) }
+
+  if place is some(at) {
+    size_class.coarser_but_for_one(joined, before, at)
+    size_class.reordering_is_as_coarse(aside + joined, joined + aside)
   }
-
-  claim keeps_zeros_apart(kept, set.items)
-
-  if set.place_of_amount.get(0) is some(at) {
-    joining_others_mixes_nobody(kept[1..], set.items.without(at))
-  } else {
-    joining_others_mixes_nobody(kept, set.items)  // Likewise if there's nothing to set aside.
-  }
-}
-
-proof fn joining_others_mixes_nobody(joined: [SizeClass], others: [SizeClass]) {
-  require adds_no_zeros(joined, others), every class in others { class.largest > 0 }
-  claim keeps_zeros_apart(joined, others)
 }

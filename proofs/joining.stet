@@ -40,6 +40,26 @@ proof fn any_two_fit(places: [SizeClass?], left: Int, right: Int) {
   }
 }
 
+proof fn one_join(
+  after: [SizeClass],
+  before: [SizeClass],
+  others: [SizeClass],
+  first: SizeClass,
+  second: SizeClass,
+  joined: SizeClass,
+) {
+  require size_class.is_join(joined, first, second)
+  require is_permutation(others + [first] + [second], before)
+  require is_permutation(after, others + [joined])
+  claim is_joined_from(after, before)
+
+  size_class.reordering_is_as_coarse(others + [first] + [second], before)
+  size_class.joining_is_coarser(others, first, second, joined)
+  size_class.reordering_is_as_coarse(after, others + [joined])
+  prove keeps_zeros_apart(others + [first] + [second], before)
+  prove keeps_zeros_apart(after, others + [joined])
+}
+
 proof fn joins_only_widen_gaps(after: [SizeClass], before: [SizeClass]) {
   require is_as_coarse(after, before)
   claim every threshold: Int { gap_of(before, threshold) <= gap_of(after, threshold) } by {
