@@ -28,6 +28,8 @@ import ./size_class {
 import ./tiers { are_cut_at, members_in }
 import ./zeros { are_unmixed, has_place_for_zeros, keeps_zeros_apart, zeros_apart_in }
 
+part saved_form, proofs/concentration
+
 pub type Members = population.Members
 
 pub type Amount = curve.Amount
@@ -417,42 +419,6 @@ pub fn Summary.gini(self) -> RatioBounds? {
   }
 }
 
-// How a summary is written, so that it can be merged in another process or on another day.
-pub data SavedSummary { max_classes: ClassLimit, classes: List<SizeClass> }
-  where classes.size <= max_classes
-
-pub SavedSummary is Json, Bytes
-
-pub Summary is StandIn {
-  fn stand_in(self) -> SavedSummary {
-    claim result.max_classes == @max_classes and result.classes == @set.items
-    claim have_no_repeats(result.classes)
-
-    SavedSummary { max_classes: @max_classes, classes: @set.items }
-  }
-
-  rejection = "must have a count and a total that fit in 63 bits"
-
-  fn from_stand_in(take saved: SavedSummary) -> Summary? {
-    spec classes = (old saved).classes
-
-    claim (result is none) == not totals_fit(classes)
-    claim if result is some(summary) { summary.is_read_from((old saved).max_classes, classes) }
-
-    var summary = Summary.new(saved.max_classes)
-    for at, class in saved.classes {
-      invariant summary.is_read_from(saved.max_classes, classes[..at])
-
-      spec before = summary.set.items
-      summary.add_classes([class], class.count, class.sum) catch _ { return none }
-      proof class_set.one_more_loses_nothing(summary.set.items, before, classes[..at], class)
-      prove classes[..at + 1] == classes[..at] + [class]
-    }
-
-    summary
-  }
-}
-
 // The claims above are written in terms of these definitions, which are never compiled.
 
 pub spec fn Summary.has_room_for(self, count: Int, total: Int) -> Bool {
@@ -492,123 +458,4 @@ pub spec fn Summary.is_unmixed(self) -> Bool { are_unmixed(@set.items) }
 // How many members are in classes in which everyone has at least 1.
 pub spec fn Summary.sure_payers(self) -> Int {
   count_of(@set.items.filter(class => class.smallest >= 1))
-}
-
-// Whether the summary has just these classes. If someone else wrote them, two may have the same
-// single amount, and those are joined at no loss.
-spec fn Summary.is_read_from(self, max_classes: Int, classes: [SizeClass]) -> Bool {
-  @max_classes == max_classes and loses_nothing(@set.items, classes)
-}
-
-// This takes a caller's proof from what `add` and `merge` claim to what the answers need.
-pub proof fn members_can_be_ranked(summary: Summary, amounts: [Int], ranked: Members) {
-  require summary.could_be(amounts)
-  require is_permutation(amounts, ranked.amounts), is_ranked(ranked.amounts)
-  claim summary.could_rank(ranked)
-}
-
-proof fn curves_are_in_order(summary: Summary) {
-  claim is_as_even(summary.lower_curve().amounts(), summary.upper_curve().amounts())
-
-  prove every threshold: Int {
-    least_excess_of(summary.set.items, threshold) <= most_excess_of(summary.set.items, threshold)
-  } by {
-    size_class.excess_limits_are_in_order(summary.set.items, threshold)
-  }
-}
-
-proof fn exact_curves_meet(summary: Summary) {
-  require summary.is_exact()
-  claim is_as_even(summary.lower_curve().amounts(), summary.upper_curve().amounts())
-  claim is_as_even(summary.upper_curve().amounts(), summary.lower_curve().amounts())
-
-  prove every threshold: Int {
-    least_excess_of(summary.set.items, threshold) == most_excess_of(summary.set.items, threshold)
-  } by {
-    size_class.single_amounts_leave_no_gap(summary.set.items, threshold)
-  }
-}
-
-proof fn possible_members_are_within_limits(summary: Summary, amounts: [Int]) {
-  require summary.could_be(amounts)
-  claim are_amounts(amounts) and amounts.size == summary.count and amounts.sum() == summary.total
-  claim every threshold: Int {
-    least_excess_of(summary.set.items, threshold)
-      <= excess(amounts, threshold)
-      <= most_excess_of(summary.set.items, threshold)
-  } by {
-    size_class.dealt_excess_is_within_limits(amounts, summary.set.items, threshold)
-  }
-
-  size_class.dealing_keeps_the_totals(amounts, summary.set.items, Int.max_value())
-}
-
-proof fn sure_payers_hold_the_total(summary: Summary, ranked: Members, members: Int) {
-  require summary.is_unmixed(), summary.could_rank(ranked), members >= 0
-  claim ranked.amounts.sum() == summary.total
-  claim (top(ranked.amounts, members) >= summary.total) == (members >= summary.sure_payers())
-
-  payers = summary.with_at_least(1).members
-  prove payers.low <= count_from(ranked.amounts, 1) <= payers.high
-  possible_members_are_within_limits(summary, ranked.amounts)
-  population.payers_hold_the_total(ranked.amounts, members)
-}
-
-proof fn whole_total_takes_the_payers(
-  summary: Summary,
-  ranked: Members,
-  fewest: Int,
-  whole: Fraction,
-) {
-  require summary.is_unmixed(), summary.could_rank(ranked)
-  require whole.numerator == whole.denominator >= 1, is_fewest_for(ranked.amounts, fewest, whole)
-  claim fewest == summary.sure_payers()
-
-  sure_payers_hold_the_total(summary, ranked, fewest)
-  sure_payers_hold_the_total(summary, ranked, summary.sure_payers())
-}
-
-proof fn tier_below_the_payers_holds_nothing(summary: Summary, tier: Tier, above: Int) {
-  require summary.is_unmixed(),
-    tier.is_right_for(summary.set.items, above),
-    above >= summary.sure_payers()
-  claim tier.held.high == 0
-
-  prove every ranked: Members {
-    if summary.could_rank(ranked) { top(ranked.amounts, above) >= summary.total }
-  } by {
-    sure_payers_hold_the_total(summary, ranked, above)
-  }
-}
-
-proof fn curves_bound_the_fewest(summary: Summary, share: Fraction, fewest: Bounds) {
-  spec lower = summary.lower_curve().amounts()
-  spec upper = summary.upper_curve().amounts()
-
-  require share.is_valid()
-  require is_fewest_for(upper, fewest.low, share), is_fewest_for(lower, fewest.high, share)
-
-  claim if summary.is_exact() { fewest.low == fewest.high } by {
-    exact_curves_meet(summary)
-    population.more_even_needs_more(lower, upper, fewest.high, fewest.low, share)
-    population.more_even_needs_more(upper, lower, fewest.low, fewest.high, share)
-  }
-
-  claim every ranked: Members {
-    every members: Int {
-      if summary.could_rank(ranked) and is_fewest_for(ranked.amounts, members, share) {
-        fewest.low <= members <= fewest.high
-      }
-    }
-  } by {
-    population.more_even_needs_more(ranked.amounts, upper, members, fewest.low, share)
-    population.more_even_needs_more(lower, ranked.amounts, fewest.high, members, share)
-  }
-
-  claim if summary.is_unmixed() and share.numerator == share.denominator {
-    fewest.low == fewest.high == summary.sure_payers()
-  } by {
-    whole_total_takes_the_payers(summary, Members { amounts: upper }, fewest.low, share)
-    whole_total_takes_the_payers(summary, Members { amounts: lower }, fewest.high, share)
-  }
 }
