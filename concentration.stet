@@ -17,13 +17,12 @@ import ./envelope { Envelope }
 import ./fraction { are_cuts }
 import ./joining
 import ./population {
-  are_amounts, count_from, excess, has_group, held_from, is_as_even, is_fewest_for, is_ranked,
-  pair_differences, top,
+  count_from, has_group, held_from, is_as_even, is_fewest_for, is_ranked, pair_differences, top,
 }
 import ./ranks
 import ./size_class {
-  are_in_order, can_be_dealt, count_of, have_no_repeats, have_only, is_as_certain, is_as_coarse,
-  least_excess_of, most_excess_of, sum_of, totals_fit,
+  are_in_order, can_be_dealt, count_of, have_no_repeats, have_only, is_as_certain, least_excess_of,
+  most_excess_of, sum_of, totals_fit,
 }
 import ./tiers { are_cut_at, members_in }
 import ./zeros { are_unmixed, has_place_for_zeros, keeps_zeros_apart, zeros_apart_in }
@@ -91,11 +90,6 @@ pub fn Summary.add(edit self, amount: Int) fails Refusal {
   claim if succeeds { @count == old @count + 1 and @total == old @total + amount }
   claim every ours: Members {
     if succeeds and (old self).could_be(ours.amounts) { @could_be(ours.amounts + [amount]) }
-  } by {
-    spec class = SizeClass.of_one(amount)
-    size_class.dealing_one_member(amount, class)
-    size_class.dealing_both(ours.amounts, old @set.items, [amount], [class])
-    size_class.dealing_into_coarser(ours.amounts + [amount], @set.items, old @set.items + [class])
   }
 
   // Certainty is only given up when room is needed.
@@ -135,13 +129,6 @@ pub fn Summary.merge(edit self, other: Summary) fails Refusal {
         @could_be(ours.amounts + theirs.amounts)
       }
     }
-  } by {
-    size_class.dealing_both(ours.amounts, old @set.items, theirs.amounts, other.set.items)
-    size_class.dealing_into_coarser(
-      ours.amounts + theirs.amounts,
-      @set.items,
-      old @set.items + other.set.items,
-    )
   }
 
   // Certainty is only given up when room is needed.
@@ -167,7 +154,21 @@ pub fn Summary.merge(edit self, other: Summary) fails Refusal {
 
 fn Summary.add_classes(edit self, classes: [SizeClass], count: Count, total: Amount) fails Refusal {
   proved require count == count_of(classes) and total == sum_of(classes)
-  claim if succeeds { is_as_coarse(@set.items, old @set.items + classes) }
+  claim every ours: Members {
+    every theirs: Members {
+      if succeeds and (old self).could_be(ours.amounts) and can_be_dealt(theirs.amounts, classes) {
+        @could_be(ours.amounts + theirs.amounts)
+      }
+    }
+  } by {
+    size_class.dealing_both(ours.amounts, old @set.items, theirs.amounts, classes)
+    size_class.dealing_into_coarser(
+      ours.amounts + theirs.amounts,
+      @set.items,
+      old @set.items + classes,
+    )
+  }
+
   claim if succeeds and old @set.items.size + classes.size <= @max_classes {
     loses_nothing(@set.items, old @set.items + classes)
   }
@@ -208,7 +209,7 @@ pub fn Summary.lower_curve(self) -> Curve {
   claim every all: Members {
     if @could_be(all.amounts) { is_as_even(result.amounts(), all.amounts) }
   } by {
-    possible_members_are_within_limits(self, all.amounts)
+    size_class.dealt_members_are_within_limits(all.amounts, @set.items)
   }
 
   size_class.curve_of(@set.items, :even)
@@ -221,7 +222,7 @@ pub fn Summary.upper_curve(self) -> Curve {
   claim every all: Members {
     if @could_be(all.amounts) { is_as_even(all.amounts, result.amounts()) }
   } by {
-    possible_members_are_within_limits(self, all.amounts)
+    size_class.dealt_members_are_within_limits(all.amounts, @set.items)
   }
 
   size_class.curve_of(@set.items, :uneven)
@@ -368,16 +369,7 @@ pub fn Summary.tier_table(self, cuts: [Fraction]) -> List<Tier> fails FractionRe
   fraction.check_cuts(cuts)
   classes = @classes()
   found = tiers.table_of(classes, cuts)
-  prove every at, tier in found { tier.is_right_for(@set.items, members_in(found[..at])) } by {
-    tiers.order_of_classes_is_ignored(tier, classes, @set.items, members_in(found[..at]))
-  }
-
-  prove every at, tier in found {
-    if @is_unmixed() and members_in(found[..at]) >= @sure_payers() { tier.held.high == 0 }
-  } by {
-    tier_below_the_payers_holds_nothing(self, tier, members_in(found[..at]))
-  }
-
+  proof table_is_right(self, classes, found)
   found
 }
 
@@ -386,19 +378,11 @@ pub fn Summary.tier_table(self, cuts: [Fraction]) -> List<Tier> fails FractionRe
 pub fn Summary.gini(self) -> RatioBounds? {
   claim (result is none) == (@total == 0)
   claim if result is some(gini) { gini.denominator == @count * @total }
-  claim if @is_exact() and result is some(gini) { gini.low_numerator == gini.high_numerator } by {
-    exact_curves_meet(self)
-    population.more_even_differs_less(@upper_curve().amounts(), @lower_curve().amounts())
-  }
-
+  claim if @is_exact() and result is some(gini) { gini.low_numerator == gini.high_numerator }
   claim every ranked: Members {
     if result is some(gini) and @could_rank(ranked) {
       gini.low_numerator <= pair_differences(ranked.amounts) <= gini.high_numerator
     }
-  } by {
-    // The curves that bound every top group bound the Gini coefficient too.
-    population.more_even_differs_less(@lower_curve().amounts(), ranked.amounts)
-    population.more_even_differs_less(ranked.amounts, @upper_curve().amounts())
   }
 
   claim if result is some(gini) {
@@ -409,9 +393,7 @@ pub fn Summary.gini(self) -> RatioBounds? {
   if @total == 0 { return none }
   lower = @lower_curve()
   upper = @upper_curve()
-  prove @count >= 1
-  proof curves_are_in_order(self)
-  proof population.more_even_differs_less(lower.amounts(), upper.amounts())
+  proof curves_bound_the_gini(self, lower, upper)
   RatioBounds {
     low_numerator: lower.pair_differences(),
     high_numerator: upper.pair_differences(),
@@ -429,13 +411,13 @@ pub spec fn Summary.has_room_for(self, count: Int, total: Int) -> Bool {
 // classes. `new`, `add` and `merge` keep that true of the amounts that really went in.
 pub spec fn Summary.could_be(self, amounts: [Int]) -> Bool { can_be_dealt(amounts, @set.items) }
 
-// Another name for `could_be`, which callers' claims may use.
-pub spec fn Summary.describes(self, amounts: [Int]) -> Bool { @could_be(amounts) }
-
 // Whether they could, and are in order of rank.
 pub spec fn Summary.could_rank(self, ranked: Members) -> Bool {
   @could_be(ranked.amounts) and is_ranked(ranked.amounts)
 }
+
+// Another name for `could_be`, which callers' claims may use.
+pub spec fn Summary.describes(self, amounts: [Int]) -> Bool { @could_be(amounts) }
 
 // Whether some members who would make exactly the summary's classes have this amount at this rank.
 pub spec fn Summary.could_have_at(self, rank: Int, amount: Int) -> Bool {

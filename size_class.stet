@@ -5,7 +5,7 @@
 import bytes { Bytes }
 import json { Json }
 import ./curve { Amount, Count, Curve, Run, amounts_in, count_in, excess_in, total_in }
-import ./population { Members, excess, is_as_even, top }
+import ./population { Members, excess, top }
 
 part proofs/size_class, proofs/dealing
 
@@ -28,6 +28,7 @@ internal type Spread = even | uneven
 
 internal fn SizeClass.of_one(amount: Amount) -> SizeClass {
   claim result.count == 1 and result.sum == amount
+  claim can_be_dealt([amount], [result]) by { dealing_one_member(amount, result) }
 
   SizeClass { count: 1, sum: amount, smallest: amount, largest: amount }
 }

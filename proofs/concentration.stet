@@ -8,16 +8,6 @@ pub proof fn members_can_be_ranked(summary: Summary, amounts: [Int], ranked: Mem
   claim summary.could_rank(ranked)
 }
 
-proof fn curves_are_in_order(summary: Summary) {
-  claim is_as_even(summary.lower_curve().amounts(), summary.upper_curve().amounts())
-
-  prove every threshold: Int {
-    least_excess_of(summary.set.items, threshold) <= most_excess_of(summary.set.items, threshold)
-  } by {
-    size_class.excess_limits_are_in_order(summary.set.items, threshold)
-  }
-}
-
 proof fn exact_curves_meet(summary: Summary) {
   require summary.is_exact()
   claim is_as_even(summary.lower_curve().amounts(), summary.upper_curve().amounts())
@@ -27,58 +17,6 @@ proof fn exact_curves_meet(summary: Summary) {
     least_excess_of(summary.set.items, threshold) == most_excess_of(summary.set.items, threshold)
   } by {
     size_class.single_amounts_leave_no_gap(summary.set.items, threshold)
-  }
-}
-
-proof fn possible_members_are_within_limits(summary: Summary, amounts: [Int]) {
-  require summary.could_be(amounts)
-  claim are_amounts(amounts) and amounts.size == summary.count and amounts.sum() == summary.total
-  claim every threshold: Int {
-    least_excess_of(summary.set.items, threshold)
-      <= excess(amounts, threshold)
-      <= most_excess_of(summary.set.items, threshold)
-  } by {
-    size_class.dealt_excess_is_within_limits(amounts, summary.set.items, threshold)
-  }
-
-  size_class.dealing_keeps_the_totals(amounts, summary.set.items, Int.max_value())
-}
-
-proof fn sure_payers_hold_the_total(summary: Summary, ranked: Members, members: Int) {
-  require summary.is_unmixed(), summary.could_rank(ranked), members >= 0
-  claim ranked.amounts.sum() == summary.total
-  claim (top(ranked.amounts, members) >= summary.total) == (members >= summary.sure_payers())
-
-  payers = summary.with_at_least(1).members
-  prove payers.low <= count_from(ranked.amounts, 1) <= payers.high
-  possible_members_are_within_limits(summary, ranked.amounts)
-  population.payers_hold_the_total(ranked.amounts, members)
-}
-
-proof fn whole_total_takes_the_payers(
-  summary: Summary,
-  ranked: Members,
-  fewest: Int,
-  whole: Fraction,
-) {
-  require summary.is_unmixed(), summary.could_rank(ranked)
-  require whole.numerator == whole.denominator >= 1, is_fewest_for(ranked.amounts, fewest, whole)
-  claim fewest == summary.sure_payers()
-
-  sure_payers_hold_the_total(summary, ranked, fewest)
-  sure_payers_hold_the_total(summary, ranked, summary.sure_payers())
-}
-
-proof fn tier_below_the_payers_holds_nothing(summary: Summary, tier: Tier, above: Int) {
-  require summary.is_unmixed(),
-    tier.is_right_for(summary.set.items, above),
-    above >= summary.sure_payers()
-  claim tier.held.high == 0
-
-  prove every ranked: Members {
-    if summary.could_rank(ranked) { top(ranked.amounts, above) >= summary.total }
-  } by {
-    sure_payers_hold_the_total(summary, ranked, above)
   }
 }
 
@@ -111,5 +49,90 @@ proof fn curves_bound_the_fewest(summary: Summary, share: Fraction, fewest: Boun
   } by {
     whole_total_takes_the_payers(summary, Members { amounts: upper }, fewest.low, share)
     whole_total_takes_the_payers(summary, Members { amounts: lower }, fewest.high, share)
+  }
+}
+
+// The curves that bound every top group bound the Gini coefficient too.
+proof fn curves_bound_the_gini(summary: Summary, lower_curve: Curve, upper_curve: Curve) {
+  spec lower = lower_curve.amounts()
+  spec upper = upper_curve.amounts()
+
+  require lower_curve == summary.lower_curve(), upper_curve == summary.upper_curve()
+
+  claim summary.total == 0 or summary.count >= 1
+  claim every ranked: Members {
+    if summary.could_rank(ranked) {
+      pair_differences(lower) <= pair_differences(ranked.amounts) <= pair_differences(upper)
+    }
+  } by {
+    population.more_even_differs_less(lower, ranked.amounts)
+    population.more_even_differs_less(ranked.amounts, upper)
+  }
+
+  claim pair_differences(lower) <= pair_differences(upper)
+  claim if summary.is_exact() { pair_differences(lower) == pair_differences(upper) } by {
+    exact_curves_meet(summary)
+    population.more_even_differs_less(upper, lower)
+  }
+
+  prove summary.could_rank(Members { amounts: upper })
+  population.more_even_differs_less(lower, upper)
+}
+
+// The table was built from the same classes, in order of size.
+proof fn table_is_right(summary: Summary, classes: [SizeClass], found: [Tier]) {
+  require is_permutation(classes, summary.set.items)
+  require every at, tier in found { tier.is_right_for(classes, members_in(found[..at])) }
+  claim every at, tier in found {
+    tier.is_right_for(summary.set.items, members_in(found[..at]))
+  } by {
+    tiers.order_of_classes_is_ignored(tier, classes, summary.set.items, members_in(found[..at]))
+  }
+
+  claim every at, tier in found {
+    if summary.is_unmixed() and members_in(found[..at]) >= summary.sure_payers() {
+      tier.held.high == 0
+    }
+  } by {
+    tiers.order_of_classes_is_ignored(tier, classes, summary.set.items, members_in(found[..at]))
+    tier_below_the_payers_holds_nothing(summary, tier, members_in(found[..at]))
+  }
+}
+
+proof fn sure_payers_hold_the_total(summary: Summary, ranked: Members, members: Int) {
+  require summary.is_unmixed(), summary.could_rank(ranked), members >= 0
+  claim ranked.amounts.sum() == summary.total
+  claim (top(ranked.amounts, members) >= summary.total) == (members >= summary.sure_payers())
+
+  payers = summary.with_at_least(1).members
+  prove payers.low <= count_from(ranked.amounts, 1) <= payers.high
+  size_class.dealing_keeps_the_totals(ranked.amounts, summary.set.items, Int.max_value())
+  population.payers_hold_the_total(ranked.amounts, members)
+}
+
+proof fn whole_total_takes_the_payers(
+  summary: Summary,
+  ranked: Members,
+  fewest: Int,
+  whole: Fraction,
+) {
+  require summary.is_unmixed(), summary.could_rank(ranked)
+  require whole.numerator == whole.denominator >= 1, is_fewest_for(ranked.amounts, fewest, whole)
+  claim fewest == summary.sure_payers()
+
+  sure_payers_hold_the_total(summary, ranked, fewest)
+  sure_payers_hold_the_total(summary, ranked, summary.sure_payers())
+}
+
+proof fn tier_below_the_payers_holds_nothing(summary: Summary, tier: Tier, above: Int) {
+  require summary.is_unmixed(),
+    tier.is_right_for(summary.set.items, above),
+    above >= summary.sure_payers()
+  claim tier.held.high == 0
+
+  prove every ranked: Members {
+    if summary.could_rank(ranked) { top(ranked.amounts, above) >= summary.total }
+  } by {
+    sure_payers_hold_the_total(summary, ranked, above)
   }
 }

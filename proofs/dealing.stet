@@ -49,7 +49,7 @@ proof fn dealing_more_runs(runs: [Run], classes: [SizeClass], more: [Run], class
   dealing_one_more(amounts_in(runs), classes, amounts_in(more), class)
 }
 
-internal proof fn dealing_one_member(amount: Int, class: SizeClass) {
+proof fn dealing_one_member(amount: Int, class: SizeClass) {
   require class.count == 1, class.sum == amount
   claim can_be_dealt([amount], [class])
 
@@ -257,11 +257,7 @@ proof fn real_excess_is_within_limits(group: [Int], class: SizeClass, threshold:
   }
 }
 
-internal proof fn dealt_excess_is_within_limits(
-  amounts: [Int],
-  classes: [SizeClass],
-  threshold: Int,
-) {
+proof fn dealt_excess_is_within_limits(amounts: [Int], classes: [SizeClass], threshold: Int) {
   require can_be_dealt(amounts, classes)
   decreases classes.size
 
@@ -282,25 +278,19 @@ internal proof fn dealt_excess_is_within_limits(
   }
 }
 
-// Any members who would make exactly the classes are no more even than the one curve, and no less
-// even than the other.
-internal proof fn dealt_members_are_between_curves(
-  amounts: [Int],
-  classes: [SizeClass],
-  lower: Curve,
-  upper: Curve,
-) {
-  require can_be_dealt(amounts, classes), are_curves_of(lower, upper, classes)
-  claim is_as_even(lower.amounts(), amounts) and is_as_even(amounts, upper.amounts())
-
-  dealing_keeps_the_totals(amounts, classes, Int.max_value())
-  prove every threshold: Int {
+internal proof fn dealt_members_are_within_limits(amounts: [Int], classes: [SizeClass]) {
+  require can_be_dealt(amounts, classes)
+  claim amounts.size == count_of(classes) and amounts.sum() == sum_of(classes)
+  claim population.are_amounts(amounts)
+  claim every threshold: Int {
     least_excess_of(classes, threshold)
       <= excess(amounts, threshold)
       <= most_excess_of(classes, threshold)
   } by {
     dealt_excess_is_within_limits(amounts, classes, threshold)
   }
+
+  dealing_keeps_the_totals(amounts, classes, Int.max_value())
 }
 
 internal proof fn dealt_top_is_between_curves(
@@ -315,7 +305,7 @@ internal proof fn dealt_top_is_between_curves(
     are_curves_of(lower, upper, classes)
   claim top(lower.amounts(), members) <= top(ranked, members) <= top(upper.amounts(), members)
 
-  dealt_members_are_between_curves(ranked, classes, lower, upper)
+  dealt_members_are_within_limits(ranked, classes)
   population.more_even_top_holds_less(lower.amounts(), ranked, members)
   population.more_even_top_holds_less(ranked, upper.amounts(), members)
 }

@@ -57,15 +57,6 @@ internal proof fn single_amounts_leave_no_gap(classes: [SizeClass], threshold: I
   }
 }
 
-internal proof fn excess_limits_are_in_order(classes: [SizeClass], threshold: Int) {
-  claim least_excess_of(classes, threshold) <= most_excess_of(classes, threshold)
-
-  if classes.last() is some(last) {
-    excess_limits_are_in_order(classes[..classes.size - 1], threshold)
-    least_excess_is_within_most(last, threshold)
-  }
-}
-
 // The hard case is when the least excess is that of all the members but the smallest.
 proof fn least_excess_is_within_most(class: SizeClass, threshold: Int) {
   claim class.least_excess(threshold) <= class.most_excess(threshold)
