@@ -14,18 +14,18 @@ pub type Count = Int where it >= 0
 // Some members who each have the same amount. There may be none.
 pub data Run { amount: Amount, count: Count }
 
-// A point on a curve, which says that the top `members` hold `held` between them.
+// A corner of a curve, which says that the top `members` hold `held` between them.
 pub data Point { members: Count, held: Amount }
 
 // How much the top members hold, for every number of them.
 pub type Curve {
-  runs: List<Run>,
-  tops: List<Point>,  // The point where each run starts, and then the curve's end.
+  runs: List<Run>,    // There's one for each distinct amount.
+  tops: List<Point>,  // The corner where each run starts, and then the curve's end.
   pub readonly count: Count,
   pub readonly total: Amount,
 }
   claim @count == count_in(@runs) and @total == total_in(@runs)
-  claim are_sorted(@runs) and is_ranked(amounts_in(@runs))
+  claim are_sorted(@runs) and are_distinct(@runs) and is_ranked(amounts_in(@runs))
   claim every run in @runs { run.count > 0 }
   claim are_tops_of(@tops, @runs)
 
@@ -37,19 +37,50 @@ internal fn Curve.of(take runs: List<Run>) -> Curve {
   claim every threshold: Int {
     excess(result.amounts(), threshold) == excess_in(old runs, threshold)
   } by {
-    runs_give_excess(result.runs, threshold)
+    runs_give_excess(old runs, threshold)
   }
 
-  claim is_permutation(result.amounts(), amounts_in(old runs)) by {
-    same_counts_give_same_amounts(result.runs, old runs)
-  }
+  claim is_permutation(result.amounts(), amounts_in(old runs))
 
   runs.retain(run => run.count > 0)
   runs.sort_by_int(run => -run.amount)
+  spec sorted = runs
+  proof same_counts_give_same_amounts(sorted, old runs)
+  join_equal_amounts(edit runs)
   proof runs_are_ranked(runs, 0)
   tops = tops_of(runs)
   everybody = tops[runs.size]
   Curve { runs, tops, count: everybody.members, total: everybody.held }
+}
+
+fn join_equal_amounts(edit runs: List<Run>) {
+  proved require count_in(runs) <= Int.max_value() and are_sorted(runs)
+  proved require every run in runs { run.count > 0 }
+  claim amounts_in(runs) == amounts_in(old runs) and are_sorted(runs) and are_distinct(runs)
+  claim every run in runs { run.count > 0 }
+
+  var kept = 0
+  for at in 0..runs.size {
+    invariant 0 <= kept <= at and runs.size == (old runs).size and runs[at..] == (old runs)[at..]
+    invariant amounts_in(runs[..kept]) == amounts_in((old runs)[..at])
+    invariant are_sorted(runs[..kept]) and are_distinct(runs[..kept])
+    invariant every run in runs[..kept] { run.count > 0 }
+    invariant at == 0 or (kept > 0 and runs[kept - 1].amount == (old runs)[at - 1].amount)
+
+    run = runs[at]
+    spec before = runs[..kept]
+    prove run == (old runs)[at] and (old runs)[..at + 1][..at] == (old runs)[..at]
+    if kept > 0 and runs[kept - 1].amount == run.amount {
+      runs[kept - 1].count += run.count
+      proof longer_last_run(runs[..kept], before, run)
+    } else {
+      runs[kept] = run
+      kept += 1
+      prove runs[..kept][..kept - 1] == before
+    }
+  }
+
+  runs.truncate(kept)
 }
 
 fn tops_of(runs: [Run]) -> List<Point> {
@@ -87,9 +118,9 @@ pub fn Curve.held_by_top(self, members: Count) -> Amount {
 
 // Returns the curve's corners, from nobody to everybody. It's straight between them.
 pub fn Curve.points(self) -> List<Point> {
-  claim every point in result { point.held == top(@amounts(), point.members) }
   claim result.first() == Point { members: 0, held: 0 }
   claim result.last() == Point { members: @count, held: @total }
+  claim every point in result { point.held == top(@amounts(), point.members) }
 
   // No corner is left out, and every point between the ends is one.
   claim every i in 1..result.size {
@@ -98,22 +129,8 @@ pub fn Curve.points(self) -> List<Point> {
 
   claim every point in result { is_corner(@amounts(), point.members) }
 
-  var points: List<Point> = [@tops[0]]
-  for at, run in @runs {
-    // The members since the last point all have this run's amount.
-    invariant if at < @runs.size {
-      all_have(@amounts(), points[points.size - 1].members, @tops[at].members, @runs[at].amount)
-    } else {
-      points[points.size - 1] == @tops[at]
-    }
-
-    proof top_within_run(@runs, at, run.count)
-    proof members_of_run(@runs, at)
-    proof corner_after_run(@runs, at)
-    if @runs.get(at + 1)?.amount != run.amount { points.push(@tops[at + 1]) }
-  }
-
-  points
+  proof tops_are_the_corners(self)
+  @tops
 }
 
 // Returns the corners as (share of the members, share of the total), from (0, 0) to (1, 1). There
@@ -213,6 +230,10 @@ spec fn are_sorted(runs: [Run]) -> Bool {
   every i in 0..runs.size {
     every j in 0..i { runs[j].amount >= runs[i].amount }
   }
+}
+
+spec fn are_distinct(runs: [Run]) -> Bool {
+  every i in 1..runs.size { runs[i - 1].amount != runs[i].amount }
 }
 
 internal spec fn amounts_in(runs: [Run]) -> [Int] {

@@ -100,6 +100,38 @@ proof fn corner_after_run(runs: [Run], at: Int) {
   if at + 1 < runs.size { members_of_run(runs, at + 1) }
 }
 
+proof fn tops_are_the_corners(curve: Curve) {
+  spec tops = curve.tops
+  spec ranked = curve.amounts()
+
+  claim every i in 1..tops.size { tops[i].held == top(ranked, tops[i].members) } by {
+    top_within_run(curve.runs, i - 1, curve.runs[i - 1].count)
+  }
+
+  claim every i in 1..tops.size { is_level(ranked, tops[i - 1].members, tops[i].members) } by {
+    members_of_run(curve.runs, i - 1)
+  }
+
+  claim every i in 1..tops.size { is_corner(ranked, tops[i].members) } by {
+    members_of_run(curve.runs, i - 1)
+    corner_after_run(curve.runs, i - 1)
+  }
+}
+
+// Making the last run longer gives the same members as putting another with its amount after it.
+proof fn longer_last_run(after: [Run], before: [Run], more: Run) {
+  spec last = before.size - 1
+
+  require after.size == before.size > 0, after[..last] == before[..last]
+  require after[last].amount == before[last].amount == more.amount
+  require after[last].count == before[last].count + more.count
+
+  claim amounts_in(after) == amounts_in(before) + repeated(more.amount, more.count)
+
+  prove repeated(more.amount, after[last].count)
+    == repeated(more.amount, before[last].count) + repeated(more.amount, more.count)
+}
+
 internal spec fn count_with(runs: [Run], amount: Int) -> Int {
   runs.sum(run => if run.amount == amount { run.count } else { 0 })
 }
