@@ -26,12 +26,28 @@ pub type Curve {
 }
   claim @count == count_in(@runs) and @total == total_in(@runs)
   claim are_sorted(@runs) and are_distinct(@runs) and is_ranked(amounts_in(@runs))
-  claim every run in @runs { run.count > 0 }
+  claim none_is_empty(@runs)
   claim are_tops_of(@tops, @runs)
+
+// Adds those of the runs that have any members.
+internal fn add_runs(edit runs: List<Run>, more: [Run]) {
+  proved require none_is_empty(runs)
+  claim none_is_empty(runs) and amounts_in(runs) == amounts_in(old runs + more)
+  claim every threshold: Int {
+    excess_in(runs, threshold) == excess_in(old runs + more, threshold)
+  }
+
+  for at, run in more {
+    invariant none_is_empty(runs) and amounts_in(runs) == amounts_in(old runs + more[..at])
+
+    if run.count > 0 { runs.push(run) }
+  }
+}
 
 // The runs may be in any order.
 internal fn Curve.of(take runs: List<Run>) -> Curve {
   proved require count_in(runs) <= Int.max_value() and total_in(runs) <= Int.max_value()
+  proved require none_is_empty(runs)
   claim never panics
   claim result.count == count_in(old runs) and result.total == total_in(old runs)
   claim every threshold: Int {
@@ -42,7 +58,6 @@ internal fn Curve.of(take runs: List<Run>) -> Curve {
 
   claim is_permutation(result.amounts(), amounts_in(old runs))
 
-  runs.retain(run => run.count > 0)
   runs.sort_by_int(run => -run.amount)
   spec sorted = runs
   proof same_counts_give_same_amounts(sorted, old runs)
@@ -55,16 +70,16 @@ internal fn Curve.of(take runs: List<Run>) -> Curve {
 
 fn join_equal_amounts(edit runs: List<Run>) {
   proved require count_in(runs) <= Int.max_value() and are_sorted(runs)
-  proved require every run in runs { run.count > 0 }
+  proved require none_is_empty(runs)
   claim amounts_in(runs) == amounts_in(old runs) and are_sorted(runs) and are_distinct(runs)
-  claim every run in runs { run.count > 0 }
+  claim none_is_empty(runs)
 
   var kept = 0
   for at in 0..runs.size {
     invariant 0 <= kept <= at and runs.size == (old runs).size and runs[at..] == (old runs)[at..]
     invariant amounts_in(runs[..kept]) == amounts_in((old runs)[..at])
     invariant are_sorted(runs[..kept]) and are_distinct(runs[..kept])
-    invariant every run in runs[..kept] { run.count > 0 }
+    invariant none_is_empty(runs[..kept])
     invariant at == 0 or (kept > 0 and runs[kept - 1].amount == (old runs)[at - 1].amount)
 
     run = runs[at]
@@ -224,6 +239,10 @@ spec fn are_tops_of(tops: [Point], runs: [Run]) -> Bool {
   tops.size == runs.size + 1 and every at, top in tops {
     top.members == count_in(runs[..at]) and top.held == total_in(runs[..at])
   }
+}
+
+internal spec fn none_is_empty(runs: [Run]) -> Bool {
+  every run in runs { run.count > 0 }
 }
 
 spec fn are_sorted(runs: [Run]) -> Bool {

@@ -1,7 +1,9 @@
 import ./model
 
-fn curve_of(runs: [(Int, Int)]) -> Curve {
-  Curve.of(runs.map(((amount, count)) => Run { amount, count }))
+fn curve_of(terms: [(Int, Int)]) -> Curve {
+  var runs = List<Run>()
+  add_runs(edit runs, terms.map(((amount, count)) => Run { amount, count }))
+  Curve.of(runs)
 }
 
 fn Curve.fewest_for_half(self) -> Count { @fewest_to_hold(Fraction(1, 2).part_of(@total)) }

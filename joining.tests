@@ -1,6 +1,6 @@
 import random
 import ./class_set { ClassSet }
-import ./curve { Curve, Run }
+import ./curve { Run }
 import ./size_class { class_of }
 
 fn extremes(classes: [SizeClass]) -> List<(Int, Int)> {
@@ -9,8 +9,8 @@ fn extremes(classes: [SizeClass]) -> List<(Int, Int)> {
 
 // The square of the most that the two curves differ by.
 fn squared_gap(classes: [SizeClass]) -> i128 {
-  lower = Curve.of(classes.flat_map(class => class.most_even()))
-  upper = Curve.of(classes.flat_map(class => class.most_uneven()))
+  lower = size_class.curve_of(classes, :even)
+  upper = size_class.curve_of(classes, :uneven)
   gaps = List.filled_by(lower.count + 1, top => upper.held_by_top(top) - lower.held_by_top(top))
   widest = i128(gaps.sorted()[lower.count])
   widest * widest
@@ -31,7 +31,7 @@ fn plain_gap(classes: [SizeClass], at: Int) -> Int {
 // The rule in NOTES.md. A gap only bends at a member's amount, so it's first widest at one.
 fn plain_loss(first: SizeClass, second: SizeClass, at_start: [SizeClass]) -> i128 {
   joined = first.joined(second)
-  bends = (joined.most_even() + joined.most_uneven()).map(run => Int(run.amount))
+  bends = (joined.most_even()[..] + joined.most_uneven()).map(run => Int(run.amount))
   at = bends.sorted_by(amount => (-plain_gap([joined], amount), amount))[0]
   before = i128(max(plain_gap(at_start, at), plain_gap([first, second], at)))
   after = before + plain_gap([joined], at) - plain_gap([first, second], at)

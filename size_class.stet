@@ -53,38 +53,51 @@ internal fn SizeClass.joined(self, other: SizeClass) -> SizeClass {
 
 pub fn SizeClass.has_one_amount(self) -> Bool { @smallest == @largest }
 
+// A class's runs are padded with this to a fixed size, which saves allocating a list for each
+// class.
+const nobody = Run { amount: 0, count: 0 }
+
 // One member is at each extreme, and those between them are as equal as whole amounts can be.
-internal fn SizeClass.most_even(self) -> List<Run> {
+internal fn SizeClass.most_even(self) -> [Run; 4] {
   claim count_in(result) == @count and total_in(result) == @sum
   claim every threshold: Int { excess_in(result, threshold) == @least_excess(threshold) }
   claim @could_be(amounts_in(result)) by { runs_could_be_class(result, self) }
 
-  if @has_one_amount() { return [Run { amount: @smallest, count: @count }] }
-  var runs: List<Run> = [Run { amount: @smallest, count: 1 }, Run { amount: @largest, count: 1 }]
-  between = @count - 2
-  if between > 0 {
-    rest = @sum - @smallest - @largest
-    runs.push(Run { amount: rest / between, count: between - rest % between })
-    runs.push(Run { amount: rest / between + 1, count: rest % between })
+  if @has_one_amount() {
+    return [Run { amount: @smallest, count: @count }, nobody, nobody, nobody]
   }
 
-  runs
+  least = Run { amount: @smallest, count: 1 }
+  most = Run { amount: @largest, count: 1 }
+  between = @count - 2
+  if between == 0 { return [least, most, nobody, nobody] }
+  rest = @sum - @smallest - @largest
+  [
+    least,
+    most,
+    Run { amount: rest / between, count: between - rest % between },
+    Run { amount: rest / between + 1, count: rest % between },
+  ]
 }
 
 // As many members as possible have the largest amount, one gets what's left over, and the others
 // have the smallest.
-internal fn SizeClass.most_uneven(self) -> List<Run> {
+internal fn SizeClass.most_uneven(self) -> [Run; 4] {
   claim count_in(result) == @count and total_in(result) == @sum
   claim every threshold: Int { excess_in(result, threshold) == @most_excess(threshold) }
   claim @could_be(amounts_in(result)) by { runs_could_be_class(result, self) }
 
-  if @has_one_amount() { return [Run { amount: @smallest, count: @count }] }
+  if @has_one_amount() {
+    return [Run { amount: @smallest, count: @count }, nobody, nobody, nobody]
+  }
+
   width = @largest - @smallest
   spare = @sum - @count * @smallest
   [
     Run { amount: @largest, count: spare / width },
     Run { amount: @smallest + spare % width, count: 1 },
     Run { amount: @smallest, count: @count - spare / width - 1 },
+    nobody,
   ]
 }
 
@@ -100,6 +113,7 @@ internal fn curve_of(classes: [SizeClass], spread: Spread) -> Curve {
   var runs = List<Run>()
   runs.reserve(classes.size)
   for at, class in classes {
+    invariant curve.none_is_empty(runs)
     invariant count_in(runs) == count_of(classes[..at]) and total_in(runs) == sum_of(classes[..at])
     invariant every threshold: Int {
       excess_in(runs, threshold) == excess_of(classes[..at], spread, threshold)
@@ -111,7 +125,7 @@ internal fn curve_of(classes: [SizeClass], spread: Spread) -> Curve {
     }
 
     proof dealing_more_runs(runs, classes[..at], more, class)
-    runs.append(more)
+    curve.add_runs(edit runs, more)
   }
 
   Curve.of(runs)

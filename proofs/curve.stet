@@ -92,7 +92,7 @@ proof fn members_of_run(runs: [Run], at: Int) {
 }
 
 proof fn corner_after_run(runs: [Run], at: Int) {
-  require 0 <= at < runs.size, every run in runs { run.count > 0 }
+  require 0 <= at < runs.size, none_is_empty(runs)
   claim if at + 1 == runs.size or runs[at + 1].amount != runs[at].amount {
     is_corner(amounts_in(runs), count_in(runs[..at]) + runs[at].count)
   }

@@ -359,8 +359,8 @@ proof fn excess_limit_is_reached(classes: [SizeClass], spread: Spread, threshold
       prove excess(all.amounts, threshold) == excess_of(classes, spread, threshold)
     }
   } else {
-    nobody = Members { amounts: [] }
-    dealing_by(Deal { groups: [] }, nobody.amounts, classes)
+    no_members = Members { amounts: [] }
+    dealing_by(Deal { groups: [] }, no_members.amounts, classes)
   }
 }
 
