@@ -17,7 +17,8 @@ import ./envelope { Envelope }
 import ./fraction { are_cuts }
 import ./joining
 import ./population {
-  count_from, has_group, held_from, is_as_even, is_fewest_for, is_ranked, pair_differences, top,
+  are_amounts, count_from, has_group, held_from, is_as_even, is_fewest_for, is_ranked,
+  pair_differences, top,
 }
 import ./ranks
 import ./size_class {
@@ -416,8 +417,16 @@ pub spec fn Summary.could_rank(self, ranked: Members) -> Bool {
   @could_be(ranked.amounts) and is_ranked(ranked.amounts)
 }
 
-// Another name for `could_be`, which callers' claims may use.
-pub spec fn Summary.describes(self, amounts: [Int]) -> Bool { @could_be(amounts) }
+// The same as `could_be`, for callers' claims that use this name. The totals come with it.
+pub spec fn Summary.describes(self, amounts: [Int]) -> Bool {
+  claim if result {
+    are_amounts(amounts) and amounts.size == @count and amounts.sum() == @total
+  } by {
+    size_class.dealt_members_are_within_limits(amounts, @set.items)
+  }
+
+  @could_be(amounts)
+}
 
 // Whether some members who would make exactly the summary's classes have this amount at this rank.
 pub spec fn Summary.could_have_at(self, rank: Int, amount: Int) -> Bool {

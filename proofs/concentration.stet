@@ -8,6 +8,15 @@ pub proof fn members_can_be_ranked(summary: Summary, amounts: [Int], ranked: Mem
   claim summary.could_rank(ranked)
 }
 
+// A caller who writes `describes` needn't cite that one, since the prover applies this by itself.
+pub proof fn described_in_any_order(summary: Summary, amounts: [Int], reordered: [Int]) {
+  about summary.describes(amounts), is_permutation(amounts, reordered)
+
+  require summary.describes(amounts), is_permutation(amounts, reordered)
+
+  claim summary.describes(reordered)
+}
+
 proof fn exact_curves_meet(summary: Summary) {
   require summary.is_exact()
   claim is_as_even(summary.lower_curve().amounts(), summary.upper_curve().amounts())

@@ -331,36 +331,58 @@ internal proof fn single_amounts_settle_the_top(
   population.more_even_top_holds_less(b.amounts, a.amounts, members)
 }
 
+spec fn could_have_excess(classes: [SizeClass], threshold: Int, wanted: Int) -> Bool {
+  opaque
+
+  any all: Members {
+    can_be_dealt(all.amounts, classes) and excess(all.amounts, threshold) == wanted
+  }
+}
+
 // Some members who would make exactly the classes have the least excess, and some the most.
 proof fn excess_limit_is_reached(classes: [SizeClass], spread: Spread, threshold: Int) {
+  require Int.min_value() <= threshold <= Int.max_value()
   decreases classes.size
-
-  spec is_reached = any all: Members {
-    can_be_dealt(all.amounts, classes)
-      and excess(all.amounts, threshold) == excess_of(classes, spread, threshold)
-  }
-
-  claim is_reached
+  claim could_have_excess(classes, threshold, excess_of(classes, spread, threshold))
 
   if classes.last() is some(last) {
     others = classes[..classes.size - 1]
     runs = if spread is :even { last.most_even() } else { last.most_uneven() }
+    group = amounts_in(runs)
     curve.runs_give_excess(runs, threshold)
     excess_limit_is_reached(others, spread, threshold)
-    prove every rest: Members {
-      if can_be_dealt(rest.amounts, others)
-          and excess(rest.amounts, threshold) == excess_of(others, spread, threshold) {
-        is_reached
-      }
-    } by {
-      dealing_one_more(rest.amounts, others, amounts_in(runs), last)
-      all = Members { amounts: rest.amounts + amounts_in(runs) }
-      prove can_be_dealt(all.amounts, classes)
-      prove excess(all.amounts, threshold) == excess_of(classes, spread, threshold)
-    }
+    prove classes == others + [last]
+    excess_adds_up(others, last, group, excess_of(others, spread, threshold), threshold)
+    prove excess_of(others, spread, threshold) + excess(group, threshold)
+      == excess_of(classes, spread, threshold)
   } else {
     no_members = Members { amounts: [] }
     dealing_by(Deal { groups: [] }, no_members.amounts, classes)
+  }
+}
+
+proof fn excess_adds_up(
+  others: [SizeClass],
+  class: SizeClass,
+  group: [Int],
+  of_others: Int,
+  threshold: Int,
+) {
+  spec is_reached =
+    could_have_excess(others + [class], threshold, of_others + excess(group, threshold))
+
+  require could_have_excess(others, threshold, of_others), class.could_be(group)
+
+  claim is_reached
+
+  prove every rest: Members {
+    if can_be_dealt(rest.amounts, others) and excess(rest.amounts, threshold) == of_others {
+      is_reached
+    }
+  } by {
+    dealing_one_more(rest.amounts, others, group, class)
+    all = Members { amounts: rest.amounts + group }
+    prove excess(all.amounts, threshold) == of_others + excess(group, threshold)
   }
 }
 
@@ -370,7 +392,7 @@ internal proof fn coarser_limits_are_wider(
   before: [SizeClass],
   threshold: Int,
 ) {
-  require is_as_coarse(after, before)
+  require is_as_coarse(after, before), Int.min_value() <= threshold <= Int.max_value()
   claim least_excess_of(after, threshold) <= least_excess_of(before, threshold)
   claim most_excess_of(after, threshold) >= most_excess_of(before, threshold)
 
