@@ -163,6 +163,8 @@ fn Summary.add_classes(edit self, classes: [SizeClass], count: Count, total: Amo
     }
   } by {
     size_class.dealing_both(ours.amounts, old @set.items, theirs.amounts, classes)
+
+    // Making room only makes the classes coarser.
     size_class.dealing_into_coarser(
       ours.amounts + theirs.amounts,
       @set.items,

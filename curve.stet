@@ -78,8 +78,6 @@ fn join_equal_amounts(edit runs: List<Run>) {
   for at in 0..runs.size {
     invariant 0 <= kept <= at and runs.size == (old runs).size and runs[at..] == (old runs)[at..]
     invariant amounts_in(runs[..kept]) == amounts_in((old runs)[..at])
-    invariant are_sorted(runs[..kept]) and are_distinct(runs[..kept])
-    invariant none_is_empty(runs[..kept])
     invariant at == 0 or (kept > 0 and runs[kept - 1].amount == (old runs)[at - 1].amount)
 
     run = runs[at]
@@ -91,7 +89,6 @@ fn join_equal_amounts(edit runs: List<Run>) {
     } else {
       runs[kept] = run
       kept += 1
-      prove runs[..kept][..kept - 1] == before
     }
   }
 

@@ -99,7 +99,6 @@ fn loss_of(first: SizeClass, second: SizeClass, gaps: Gaps) -> i128 {
 
   // The two's own gap is the wider if they've grown by joins since `gaps` was measured.
   before = max(gaps.at(peak), own)
-  proof size_class.gap_is_within_sum([joined], peak)
   after = before + widening
   i128(after) * after - i128(before) * before
 }
@@ -125,11 +124,7 @@ fn Row.of(classes: [SizeClass]) -> Row {
 
   places = classes.map(class => some(class))
   var row = Row { places, links, proposals: Heap(), gaps: Gaps.of(classes) }
-  for left in 0..classes.size {
-    invariant every at in 0..left { row.is_proposed(at) }
-
-    row.propose(left)
-  }
+  for left in 0..classes.size { row.propose(left) }
 
   row
 }
@@ -215,10 +210,6 @@ fn Row.join_cheapest(edit self) {
       or @count_of_pair(at) > (old self).count_of_pair(at) > 0
       or (@count_of_pair(at) == (old self).count_of_pair(at)
         and cost_at(@places, @links, @gaps, at) == cost_at(old @places, old @links, @gaps, at))
-  } by {
-    cases at == left
-    cases (old @links)[at].next == left
-    cases (old @links)[at].next == right
   }
 
   if @links[left].previous is some(previous) { @propose(previous) }

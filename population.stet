@@ -1,8 +1,9 @@
 // What the package's claims mean, in terms of a plain list with every member's amount. Nothing
 // here is compiled.
 //
-// The proofs go by the excess over a threshold. Unlike a top group's holding, it adds up over
-// classes even if they overlap, and yet knowing it for every threshold settles the whole curve.
+// Curves are compared by their excess over a threshold. Unlike a top group's holding, it adds up
+// over classes even if they overlap, and yet knowing it for every threshold settles the whole
+// curve.
 import ./fraction { Fraction }
 
 part proofs/population

@@ -5,7 +5,7 @@ import json
 import ./concentration { Bounds, ClassLimit, Count, Curve, Fraction, RatioBounds, Summary, Tier }
 import ./fraction { are_cuts }
 import ./population {
-  Members, are_amounts, count_from, excess, is_fewest_for, is_ranked, pair_differences, top,
+  Members, are_amounts, count_from, is_fewest_for, is_ranked, pair_differences, top,
 }
 import ./tiers { are_cut_at, members_in }
 import ./zeros { has_place_for_zeros }
@@ -29,11 +29,9 @@ pub fn summarize(shards: [List<Int>], max_classes: ClassLimit) -> Summary {
 
   var whole = Summary.new(max_classes)
   for done, shard in shards {
+    invariant whole.could_be(everyone(shards[..done]))  // Every answer follows from this.
     invariant whole.count == everyone(shards[..done]).size
       and whole.total == everyone(shards[..done]).sum()
-    invariant whole.could_be(everyone(shards[..done]))
-    invariant whole.max_classes == max_classes
-    invariant if has_place_for_zeros(max_classes) { whole.is_unmixed() }
     invariant every distinct: List<Int> {
       if distinct.size <= max_classes and are_among(shards, distinct) {
         whole.is_exact_among(distinct)
@@ -45,7 +43,6 @@ pub fn summarize(shards: [List<Int>], max_classes: ClassLimit) -> Summary {
     for at, amount in shard {
       invariant part.count == at and part.total == shard[..at].sum()
       invariant part.could_be(shard[..at])
-      invariant part.max_classes == max_classes
       invariant if has_place_for_zeros(max_classes) { part.is_unmixed() }
       invariant every distinct: List<Int> {
         if distinct.size <= max_classes and are_among(shards, distinct) {
@@ -53,7 +50,6 @@ pub fn summarize(shards: [List<Int>], max_classes: ClassLimit) -> Summary {
         }
       }
 
-      proof each_amount_fits(shard, at)
       part.add(amount)
     }
 
@@ -148,8 +144,6 @@ pub proof fn no_group_beats_the_upper_curve(summary: Summary, group: List<Int>, 
   require summary.could_be(group + others)
   claim group.sum() <= summary.upper_curve().held_by_top(group.size)
 
-  all = Members { amounts: group + others }
-  prove population.is_as_even(all.amounts, summary.upper_curve().amounts())
   population.more_even_top_holds_less(group + others, summary.upper_curve().amounts(), group.size)
 }
 
@@ -203,13 +197,6 @@ proof fn each_shard_fits(shards: [List<Int>], at: Int) {
   require 0 <= at < shards.size
   claim if can_be_summarized(everyone(shards)) {
     can_be_summarized(shards[at]) and can_be_summarized(everyone(shards[..at]) + shards[at])
-  }
-}
-
-proof fn each_amount_fits(amounts: [Int], at: Int) {
-  require 0 <= at < amounts.size
-  claim if can_be_summarized(amounts) {
-    amounts[at] >= 0 and amounts[..at].sum() + amounts[at] <= Int.max_value()
   }
 }
 

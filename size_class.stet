@@ -113,7 +113,6 @@ internal fn curve_of(classes: [SizeClass], spread: Spread) -> Curve {
   var runs = List<Run>()
   runs.reserve(classes.size)
   for at, class in classes {
-    invariant curve.none_is_empty(runs)
     invariant count_in(runs) == count_of(classes[..at]) and total_in(runs) == sum_of(classes[..at])
     invariant every threshold: Int {
       excess_in(runs, threshold) == excess_of(classes[..at], spread, threshold)

@@ -15,7 +15,6 @@ internal proof fn one_more_loses_nothing(
 
   size_class.coarser_but_for_one(so_far, before + [class], before.size)
   size_class.coarser_but_for_one(before, so_far + [class], so_far.size)
-  prove if have_no_repeats(before + [class]) { have_no_repeats(before) }
 }
 
 proof fn joining_in_place_is_as_certain(

@@ -49,7 +49,10 @@ proof fn curves_bound_the_fewest(summary: Summary, share: Fraction, fewest: Boun
       }
     }
   } by {
+    // The truth is no less even than the upper curve.
     population.more_even_needs_more(ranked.amounts, upper, members, fewest.low, share)
+
+    // And it's no more even than the lower.
     population.more_even_needs_more(lower, ranked.amounts, fewest.high, members, share)
   }
 
@@ -83,9 +86,6 @@ proof fn curves_bound_the_gini(summary: Summary, lower_curve: Curve, upper_curve
     exact_curves_meet(summary)
     population.more_even_differs_less(upper, lower)
   }
-
-  prove summary.could_rank(Members { amounts: upper })
-  population.more_even_differs_less(lower, upper)
 }
 
 // The table was built from the same classes, in order of size.
@@ -103,7 +103,6 @@ proof fn table_is_right(summary: Summary, classes: [SizeClass], found: [Tier]) {
       tier.held.high == 0
     }
   } by {
-    tiers.order_of_classes_is_ignored(tier, classes, summary.set.items, members_in(found[..at]))
     tier_below_the_payers_holds_nothing(summary, tier, members_in(found[..at]))
   }
 }

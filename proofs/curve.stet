@@ -113,7 +113,6 @@ proof fn tops_are_the_corners(curve: Curve) {
   }
 
   claim every i in 1..tops.size { is_corner(ranked, tops[i].members) } by {
-    members_of_run(curve.runs, i - 1)
     corner_after_run(curve.runs, i - 1)
   }
 }
@@ -127,9 +126,6 @@ proof fn longer_last_run(after: [Run], before: [Run], more: Run) {
   require after[last].count == before[last].count + more.count
 
   claim amounts_in(after) == amounts_in(before) + repeated(more.amount, more.count)
-
-  prove repeated(more.amount, after[last].count)
-    == repeated(more.amount, before[last].count) + repeated(more.amount, more.count)
 }
 
 internal spec fn count_with(runs: [Run], amount: Int) -> Int {

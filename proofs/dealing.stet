@@ -148,7 +148,7 @@ internal proof fn reordering_is_as_certain(after: [SizeClass], before: [SizeClas
   claim is_as_certain(after, before)
 
   reordering_is_as_coarse(after, before)
-  reordering_is_as_coarse(before, after)
+  reordering_is_as_coarse(before, after)  // Likewise the other way.
 }
 
 // The members of two classes make exactly their join.
@@ -203,7 +203,7 @@ internal proof fn joining_equals_is_as_certain(
       of_a = split.group[..a.count]
       of_b = split.group[a.count..]
       dealing_one_more(split.others, others, of_a, a)
-      dealing_one_more(split.others + of_a, others + [a], of_b, b)
+      dealing_one_more(split.others + of_a, others + [a], of_b, b)  // Likewise for b.
       dealing_in_any_order(split.others + of_a + of_b, members.amounts, apart)
     }
   }
@@ -351,13 +351,7 @@ proof fn excess_limit_is_reached(classes: [SizeClass], spread: Spread, threshold
     group = amounts_in(runs)
     curve.runs_give_excess(runs, threshold)
     excess_limit_is_reached(others, spread, threshold)
-    prove classes == others + [last]
     excess_adds_up(others, last, group, excess_of(others, spread, threshold), threshold)
-    prove excess_of(others, spread, threshold) + excess(group, threshold)
-      == excess_of(classes, spread, threshold)
-  } else {
-    no_members = Members { amounts: [] }
-    dealing_by(Deal { groups: [] }, no_members.amounts, classes)
   }
 }
 
@@ -381,8 +375,6 @@ proof fn excess_adds_up(
     }
   } by {
     dealing_one_more(rest.amounts, others, group, class)
-    all = Members { amounts: rest.amounts + group }
-    prove excess(all.amounts, threshold) == of_others + excess(group, threshold)
   }
 }
 

@@ -11,8 +11,8 @@ proof fn joining_widens(a: SizeClass, b: SizeClass, joined: SizeClass, threshold
   from_b = b.most_above(threshold)
   held_a = a.most_excess(threshold) + from_a * threshold
   held_b = b.most_excess(threshold) + from_b * threshold
-  most_excess_is_reached(a, threshold)
-  most_excess_is_reached(b, threshold)  // The argument needs this of both classes.
+  most_excess_is_reached(a, threshold)  // The argument needs this of both classes.
+  most_excess_is_reached(b, threshold)  // Likewise for b.
 
   // Wider extremes allow whatever narrower ones do.
   prove from_a * a.largest <= from_a * joined.largest
@@ -87,11 +87,12 @@ proof fn gap_is_widest_beside_mean(class: SizeClass, threshold: Int) {
     if threshold <= mean {
       // Here all but one of the even members are above the threshold, and no more of the uneven.
       above = class.most_above(threshold)
-      prove above <= class.count - 1
       prove above * (mean - threshold) <= (class.count - 1) * (mean - threshold)
     } else {
       // Here only one of the even members is, and at least one of the uneven.
       prove class.least_excess(mean + 1) - class.least_excess(threshold) == threshold - mean - 1
+
+      // So the uneven members' excess falls at least as fast.
       prove class.most_excess(mean + 1) - class.most_excess(threshold) >= threshold - mean - 1
     }
   }
