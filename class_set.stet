@@ -36,6 +36,7 @@ internal fn ClassSet.insert_all(edit self, classes: [SizeClass]) {
   }
 }
 
+// Only `insert_all` calls this, so it's inlined there. A second caller slowed merges by a fifth.
 fn ClassSet.insert(edit self, class: SizeClass) {
   proved require totals_fit(@items + [class])
   claim loses_nothing(@items, old @items + [class])
@@ -74,7 +75,7 @@ internal fn ClassSet.make_room(edit self, max_classes: Int) {
   @place_of_amount = Map()  // Clearing it would keep all the memory that a large merge took.
 
   // The others have to stay in order, since that settles ties.
-  if zeros_at is some(at) { @insert(others.remove(at)) }
+  if zeros_at is some(at) { @insert_all([others.remove(at)]) }
   joined = joining.join_down_to(others, max_classes.ceil_div(2))
   proof setting_aside_and_joining(old @items, zeros_at, @items, joined)
   @insert_all(joined)
